@@ -1,0 +1,55 @@
+// A job is one occasion to do a chore. It grows more pressing with each day that it's left.
+import ./calendar { Day }
+import ./chores { Chore, ChoreId, Room }
+
+// The pressure of a job on the day that it falls due.
+pub const due_pressure = 1000
+
+pub data Job {
+  chore: Chore,
+  due: Int,
+  trigger: ChoreId? = none,  // For a follow-on, this is the chore that led to it.
+}
+
+// Pressure is measured against the chore's own interval, so dishes that are a day late come before
+// an oven that's a day late.
+pub fn Job.pressure(self, today: Day) -> Int {
+  claim (result >= due_pressure) == (today >= @due)
+
+  elapsed = max(0, today - @due + @chore.interval)
+  elapsed * due_pressure / @chore.interval
+}
+
+pub proof fn pressure_grows_every_day(job: Job, day: Day, later: Day) {
+  require job.due - job.chore.interval <= day < later
+  claim job.pressure(day) < job.pressure(later)
+}
+
+// These go from best to worst.
+pub table Condition | label: Str {
+  fresh             | "Fresh"
+  due               | "Due"
+  slipping          | "Slipping"
+  neglected         | "Neglected"
+}
+
+pub fn Job.condition(self, today: Day) -> Condition {
+  days_late = today - @due
+  if days_late < 0 { return :fresh }
+  if days_late == 0 { return :due }
+  if days_late <= @chore.interval { :slipping } else { :neglected }
+}
+
+// A room is as bad as its worst job, so that several fresh ones can't hide one that's late.
+pub fn room_condition(jobs: [Job], room: Room, today: Day) -> Condition {
+  claim (result is :slipping | :neglected)
+    == jobs.any(job => job.chore.room == room and job.due < today)
+
+  var worst = Condition.fresh
+  for job in jobs {
+    condition = job.condition(today)
+    if job.chore.room == room and Int(condition) > Int(worst) { worst = condition }
+  }
+
+  worst
+}
