@@ -4,5 +4,6 @@ import time
 // A date on the kitchen's own calendar, counted from the start of 1970.
 pub type Day = time.DayNumber
 
-// No Day comes before this one.
+// Every Day lies between these two.
 pub const earliest_day = -719_528
+pub const latest_day = 2_932_896

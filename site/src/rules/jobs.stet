@@ -1,13 +1,15 @@
 // A job is one occasion to do a chore. It grows more pressing with each day that it's left.
-import ./calendar { Day }
+import ./calendar { Day, earliest_day, latest_day }
 import ./chores { Chore, ChoreId, Room }
 
 // The pressure of a job on the day that it falls due.
 pub const due_pressure = 1000
 
+pub type DueDay = Int where earliest_day <= it <= latest_day + 365
+
 pub data Job {
   chore: Chore,
-  due: Int,
+  due: DueDay,
   trigger: ChoreId? = none,  // For a follow-on, this is the chore that led to it.
 }
 
