@@ -86,3 +86,12 @@ pub fn Person.recent_from(self, today: Day) -> Int {
 
   earliest_day
 }
+
+pub proof fn clock_stops(person: Person, eve: Int, last_day: Int) {
+  require eve <= last_day
+  require every day in eve + 1..=last_day { not person.is_home(day) }
+  claim back_over(person, last_day, recent_days) == back_over(person, eve, recent_days)
+  decreases last_day - eve
+
+  if eve < last_day { clock_stops(person, eve, last_day - 1) }
+}

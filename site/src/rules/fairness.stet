@@ -1,0 +1,100 @@
+// Compares what each person has carried with their fair share.
+import ./calendar { Day }
+import ./entries { Entry }
+import ./people { Person, PersonId }
+import ./points { Hundredths, Part, amount_for }
+
+pub fn at_home(housemates: [Person], day: Day) -> List<PersonId> {
+  housemates.filter(person => person.is_home(day)).map(person => person.id)
+}
+
+// A chore is owed equally by those who were home on the day that it was done.
+pub fn owed(housemates: [Person], entry: Entry) -> List<Part> {
+  claim if housemates.any(person => person.is_home(entry.day)) {
+    result.sum(part => part.amount) == entry.worth()
+  }
+
+  claim every a in result {
+    every b in result { a.amount - b.amount <= 1 }
+  }
+
+  claim every part in result {
+    housemates.any(person => person.id == part.person and person.is_home(entry.day))
+  }
+
+  claim result.size == housemates.count(person => person.is_home(entry.day))
+
+  points.divide(entry.worth(), at_home(housemates, entry.day), entry.id)
+}
+
+pub data Standing { carried: Hundredths, share: Hundredths }
+
+// This is negative for someone who's behind.
+pub fn Standing.balance(self) -> Hundredths { @carried - @share }
+
+// How a person stands over their recent days.
+pub fn standing(housemates: [Person], log: [Entry], person: Person, today: Day) -> Standing {
+  first = person.recent_from(today)
+  Standing {
+    carried: log.sum(entry => carried_of(entry, person.id, first, today)),
+    share: log.sum(entry => share_of(entry, housemates, person.id, first, today)),
+  }
+}
+
+fn carried_of(entry: Entry, person: PersonId, first: Int, last: Day) -> Hundredths {
+  if first <= entry.day <= last { amount_for(entry.earned(), person) } else { 0 }
+}
+
+fn share_of(
+  entry: Entry,
+  housemates: [Person],
+  person: PersonId,
+  first: Int,
+  last: Day,
+) -> Hundredths {
+  if first <= entry.day <= last { amount_for(owed(housemates, entry), person) } else { 0 }
+}
+
+// Whatever the others do during a trip, and however long it lasts, the traveler's fair share stays
+// as it was, and they lose none of what they'd carried.
+pub proof fn no_debt_for_days_away(
+  housemates: [Person],
+  log: [Entry],
+  traveler: Person,
+  eve: Day,
+  last_day: Day,
+) {
+  require every other in housemates { other.id != traveler.id or other == traveler }
+  require eve <= last_day
+  require every day in eve + 1..=last_day { not traveler.is_home(day) }
+
+  spec before = standing(housemates, log, traveler, eve)
+  spec after = standing(housemates, log, traveler, last_day)
+  claim after.share == before.share
+  claim after.carried >= before.carried
+
+  // The recent days begin at the same place, so it's enough to look at each entry in turn.
+  people.clock_stops(traveler, eve, last_day)
+  spec first = traveler.recent_from(eve)
+  spec id = traveler.id
+  prove every entry in log {
+    share_of(entry, housemates, id, first, eve) == share_of(entry, housemates, id, first, last_day)
+      and carried_of(entry, id, first, eve) <= carried_of(entry, id, first, last_day)
+  } by {
+    if eve < entry.day <= last_day { owes_nothing(housemates, entry, traveler) }
+  }
+
+  sum_same(
+    log,
+    it => share_of(it, housemates, id, first, eve),
+    it => share_of(it, housemates, id, first, last_day),
+  )
+  sum_le(log, it => carried_of(it, id, first, eve), it => carried_of(it, id, first, last_day))
+}
+
+proof fn owes_nothing(housemates: [Person], entry: Entry, traveler: Person) {
+  require every other in housemates { other.id != traveler.id or other == traveler }
+  require not traveler.is_home(entry.day)
+  claim amount_for(owed(housemates, entry), traveler.id) == 0
+  claim amount_for(entry.earned(), traveler.id) >= 0
+}
