@@ -1,0 +1,141 @@
+// Everything that a household keeps, and every way in which it can change.
+import json { Json }
+import ./calendar { Day }
+import ./chores { Chore, ChoreId, reaches }
+import ./entries { Entry }
+import ./names { Name, is_same_name }
+import ./people { Person, PersonId, Trip }
+
+pub table Refusal | message: Str {
+  name_taken      | "That name is already in use."
+  circular        | "That would go round in a circle, and none of those chores would ever come up."
+  out_of_date     | "The household was changed in another tab. Please try again."
+}
+
+pub type Household {
+  pub readonly people: List<Person> = [],
+  pub readonly chores: List<Chore> = [],
+  pub readonly log: List<Entry> = [],
+  next_entry: Int = 0,
+}
+  // Nobody and no chore is ever deleted, so a position serves as an id.
+  claim every i in 0..@people.size { Int(@people[i].id) == i }
+  claim every i in 0..@chores.size { Int(@chores[i].id) == i }
+  // The log only names chores and people that exist.
+  claim every entry in @log {
+    0 <= Int(entry.chore) < @chores.size and entry.id < @next_entry
+  }
+  claim every entry in @log {
+    every doer in entry.doers { 0 <= Int(doer) < @people.size }
+  }
+
+pub Household is Json
+
+pub fn Household.new() -> Household { Household {} }
+
+pub fn Household.person(self, id: PersonId) -> read Person { @people[Int(id)] }
+pub fn Household.chore(self, id: ChoreId) -> read Chore { @chores[Int(id)] }
+
+pub fn Household.residents(self) -> List<Person> { @people.filter(it => it.moved_out is none) }
+pub fn Household.active_chores(self) -> List<Chore> { @chores.filter(it => not it.is_retired) }
+
+// A form can outlive the household that it was opened on, so its ids have to be checked.
+fn position(id: Int, size: Size) -> Size {
+  if id < 0 or id >= size { fail Refusal.out_of_date }
+  id
+}
+
+// Logs a chore as done, or as skipped if there are no doers.
+pub fn Household.record(edit self, id: ChoreId, doers: [PersonId], day: Day) -> Entry {
+  claim if fails { identical(self, old self) } else { @log == old @log + [result] }
+  claim if succeeds {
+    result.chore == id and result.doers == doers and result.day == day
+  }
+
+  claim if succeeds {
+    result.effort == @chore(id).effort and result.leads_to == @chore(id).leads_to
+  }
+
+  chore = @chores[position(Int(id), @chores.size)]
+  if not doers.all(doer => 0 <= Int(doer) < @people.size) { fail Refusal.out_of_date }
+
+  entry = Entry {
+    id: @next_entry,
+    chore: id,
+    day,
+    doers,
+    effort: chore.effort,
+    leads_to: chore.leads_to,
+  }
+
+  @next_entry += 1
+  @log.push(entry)
+  entry
+}
+
+pub fn Household.remove_entry(edit self, entry: Entry) { @log.retain(other => other != entry) }
+
+// The chore is given a new id, whichever it came with.
+pub fn Household.add_chore(edit self, chore: Chore) -> ignorable ChoreId {
+  id = ChoreId(@chores.size)
+  added = Chore { ..chore, id }
+  @check_chore(added)
+  @chores.push(added)
+  id
+}
+
+pub fn Household.change_chore(edit self, chore: Chore) {
+  claim identical(@log, old @log)
+
+  at = position(Int(chore.id), @chores.size)
+  @check_chore(chore)
+  @chores[at] = chore
+}
+
+fn Household.check_chore(self, chore: Chore) {
+  others = @active_chores().filter(other => other.id != chore.id)
+  if others.any(other => is_same_name(other.name, chore.name)) { fail Refusal.name_taken }
+  for next in chore.leads_to {
+    if reaches(others, next, chore.id) { fail Refusal.circular }
+  }
+}
+
+pub fn Household.retire_chore(edit self, id: ChoreId) {
+  claim identical(@log, old @log)
+
+  @chores[position(Int(id), @chores.size)].is_retired = true
+}
+
+pub fn Household.move_in(edit self, name: Name, today: Day) -> ignorable PersonId {
+  id = PersonId(@people.size)
+  @check_name(id, name)
+  @people.push(Person { id, name, moved_in: today })
+  id
+}
+
+pub type PersonChange =
+  | rename(Name)
+  | add_trip(Trip)
+  | cancel_trip(Trip)
+  | come_home(Day)
+  | move_out(Day)
+
+pub fn Household.change_person(edit self, id: PersonId, change: PersonChange) {
+  at = position(Int(id), @people.size)
+  if change is :rename(name) { @check_name(id, name) }
+
+  edit person = @people[at]
+  match change {
+    :rename(name) => person.name = name
+    :add_trip(trip) => person.add_trip(trip)
+    :cancel_trip(trip) => person.trips.retain(other => other != trip)
+    :come_home(today) => person.come_home(today)
+    :move_out(today) => person.moved_out = today
+  }
+}
+
+fn Household.check_name(self, id: PersonId, name: Name) {
+  if @residents().any(other => other.id != id and is_same_name(other.name, name)) {
+    fail Refusal.name_taken
+  }
+}

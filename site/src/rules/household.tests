@@ -1,0 +1,50 @@
+import ./fixtures { ada, ben, dishes, fold, small_house, wash }
+
+test "changing a chore's points leaves what was already earned" {
+  var house = small_house(0)
+  _ = house.record(dishes, [ada], 0)
+  house.change_chore(Chore { ..house.chore(dishes), effort: 9 })
+  _ = house.record(dishes, [ada], 0)
+  expect house.log.map(entry => entry.effort) == [2, 9]
+}
+
+test "removing an entry leaves its twin, however often it's asked for" {
+  var house = small_house(0)
+  first = house.record(dishes, [ada], 0)
+  second = house.record(dishes, [ada], 0)
+  for _ in 0..2 { house.remove_entry(first) }
+  expect house.log == [second]
+}
+
+test "follow-ons can't go round in a circle" {
+  var house = small_house(0)
+  circle = Chore { ..house.chore(fold), leads_to: Set.of([each(wash, fold)]) }
+  expect house.change_chore(circle) fails Refusal.circular
+}
+
+test "a name is taken until its chore is retired or its owner moves out" {
+  var house = small_house(0)
+  twin = Chore { ..house.chore(dishes), name: "dishes" }
+  expect house.add_chore(twin) fails Refusal.name_taken
+  house.retire_chore(dishes)
+  expect house.add_chore(twin) == ChoreId(4)
+
+  expect house.change_person(ben, :rename("ADA")) fails Refusal.name_taken
+  expect house.move_in("ada", 0) fails Refusal.name_taken
+  house.change_person(ada, :move_out(0))
+  expect house.move_in("ada", 0) == PersonId(4)
+}
+
+test "ids from another household are refused" {
+  var house = small_house(0)
+  expect house.record(ChoreId(4), [ada], 0) fails Refusal.out_of_date
+  expect house.record(dishes, [PersonId(4)], 0) fails Refusal.out_of_date
+}
+
+test "a household reads back, unless its log names someone who doesn't exist" {
+  var house = small_house(0)
+  _ = house.record(wash, [ben], 0)
+  saved = json.encode(house)
+  expect json.try_decode<Household>(saved) == house
+  expect json.try_decode<Household>(saved.replace(`"doers":[1]`, `"doers":[7]`)) is none
+}
