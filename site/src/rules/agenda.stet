@@ -1,0 +1,67 @@
+// Works out which jobs a household has.
+import ./calendar { Day }
+import ./chores { Chore, ChoreId }
+import ./entries { last_done }
+import ./follow_ons { times_owed, waiting }
+import ./household { Household }
+import ./jobs { Job }
+
+// The chores that lead to this one. If there are any, it comes up after them and not by the
+// calendar.
+pub fn triggers_of(house: Household, id: ChoreId) -> List<Chore> {
+  house.chores.filter(other => not other.is_retired and other.leads_to.has(id))
+}
+
+fn jobs_for(house: Household, chore: Chore, today: Day) -> List<Job> {
+  claim every job in result { job.chore.id == chore.id }
+  claim if not triggers_of(house, chore.id).is_empty() {
+    result.size == times_owed(house.log, chore.id)
+  } else {
+    result.size >= 1
+  }
+
+  // What's already waiting stays, even if the chore has since stopped being a follow-on.
+  queue = waiting(house.log, chore.id)
+  if not queue.is_empty() or not triggers_of(house, chore.id).is_empty() {
+    return queue.map(it => Job { chore, due: it.since, trigger: it.trigger })
+  }
+
+  last = last_done(house.log, chore.id, today) else return [Job { chore, due: chore.first_due }]
+  [Job { chore, due: last + chore.interval }]
+}
+
+// Every job, with the most pressing first.
+pub fn all_jobs(house: Household, today: Day) -> List<Job> {
+  claim every i in 1..result.size { result[i - 1].pressure(today) >= result[i].pressure(today) }
+  claim every chore in house.chores {
+    is_listed_rightly(house, chore, result.count(job => job.chore.id == chore.id))
+  }
+
+  var found = List<Job>()
+  for at, chore in house.chores {
+    invariant every job in found { Int(job.chore.id) < at }
+    invariant every i in 0..at {
+      is_listed_rightly(
+        house,
+        house.chores[i],
+        found.count(job => job.chore.id == house.chores[i].id),
+      )
+    }
+
+    if not chore.is_retired { found.append(jobs_for(house, chore, today)) }
+  }
+
+  // Among equals the heaviest comes first, since the light ones can then even out the offers.
+  found.sort_by(job => (-job.pressure(today), -job.chore.effort))
+  found
+}
+
+// A follow-on appears once for each time that it's owed, and any other chore in use always appears.
+spec fn is_listed_rightly(house: Household, chore: Chore, times: Int) -> Bool {
+  if chore.is_retired { return times == 0 }
+  if triggers_of(house, chore.id).is_empty() {
+    times >= 1
+  } else {
+    times == times_owed(house.log, chore.id)
+  }
+}
