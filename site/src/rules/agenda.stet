@@ -23,16 +23,16 @@ fn jobs_for(house: Household, chore: Chore, today: Day) -> List<Job> {
   // What's already waiting stays, even if the chore has since stopped being a follow-on.
   queue = waiting(house.log, chore.id)
   if not queue.is_empty() or not triggers_of(house, chore.id).is_empty() {
-    return queue.map(it => Job { chore, due: it.since, trigger: it.trigger })
+    return queue.map(it => Job { chore, due: it.since + chore.interval, trigger: it.trigger })
   }
 
   last = last_done(house.log, chore.id, today) else return [Job { chore, due: chore.first_due }]
   [Job { chore, due: last + chore.interval }]
 }
 
-// Every job, with the most pressing first.
+// Every job. Those that are ready come before the rest, and each part has its most pressing first.
 pub fn all_jobs(house: Household, today: Day) -> List<Job> {
-  claim every i in 1..result.size { result[i - 1].pressure(today) >= result[i].pressure(today) }
+  claim every i in 1..result.size { are_in_order(result[i - 1], result[i], today) }
   claim every chore in house.chores {
     is_listed_rightly(house, chore, result.count(job => job.chore.id == chore.id))
   }
@@ -52,7 +52,7 @@ pub fn all_jobs(house: Household, today: Day) -> List<Job> {
   }
 
   // Among equals the heaviest comes first, since the light ones can then even out the offers.
-  found.sort_by(job => (-job.pressure(today), -job.chore.effort))
+  found.sort_by(job => (not job.is_ready(today), -job.pressure(today), -job.chore.effort))
   found
 }
 
@@ -63,5 +63,13 @@ spec fn is_listed_rightly(house: Household, chore: Chore, times: Int) -> Bool {
     times >= 1
   } else {
     times == times_owed(house.log, chore.id)
+  }
+}
+
+spec fn are_in_order(a: Job, b: Job, today: Day) -> Bool {
+  if a.is_ready(today) == b.is_ready(today) {
+    a.pressure(today) >= b.pressure(today)
+  } else {
+    a.is_ready(today)
   }
 }

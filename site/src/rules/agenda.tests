@@ -12,6 +12,14 @@ test "a chore is due one interval after it was last done or skipped" {
   expect listed(house, 10) == ["Wash 11", "Toilet 13", "Dishes 11"]
 }
 
+test "a follow-on is ready at once, and falls due one interval after its trigger" {
+  var house = small_house(10)
+  _ = house.record(toilet, [ada], 7)
+  _ = house.record(wash, [ada], 10)
+  expect listed(house, 10) == ["Dishes 10", "Fold 12", "Toilet 11", "Wash 15"]
+  expect all_jobs(house, 10).map(job => job.condition(10)) == [:due, :due, :fresh, :fresh]
+}
+
 test "linking two chores brings no follow-ons for what was done before" {
   var house = small_house(10)
   _ = house.record(dishes, [ada], 9)
@@ -23,7 +31,7 @@ test "retiring a trigger keeps what's waiting, and then the follow-on goes by th
   var house = small_house(10)
   for day in [7, 10] { _ = house.record(wash, [ada], day) }
   for chore in [wash, dishes, toilet] { house.retire_chore(chore) }
-  expect listed(house, 10) == ["Fold 7", "Fold 10"]
+  expect listed(house, 10) == ["Fold 9", "Fold 12"]
   for _ in 0..2 { _ = house.record(fold, [ada], 10) }
   expect listed(house, 10) == ["Fold 12"]
 }

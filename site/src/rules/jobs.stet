@@ -13,6 +13,10 @@ pub data Job {
   trigger: ChoreId? = none,  // For a follow-on, this is the chore that led to it.
 }
 
+// A follow-on can be done as soon as its trigger has been, though it isn't late until its interval
+// has passed.
+pub fn Job.is_ready(self, today: Day) -> Bool { @due <= today or @trigger is not none }
+
 // Pressure is measured against the chore's own interval, so dishes that are a day late come before
 // an oven that's a day late.
 pub fn Job.pressure(self, today: Day) -> Int {
@@ -37,8 +41,8 @@ pub table Condition | label: Str {
 
 pub fn Job.condition(self, today: Day) -> Condition {
   days_late = today - @due
-  if days_late < 0 { return :fresh }
-  if days_late == 0 { return :due }
+  if not @is_ready(today) { return :fresh }
+  if days_late <= 0 { return :due }
   if days_late <= @chore.interval { :slipping } else { :neglected }
 }
 
