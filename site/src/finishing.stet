@@ -1,0 +1,30 @@
+// Logs a chore, and offers to undo it.
+import locale
+import widgets/toasts
+import ./rules/calendar { Day }
+import ./rules/chores { Chore }
+import ./rules/entries { Entry }
+import ./rules/people { PersonId }
+import ./state
+import ./words
+
+// Only the latest chore has a toast, so that they don't pile up over the buttons.
+pub action finish(chore: Chore, doers: List<PersonId>, day: Day) {
+  restart if running
+
+  entry = state.record(chore.id, doers, day) catch refusal {
+    return toasts.show(refusal.message, kind: :error)
+  }
+
+  if await toasts.show_with_button("{chore.name}: {who_earned(entry)}", "Undo", kind: :success) {
+    state.remove_entry(entry)
+  }
+}
+
+fn who_earned(entry: Entry) -> Text {
+  if entry.is_skipped() { return "skipped" }
+  locale.list(
+    entry.earned()
+      .map(part => "{words.in_points(part.amount)} to {state.house.person(part.person).name}")
+  )
+}

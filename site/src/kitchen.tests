@@ -1,0 +1,26 @@
+// What the page tests share. Their clock starts on Monday, March 1, 2027.
+import json
+import test_tabs { BrowserTab, css, open_tab, wait }
+import ./rules/calendar { Day }
+import ./rules/fixtures { small_house }
+import ./rules/household { Household }
+import ./state { Saved }
+
+pub const monday: Day = 20_878
+
+pub fn open_with(house: Household) -> BrowserTab {
+  tab = open_tab("/")
+  tab.store(:unsent, "household", json.encode(Saved { house }))
+  tab.reload()
+  tab
+}
+
+pub fn open_small_house() -> BrowserTab { open_with(small_house(monday)) }
+
+// Taps a name, and waits for the list to move on.
+pub fn tap_name(tab: BrowserTab, label: Str) {
+  tab.click(label)
+  wait(2s)
+}
+
+pub fn to_do(tab: BrowserTab) -> List<Text> { tab.texts(css(".now h3")) }

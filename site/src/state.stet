@@ -1,0 +1,60 @@
+// The household as it's saved in this browser, and all that the screens work out from it.
+import json { Json }
+import locale
+import storage
+import ./rules/agenda { all_jobs }
+import ./rules/calendar { Day }
+import ./rules/chores { ChoreId }
+import ./rules/entries { Entry }
+import ./rules/example { example_household }
+import ./rules/fairness { Standing }
+import ./rules/household { Household }
+import ./rules/offers { Offer, candidates, deal }
+import ./rules/people { Person, PersonId }
+import ./rules/ruts { all_ruts }
+
+pub data Saved { house: Household, is_example: Bool = false }
+pub Saved is Json
+
+pub var today = read_today()
+
+// The area is the one that outlasts a crash, since a kitchen tablet's battery will run out.
+live store = storage.slot("household", example(@today), area: :unsent, shows_notice: false)
+
+pub live house = @store.value.house
+pub live jobs = all_jobs(@house, @today)
+pub live noticed_ruts = all_ruts(@house, @today)
+pub live people_home = candidates(@house, @today)
+pub live suggestions: List<Offer> = deal(@jobs, @people_home, @noticed_ruts)
+
+fn example(day: Day) -> Saved { Saved { house: example_household(day), is_example: true } }
+
+fn read_today() -> Day {
+  (locale.local_date(Clock.now()) else panic("the clock is off the calendar")).day_number()
+}
+
+// The page stays open for weeks, so it has to notice midnight by itself.
+task follow_the_clock {
+  loop {
+    await sleep(1m)
+    @today = read_today()
+  }
+}
+
+// Timers stop while a tablet sleeps.
+task catch_up_on_waking {
+  loop {
+    await Window.wait_for(["visibilitychange", "focus"])
+    @today = read_today()
+  }
+}
+
+pub fn standing(person: Person) -> Standing {
+  fairness.standing(@house.people, @house.log, person, @today)
+}
+
+pub fn record(chore: ChoreId, doers: [PersonId], day: Day) -> Entry {
+  @store.change(saved => saved.house.record(chore, doers, day))
+}
+
+pub fn remove_entry(entry: Entry) { @store.change(saved => saved.house.remove_entry(entry)) }

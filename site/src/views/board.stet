@@ -1,0 +1,51 @@
+// The list of jobs, where people tap their names.
+import ../finishing
+import ../rules/offers { Offer }
+import ../rules/people { Person }
+import ../state
+import ./job_card { JobCard }
+
+// After a tap the list holds still for a moment. Otherwise the next job would slide under the
+// finger, and a double tap would log that too.
+data Held { offers: List<Offer>, thanked: Map<Int, Person> = Map() }
+
+var held: Held? = none
+live shown = @held?.offers else state.suggestions
+
+action tap(position: Int, offer: Offer, person: Person) {
+  restart if running
+
+  var still = @held else Held { offers: state.suggestions }
+  still.thanked[position] = person
+  @held = still
+  finishing.finish(offer.job.chore, [person.id], state.today)
+  await sleep(1.2s)
+  @held = none
+}
+
+pub view Board() {
+  <div class="board">
+    <section class="now">
+      <header>
+        <h2>"To do"</h2>
+        <p>"Tap your name when it's done."</p>
+      </header>
+      <Cards are_ready={true} if_empty="Nothing needs doing. Put the kettle on."/>
+    </section>
+    <section class="later">
+      <header><h2>"Coming up"</h2></header>
+      <Cards are_ready={false} if_empty="Nothing else is on its way."/>
+    </section>
+  </div>
+}
+
+view Cards(are_ready: Bool, if_empty: Str) {
+  fn belongs(offer: Offer) -> Bool { offer.job.is_ready(state.today) == are_ready }
+
+  <ul tabindex="-1">
+    for i, offer in @shown if belongs(offer) key i {
+      <JobCard offer={offer} thanked={@held?.thanked.get(i)} on.tap={tap(i, offer, value)}/>
+    }
+  </ul>
+  if not @shown.any(offer => belongs(offer)) { <p class="nothing">{if_empty}</p> }
+}

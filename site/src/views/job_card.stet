@@ -1,0 +1,74 @@
+import icons { Icon }
+import ../rules/jobs { Job, due_pressure }
+import ../rules/offers { Offer }
+import ../rules/people { Person }
+import ../state
+import ../words
+import ./marks { RoomIcon, tint }
+
+// `thanked` is whoever has just tapped their name here.
+pub view JobCard(offer: Offer, thanked: Person?, on.tap: Person) {
+  live chore = offer.job.chore
+
+  <li class="job panel is-{offer.job.condition(state.today).name}">
+    <Dial job={offer.job}/>
+    <div class="about">
+      <h3>{@chore.name}</h3>
+      <p>
+        <strong>{words.when_due(offer.job, state.today)}</strong>
+        " · {@chore.effort.with_noun("point", "points")}"
+      </p>
+      if offer.job.trigger is some(id) and state.house.chores.get(Int(id)) is some(trigger) {
+        <p class="trigger"><Icon name={icons.corner_down_right}/>"after “{trigger.name}”"</p>
+      }
+    </div>
+    <div class="answer">
+      <div class="names" class.covered={thanked is not none}>
+        for person in state.house.residents() {
+          <NameButton offer={offer} person={person} on.click={on.tap(person)}/>
+        }
+      </div>
+      if thanked is some(person) {
+        <p class="thanks tint-{tint(person.id)}">
+          <Icon name={icons.sparkles}/>"Thanks, {person.name}!"
+        </p>
+      }
+    </div>
+  </li>
+}
+
+// The ring fills as the job grows more pressing, and closes on the day that it's due.
+view Dial(job: Job) {
+  live percent = min(job.pressure(state.today), due_pressure) * 100 / due_pressure
+
+  <div class="dial" role="img" aria-label={job.chore.room.label}>
+    <svg viewBox="0 0 48 48">
+      <circle cx="24" cy="24" r="21"/>
+      <circle
+        class="filled"
+        cx="24"
+        cy="24"
+        r="21"
+        pathLength="100"
+        stroke-dasharray="{@percent} 100"
+      />
+    </svg>
+    <RoomIcon room={job.chore.room}/>
+  </div>
+}
+
+view NameButton(offer: Offer, person: Person, ...button) {
+  live is_offered = offer.to == person.id and offer.job.is_ready(state.today)
+
+  <button
+    class="name tint-{tint(person.id)}"
+    class.offered={@is_offered}
+    class.away={not person.is_home(state.today)}
+    aria-label="{person.name} did {offer.job.chore.name}"
+    aria-description={if @is_offered { "Your turn" }}
+    ...
+  >
+    <span>{person.name}</span>
+    if @is_offered { <small>"your turn"</small> }
+  </button>
+}

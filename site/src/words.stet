@@ -1,0 +1,41 @@
+// Puts the rules' numbers into words.
+import ./rules/calendar { Day }
+import ./rules/jobs { Job }
+import ./rules/points { Hundredths, one_point }
+
+// The exact amount, with no more decimals than it needs.
+pub fn amount(hundredths: Hundredths) -> Text {
+  require hundredths >= 0
+
+  (whole, rest) = (hundredths / one_point, hundredths % one_point)
+  if rest == 0 { return "{whole}" }
+  if rest % 10 == 0 { "{whole}.{rest / 10}" } else { "{whole}.{rest.zero_pad(2)}" }
+}
+
+pub fn in_points(hundredths: Hundredths) -> Text {
+  if hundredths == one_point { "1 point" } else { "{amount(hundredths)} points" }
+}
+
+// This is to the nearest point, since nobody should be told that they're a hundredth behind.
+pub fn balance(hundredths: Hundredths) -> Text {
+  size = (hundredths.abs() + one_point / 2) / one_point
+  if size == 0 { return "Level" }
+  if hundredths > 0 { "{size} ahead" } else { "{size} behind" }
+}
+
+pub fn when_due(job: Job, today: Day) -> Text { due_in(job.due - today) }
+
+fn due_in(days: Int) -> Text {
+  if days < 0 { return "{(-days).with_noun("day", "days")} late" }
+  match days {
+    0 => "Due today"
+    1 => "Due tomorrow"
+    else => "Due in {days} days"
+  }
+}
+
+expect [0, 5, 150, 167, 1200].map(amount) == ["0", "0.05", "1.5", "1.67", "12"]
+expect [100, 101].map(in_points) == ["1 point", "1.01 points"]
+expect [-150, -49, 49, 50].map(balance) == ["2 behind", "Level", "Level", "1 ahead"]
+expect [-2, -1, 0].map(due_in) == ["2 days late", "1 day late", "Due today"]
+expect [1, 2].map(due_in) == ["Due tomorrow", "Due in 2 days"]
