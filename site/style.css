@@ -8,6 +8,7 @@
   --font-heading: "Iowan Old Style", Charter, Georgia, "DejaVu Serif", serif;
   --background: light-dark(#faf5ea, #1b1816);
   --card: light-dark(#fffefb, #27221f);
+  --sky: linear-gradient(light-dark(#cfe6f3, #1d2740), light-dark(#f1f6ee, #3a3f58));
   --hatching: repeating-linear-gradient(135deg, var(--border) 0 2px, transparent 2px 6px);
 }
 
@@ -16,7 +17,7 @@
 /* Two quick taps mustn't zoom the tablet. */
 button { touch-action: manipulation; }
 
-h2 { font-size: 1.3rem; }
+h2 { font-family: var(--font-heading); font-size: 1.25rem; }
 
 .panel { border: 1px solid var(--border); border-radius: 16px; background: var(--card); }
 
@@ -34,7 +35,7 @@ h2 { font-size: 1.3rem; }
 }
 
 /* So does each condition that a job or a room can be in. */
-.is-fresh { --condition: light-dark(#3f7a3a, #8fc987); }
-.is-due { --condition: light-dark(#8f6a00, #e6c25a); }
-.is-slipping { --condition: light-dark(#bd5210, #f59e5e); }
-.is-neglected { --condition: light-dark(#b8232b, #ff8a8a); }
+.is-fresh { --condition: #3f7a3a; --condition-text: light-dark(var(--condition), #8fc987); }
+.is-due { --condition: #8f6a00; --condition-text: light-dark(var(--condition), #e6c25a); }
+.is-slipping { --condition: #bd5210; --condition-text: light-dark(var(--condition), #f59e5e); }
+.is-neglected { --condition: #b8232b; --condition-text: light-dark(var(--condition), #ff8a8a); }

@@ -1,10 +1,10 @@
 import widgets/toasts
-import ./views/board { Board }
+import ./views/today { Today }
 
 view Page() {
   <main class="flow">
     <h1>"Who Did the Chores"</h1>
-    <Board/>
+    <Today/>
     <toasts.ToastList/>
   </main>
 }

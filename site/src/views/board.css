@@ -3,3 +3,4 @@ header { display: flex; flex-wrap: wrap; align-items: baseline; gap: 0.25rem 0.7
 header p { color: var(--muted-foreground); }
 ul { display: grid; gap: 0.5rem; margin: 0; padding: 0; list-style: none; outline: none; }
 .nothing { padding: 1.5rem; border: 2px dashed var(--border); border-radius: var(--radius); color: var(--muted-foreground); text-align: center; }
+header button { margin-inline-start: auto; }

@@ -1,5 +1,6 @@
 // The list of jobs, where people tap their names.
 import ../finishing
+import ../rules/chores { Room }
 import ../rules/offers { Offer }
 import ../rules/people { Person }
 import ../state
@@ -23,24 +24,31 @@ action tap(position: Int, offer: Offer, person: Person) {
   @held = none
 }
 
-pub view Board() {
+pub view Board(edit room: Room?) {
   <div class="board">
     <section class="now">
       <header>
-        <h2>"To do"</h2>
+        <h2>
+          if @room is some(room) { "To do: {room.label}" } else { "To do" }
+        </h2>
         <p>"Tap your name when it's done."</p>
+        if @room is not none {
+          <button class="link" on.click={@room = none}>"Show every room"</button>
+        }
       </header>
-      <Cards are_ready={true} if_empty="Nothing needs doing. Put the kettle on."/>
+      <Cards room={@room} are_ready={true} if_empty="Nothing needs doing. Put the kettle on."/>
     </section>
     <section class="later">
       <header><h2>"Coming up"</h2></header>
-      <Cards are_ready={false} if_empty="Nothing else is on its way."/>
+      <Cards room={@room} are_ready={false} if_empty="Nothing else is on its way."/>
     </section>
   </div>
 }
 
-view Cards(are_ready: Bool, if_empty: Str) {
-  fn belongs(offer: Offer) -> Bool { offer.job.is_ready(state.today) == are_ready }
+view Cards(room: Room?, are_ready: Bool, if_empty: Str) {
+  fn belongs(offer: Offer) -> Bool {
+    offer.job.is_ready(state.today) == are_ready and (room is none or room == offer.job.chore.room)
+  }
 
   <ul tabindex="-1">
     for i, offer in @shown if belongs(offer) key i {

@@ -1,12 +1,12 @@
 .job { display: flex; flex-wrap: wrap; align-items: center; gap: 0.5rem 0.75rem; padding: 0.6rem 0.75rem; }
 .about { flex: 1 1 10rem; min-width: 0; }
 h3 { font: 700 1.05rem/1.25 var(--font-sans); overflow-wrap: anywhere; }
-.about p { color: var(--muted-foreground); font-size: 0.875rem; }
-strong { color: var(--condition); }
+.about p { margin: 0; color: var(--muted-foreground); font-size: 0.875rem; }
+strong { color: var(--condition-text); }
 .trigger { display: flex; align-items: center; gap: 0.25rem; }
 .trigger :global(svg) { width: 0.9rem; height: 0.9rem; }
 
-.dial { display: grid; flex: none; place-items: center; width: 3rem; color: var(--condition); }
+.dial { display: grid; flex: none; place-items: center; width: 3rem; color: var(--condition-text); }
 .dial :global(svg) { grid-area: 1 / 1; width: 1.35rem; height: 1.35rem; }
 .dial svg:first-child { width: 3rem; height: 3rem; rotate: -90deg; }
 circle { fill: none; stroke: var(--border); stroke-width: 4; }

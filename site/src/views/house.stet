@@ -1,0 +1,41 @@
+// The house with its front taken off, so that one look shows which rooms are slipping.
+import locale
+import ../rules/chores { Room }
+import ../rules/jobs { Condition, room_condition }
+import ../state
+import ./scenes { Scene }
+
+fn condition_of(room: Room) -> Condition { room_condition(state.jobs, room, state.today) }
+
+pub view House(edit chosen: Room?) {
+  live slipping = Room.all.filter(room => condition_of(room) is :slipping | :neglected)
+
+  <figure class="panel">
+    <div class="house">
+      <div class="chimney"></div>
+      <div class="roof"></div>
+      <div class="walls"></div>
+      for room in Room.all {
+        condition = condition_of(room)
+        <button
+          class="plain room at-{room.name} is-{condition.name}"
+          aria-label="{room.label}: {condition.label}"
+          aria-pressed={@chosen == room}
+          on.click={@chosen = if @chosen == room { none } else { room }}
+        >
+          <Scene room={room} condition={condition}/>
+          <span class="label">
+            <b>{room.label}</b><span class="condition">{condition.label}</span>
+          </span>
+        </button>
+      }
+    </div>
+    <figcaption>
+      if @slipping.is_empty() {
+        "No room is slipping."
+      } else {
+        "Time to see to {locale.list(@slipping.map(room => "{room.in_a_sentence}"))}."
+      }
+    </figcaption>
+  </figure>
+}
