@@ -1,4 +1,6 @@
 // Puts the rules' numbers into words.
+import locale
+import time
 import ./rules/calendar { Day }
 import ./rules/jobs { Job }
 import ./rules/points { Hundredths, one_point }
@@ -21,6 +23,19 @@ pub fn balance(hundredths: Hundredths) -> Text {
   size = (hundredths.abs() + one_point / 2) / one_point
   if size == 0 { return "Level" }
   if hundredths > 0 { "{size} ahead" } else { "{size} behind" }
+}
+
+pub fn date(number: Day) -> Text {
+  locale.date(time.Date.from_day_number(number), :month_and_day)
+}
+
+pub fn day(number: Day, today: Day) -> Text {
+  if number == today { return "Today" }
+  if number == today - 1 { return "Yesterday" }
+
+  named = time.Date.from_day_number(number)
+  if named.year != time.Date.from_day_number(today).year { return locale.date(named) }
+  "{locale.date(named, :short_weekday)}, {date(number)}"
 }
 
 pub fn when_due(job: Job, today: Day) -> Text { due_in(job.due - today) }

@@ -52,9 +52,11 @@ pub fn Household.record(edit self, id: ChoreId, doers: [PersonId], day: Day) -> 
     result.chore == id and result.doers == doers and result.day == day
   }
 
-  claim if succeeds {
-    result.effort == @chore(id).effort and result.leads_to == @chore(id).leads_to
-  }
+  claim if succeeds { result.effort == @chore(id).effort }
+
+  // Only a chore that was really done leads to anything.
+  claim if succeeds and not doers.is_empty() { result.leads_to == @chore(id).leads_to }
+  claim if succeeds and doers.is_empty() { result.leads_to.is_empty() }
 
   chore = @chores[position(Int(id), @chores.size)]
   if not doers.all(doer => 0 <= Int(doer) < @people.size) { fail Refusal.out_of_date }
@@ -65,7 +67,7 @@ pub fn Household.record(edit self, id: ChoreId, doers: [PersonId], day: Day) -> 
     day,
     doers,
     effort: chore.effort,
-    leads_to: chore.leads_to,
+    leads_to: if doers.is_empty() { Set() } else { chore.leads_to },
   }
 
   @next_entry += 1

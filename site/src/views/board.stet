@@ -1,9 +1,11 @@
 // The list of jobs, where people tap their names.
 import ../finishing
 import ../rules/chores { Room }
+import ../rules/jobs { Job }
 import ../rules/offers { Offer }
 import ../rules/people { Person }
 import ../state
+import ./done_dialog { DoneDialog }
 import ./job_card { JobCard }
 
 // After a tap the list holds still for a moment. Otherwise the next job would slide under the
@@ -11,6 +13,8 @@ import ./job_card { JobCard }
 data Held { offers: List<Offer>, thanked: Map<Int, Person> = Map() }
 
 var held: Held? = none
+var in_dialog: Job? = none
+
 live shown = @held?.offers else state.suggestions
 
 action tap(position: Int, offer: Offer, person: Person) {
@@ -42,6 +46,7 @@ pub view Board(edit room: Room?) {
       <header><h2>"Coming up"</h2></header>
       <Cards room={@room} are_ready={false} if_empty="Nothing else is on its way."/>
     </section>
+    if @in_dialog is some(job) { <DoneDialog job={job} on.close={@in_dialog = none}/> }
   </div>
 }
 
@@ -52,7 +57,12 @@ view Cards(room: Room?, are_ready: Bool, if_empty: Str) {
 
   <ul tabindex="-1">
     for i, offer in @shown if belongs(offer) key i {
-      <JobCard offer={offer} thanked={@held?.thanked.get(i)} on.tap={tap(i, offer, value)}/>
+      <JobCard
+        offer={offer}
+        thanked={@held?.thanked.get(i)}
+        on.tap={tap(i, offer, value)}
+        on.more={@in_dialog = offer.job}
+      />
     }
   </ul>
   if not @shown.any(offer => belongs(offer)) { <p class="nothing">{if_empty}</p> }

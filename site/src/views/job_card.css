@@ -21,6 +21,8 @@ circle.filled { stroke: currentColor; }
 .name:active { scale: 0.95; }
 .name.offered { background: var(--tint); color: white; }
 .name.away { border: 1px dashed var(--input); background: none; color: var(--muted-foreground); font-weight: 400; }
+.more { display: grid; place-content: center; justify-items: center; gap: 0; width: 3rem; height: 3rem; padding: 0; color: var(--muted-foreground); line-height: 1.15; }
+.more small { font-size: 0.72rem; }
 
 .thanks { position: absolute; inset: 0; display: flex; align-items: center; justify-content: center; gap: 0.5rem; border-radius: var(--radius); background: var(--tint); color: white; font-weight: 700; }
 

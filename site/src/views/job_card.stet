@@ -7,7 +7,7 @@ import ../words
 import ./marks { RoomIcon, tint }
 
 // `thanked` is whoever has just tapped their name here.
-pub view JobCard(offer: Offer, thanked: Person?, on.tap: Person) {
+pub view JobCard(offer: Offer, thanked: Person?, on.tap: Person, on.more) {
   live chore = offer.job.chore
 
   <li class="job panel is-{offer.job.condition(state.today).name}">
@@ -27,6 +27,10 @@ pub view JobCard(offer: Offer, thanked: Person?, on.tap: Person) {
         for person in state.house.residents() {
           <NameButton offer={offer} person={person} on.click={on.tap(person)}/>
         }
+        <button class="ghost more" aria-label="More ways to log {@chore.name}" on.click={on.more()}>
+          <Icon name={icons.users}/>
+          <small>"more"</small>
+        </button>
       </div>
       if thanked is some(person) {
         <p class="thanks tint-{tint(person.id)}">

@@ -1,7 +1,8 @@
 // The colors and icons by which people and rooms are known on every screen.
+import avatar { Avatar }
 import icons { Icon }
 import ../rules/chores { Room }
-import ../rules/people { PersonId }
+import ../rules/people { Person, PersonId }
 
 // style.css has a class for each, from tint-0 up.
 const tint_count = 6
@@ -19,4 +20,8 @@ pub view RoomIcon(room: Room) {
       :outside => icons.trees
     }}
   />
+}
+
+pub view Face(person: Person) {
+  <Avatar name={person.name} class="face tint-{tint(person.id)}" aria-hidden="true"/>
 }

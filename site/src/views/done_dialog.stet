@@ -1,0 +1,77 @@
+// Logs a chore when one tap won't do: it was shared, done on an earlier day, or not needed.
+import widgets/dialog
+import ../finishing
+import ../rules/calendar { Day }
+import ../rules/jobs { Job }
+import ../rules/people { Person, PersonId }
+import ../state
+import ../words
+import ./marks { Face, tint }
+
+const most_days_ago = 6
+
+// A chore can't have been done before the household began, or a follow-on before its trigger.
+fn possible_days(job: Job) -> List<Day> {
+  began = state.house.people.map(person => person.moved_in).min() else state.today
+  triggered = if job.trigger is none { began } else { job.due - job.chore.interval }
+  days_back = (state.today - max(began, triggered)).clamp(0, most_days_ago)
+  List.filled_by(days_back + 1, ago => state.today - ago)
+}
+
+pub view DoneDialog(job: Job, on.close) {
+  var ticked = Set<PersonId>()
+
+  // None is today, so a form that's left open overnight doesn't log yesterday by itself.
+  var earlier_day: Day? = none
+
+  live doers = state.house.residents().map(person => person.id).filter(id => @ticked.has(id))
+
+  fn tick(person: Person, is_ticked: Bool) {
+    if is_ticked { @ticked.add(person.id) } else { @ticked.swap_remove(person.id) }
+  }
+
+  fn log(who: List<PersonId>) {
+    finishing.finish(job.chore, who, @earlier_day else state.today)
+    on.close()
+  }
+
+  <dialog.Dialog aria-label={job.chore.name} on.close={on.close()}>
+    <form on.submit={if not @doers.is_empty() { log(@doers) }}>
+      <hgroup>
+        <h2>{job.chore.name}</h2>
+        <p>
+          "It's worth {job.chore.effort.with_noun("point", "points")} in all, however many of you did it."
+        </p>
+      </hgroup>
+      <div class="doers" role="group" aria-label="Who did it?">
+        for person in state.house.residents() {
+          <label class="tint-{tint(person.id)}">
+            <Face person={person}/>
+            <span class="called">{person.name}</span>
+            <input
+              type="checkbox"
+              aria-label={person.name}
+              checked={@ticked.has(person.id)}
+              on.change={tick(person, checked)}
+            />
+          </label>
+        }
+      </div>
+      <label>
+        "When"
+        <select value={edit @earlier_day}>
+          for day in possible_days(job) {
+            <option value={if day == state.today { "" } else { "{day}" }}>
+              {words.day(day, state.today)}
+            </option>
+          }
+        </select>
+      </label>
+      <footer>
+        <button type="button" class="ghost aside" on.click={log([])}>"Skip it this time"</button>
+        <button type="button" on.click={on.close()}>"Cancel"</button>
+        <button class="primary" disabled={@doers.is_empty()}>"Log it"</button>
+      </footer>
+    </form>
+  </dialog.Dialog>
+}

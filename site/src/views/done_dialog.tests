@@ -1,0 +1,61 @@
+import test_tabs { css, wait }
+import ../kitchen { monday, open_small_house, open_with, to_do }
+import ../rules/fixtures { ada, small_house, wash }
+
+with test_tabs
+
+test "three people's points add up to exactly the chore's" {
+  tab = open_small_house()
+  tab.click("More ways to log Toilet")
+  for name in ["Dev", "Ada", "Ben", "Cleo", "Ben"] { tab.click(name) }
+  tab.click("Log it")
+  expect tab.is_visible("Toilet: 2.66 points to Ada, 2.67 points to Cleo, and 2.67 points to Dev")
+  expect tab.texts(css(".offered span")) == ["Ben"]
+}
+
+test "a form that's abandoned logs nothing, and starts afresh" {
+  tab = open_small_house()
+  tab.click("More ways to log Toilet")
+  tab.click("Ada")
+  tab.press("escape")
+  expect to_do(tab) == ["Toilet", "Dishes"]
+  tab.click("More ways to log Dishes")
+  expect not tab.is_checked("Ada") and tab.is_disabled("Log it")
+}
+
+test "a chore that's logged late falls due from the day that it was done" {
+  tab = open_small_house()
+  tab.click("More ways to log Toilet")
+  tab.click("Ada")
+  tab.type("When", "Yesterday")
+  tab.click("Log it")
+  expect tab.texts(css(".later strong")) == ["Due tomorrow", "Due in 3 days"]
+}
+
+test "a form that's left open overnight logs the new day" {
+  tab = open_small_house()
+  tab.click("More ways to log Toilet")
+  tab.click("Ada")
+  wait(24h)
+  tab.click("Log it")
+  expect tab.texts(css(".later strong")) == ["Due in 4 days"]
+}
+
+test "folding can't be dated before its wash" {
+  var house = small_house(monday)
+  _ = house.record(wash, [ada], monday - 2)
+  tab = open_with(house)
+  tab.click("More ways to log Fold")
+  expect tab.texts(css("option")) == ["Today", "Yesterday", "Sat, Feb 27"]
+}
+
+test "a skipped wash earns nothing, and leaves nothing to fold" {
+  tab = open_small_house()
+  tab.click("More ways to log Wash")
+  tab.click("Ada")
+  tab.click("Skip it this time")
+  expect tab.is_visible("Wash: skipped")
+  expect to_do(tab) == ["Toilet", "Dishes"]
+  expect tab.texts(css(".later strong")) == ["Due in 5 days"]
+  expect tab.texts(css(".offered span")) == ["Ada", "Ben"]
+}
