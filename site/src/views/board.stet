@@ -1,11 +1,11 @@
 // The list of jobs, where people tap their names.
 import ../finishing
-import ../rules/chores { Room }
 import ../rules/jobs { Job }
 import ../rules/offers { Offer }
 import ../rules/people { Person }
 import ../state
 import ./done_dialog { DoneDialog }
+import ./filter { Filter }
 import ./job_card { JobCard }
 
 // After a tap the list holds still for a moment. Otherwise the next job would slide under the
@@ -28,31 +28,29 @@ action tap(position: Int, offer: Offer, person: Person) {
   @held = none
 }
 
-pub view Board(edit room: Room?) {
+pub view Board(edit chosen: Filter) {
   <div class="board">
     <section class="now">
       <header>
-        <h2>
-          if @room is some(room) { "To do: {room.label}" } else { "To do" }
-        </h2>
+        <h2>{@chosen.heading()}</h2>
         <p>"Tap your name when it's done."</p>
-        if @room is not none {
-          <button class="link" on.click={@room = none}>"Show every room"</button>
+        if @chosen != :everything {
+          <button class="link" on.click={@chosen = :everything}>"Show everything"</button>
         }
       </header>
-      <Cards room={@room} are_ready={true} if_empty="Nothing needs doing. Put the kettle on."/>
+      <Cards chosen={@chosen} are_ready={true} if_empty="Nothing needs doing. Put the kettle on."/>
     </section>
     <section class="later">
       <header><h2>"Coming up"</h2></header>
-      <Cards room={@room} are_ready={false} if_empty="Nothing else is on its way."/>
+      <Cards chosen={@chosen} are_ready={false} if_empty="Nothing else is on its way."/>
     </section>
     if @in_dialog is some(job) { <DoneDialog job={job} on.close={@in_dialog = none}/> }
   </div>
 }
 
-view Cards(room: Room?, are_ready: Bool, if_empty: Str) {
+view Cards(chosen: Filter, are_ready: Bool, if_empty: Str) {
   fn belongs(offer: Offer) -> Bool {
-    offer.job.is_ready(state.today) == are_ready and (room is none or room == offer.job.chore.room)
+    offer.job.is_ready(state.today) == are_ready and chosen.shows(offer)
   }
 
   <ul tabindex="-1">

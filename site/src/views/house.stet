@@ -3,11 +3,12 @@ import locale
 import ../rules/chores { Room }
 import ../rules/jobs { Condition, room_condition }
 import ../state
+import ./filter { Filter }
 import ./scenes { Scene }
 
 fn condition_of(room: Room) -> Condition { room_condition(state.jobs, room, state.today) }
 
-pub view House(edit chosen: Room?) {
+pub view House(edit chosen: Filter) {
   live slipping = Room.all.filter(room => condition_of(room) is :slipping | :neglected)
 
   <figure class="panel">
@@ -20,8 +21,8 @@ pub view House(edit chosen: Room?) {
         <button
           class="plain room at-{room.name} is-{condition.name}"
           aria-label="{room.label}: {condition.label}"
-          aria-pressed={@chosen == room}
-          on.click={@chosen = if @chosen == room { none } else { room }}
+          aria-pressed={@chosen == :room(room)}
+          on.click={@chosen = @chosen.toggled(:room(room))}
         >
           <Scene room={room} condition={condition}/>
           <span class="label">

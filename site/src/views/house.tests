@@ -31,6 +31,6 @@ test "tapping a room shows just its jobs, with the same offers" {
   tab.click("Kitchen: Due")
   expect tab.texts(css(".job h3")) == ["Dishes"]
   expect tab.texts(css(".offered span")) == ["Ben"]
-  tab.click(each("Kitchen: Due", "Show every room"))
+  tab.click(each("Kitchen: Due", "Show everything"))
   expect to_do(tab) == ["Toilet", "Dishes"]
 }

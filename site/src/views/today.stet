@@ -1,13 +1,24 @@
 // The screen that the tablet shows all day.
-import ../rules/chores { Room }
 import ./board { Board }
+import ./filter { Filter }
 import ./house { House }
+import ./housemates { Housemates }
 
 pub view Today() {
-  var room: Room? = none
+  var chosen = Filter.everything
+
+  // The tablet is shared, so one person's filter mustn't hide jobs from the next to come by.
+  task forget_filter {
+    run while @chosen != :everything
+    restart on @chosen
+
+    await sleep(2m)
+    @chosen = :everything
+  }
 
   <div class="today">
-    <div class="picture"><House chosen={edit @room}/></div>
-    <Board room={edit @room}/>
+    <Housemates chosen={edit @chosen}/>
+    <div class="picture"><House chosen={edit @chosen}/></div>
+    <Board chosen={edit @chosen}/>
   </div>
 }

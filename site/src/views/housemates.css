@@ -1,0 +1,13 @@
+ul { display: grid; grid-column: 1 / -1; grid-template-columns: repeat(auto-fit, minmax(10rem, 1fr)); gap: 0.75rem; margin: 0; padding: 0; list-style: none; }
+
+.tile { position: relative; --face-size: 2.5rem; }
+.tile.away { border-style: dashed; border-color: var(--input); background: none; }
+.tile:has([aria-pressed="true"]) { border-color: var(--tint); background: var(--tint-pale); }
+
+.who { display: grid; grid-template-columns: auto minmax(0, 1fr); align-items: center; gap: 0.35rem 0.6rem; width: 100%; padding: 0.65rem 0.85rem; border-radius: inherit; text-align: start; }
+.title { display: grid; line-height: 1.25; }
+b { margin-inline-end: 1.75rem; font-size: 1.1rem; }
+b, .next { overflow: hidden; text-overflow: ellipsis; white-space: nowrap; }
+.balance { color: var(--muted-foreground); font-size: 0.875rem; }
+.next { grid-column: 1 / -1; color: var(--tint-text); font-size: 0.925rem; font-weight: 700; }
+.away .next { color: var(--muted-foreground); font-weight: 400; }
