@@ -19,6 +19,11 @@ button { touch-action: manipulation; }
 
 h2 { font-family: var(--font-heading); font-size: 1.25rem; }
 
+section > hgroup { max-width: 48rem; margin-bottom: 0.9rem; }
+
+/* A button that stands apart from the others at the foot of a form. */
+footer .aside { margin-inline-end: auto; }
+
 .panel { border: 1px solid var(--border); border-radius: 16px; background: var(--card); }
 
 /* Each housemate has a color, which is dark enough for white text. */

@@ -1,10 +1,45 @@
+import icons { Icon }
+import locale
+import time
+import widgets/tabs
 import widgets/toasts
+import ./state
+import ./views/shares { Shares }
 import ./views/today { Today }
 
+table Screen | label: Str {
+  today      | "Today"
+  fair_share | "Fair share"
+}
+
 view Page() {
-  <main class="flow">
-    <h1>"Who Did the Chores"</h1>
-    <Today/>
+  var screen = Screen.today
+
+  <div class="page">
+    <header>
+      <span class="logo"><Icon name={icons.house_heart}/></span>
+      <div class="titles">
+        <h1>"Who Did the Chores"</h1>
+        <p>{locale.date(time.Date.from_day_number(state.today), :full)}</p>
+      </div>
+      <tabs.Tabs
+        id="screens"
+        aria-label="Screens"
+        items={Screen.all}
+        selected={@screen}
+        on.select={@screen = value}
+      >
+        view label(tab) { {tab.label} }
+      </tabs.Tabs>
+    </header>
+    <main>
+      <tabs.Panel id="screens" class="screen">
+        match @screen {
+          :today => <Today/>
+          :fair_share => <Shares/>
+        }
+      </tabs.Panel>
+    </main>
     <toasts.ToastList/>
-  </main>
+  </div>
 }
