@@ -6,6 +6,7 @@ import widgets/toasts
 import ./state
 import ./views/shares { Shares }
 import ./views/today { Today }
+import ./views/turns { Turns }
 
 table Screen | label: Str {
   today      | "Today"
@@ -36,7 +37,10 @@ view Page() {
       <tabs.Panel id="screens" class="screen">
         match @screen {
           :today => <Today/>
-          :fair_share => <Shares/>
+          :fair_share => {
+            <Shares/>
+            <Turns/>
+          }
         }
       </tabs.Panel>
     </main>

@@ -5,6 +5,15 @@ import ../rules/people { Person }
 import ../state
 import ../words
 import ./marks { RoomIcon, tint }
+import ./turns { relief_name }
+
+// An offer goes by points alone, so it can give someone the very room that they always get.
+fn swap_hint(offer: Offer) -> Text? {
+  rut = try state.noticed_ruts.first_where(
+    it => it.room == offer.job.chore.room and offer.to == it.person
+  )
+  "{state.house.person(rut.person).name} again? {try relief_name(rut)} could swap."
+}
 
 // `thanked` is whoever has just tapped their name here.
 pub view JobCard(offer: Offer, thanked: Person?, on.tap: Person, on.more) {
@@ -20,6 +29,9 @@ pub view JobCard(offer: Offer, thanked: Person?, on.tap: Person, on.more) {
       </p>
       if offer.job.trigger is some(id) and state.house.chores.get(Int(id)) is some(trigger) {
         <p class="trigger"><Icon name={icons.corner_down_right}/>"after “{trigger.name}”"</p>
+      }
+      if swap_hint(offer) is some(hint) and offer.job.is_ready(state.today) {
+        <p class="swap"><Icon name={icons.repeat}/>{hint}</p>
       }
     </div>
     <div class="answer">

@@ -1,8 +1,10 @@
 // The screen that the tablet shows all day.
+import ../state
 import ./board { Board }
 import ./filter { Filter }
 import ./house { House }
 import ./housemates { Housemates }
+import ./turns { RutNotice }
 
 pub view Today() {
   var chosen = Filter.everything
@@ -18,7 +20,10 @@ pub view Today() {
 
   <div class="today">
     <Housemates chosen={edit @chosen}/>
-    <div class="picture"><House chosen={edit @chosen}/></div>
+    <div class="picture">
+      <House chosen={edit @chosen}/>
+      for rut in state.noticed_ruts { <RutNotice rut={rut}/> }
+    </div>
     <Board chosen={edit @chosen}/>
   </div>
 }

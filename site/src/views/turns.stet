@@ -1,0 +1,66 @@
+// Shows who has taken each room lately, and speaks up if it's always the same person.
+import icons { Icon }
+import locale
+import ../rules/chores { Room }
+import ../rules/offers { relief_for }
+import ../rules/ruts { Rut, Turn, recent_turns, turns_watched }
+import ../state
+import ../words
+import ./marks { Face, RoomIcon, tint }
+
+// This is none if nobody else is home.
+pub fn relief_name(rut: Rut) -> Text? {
+  state.house.person(try relief_for(rut, state.people_home)).name
+}
+
+pub view RutNotice(rut: Rut) {
+  <aside class="rut tint-{tint(rut.person)}">
+    <Icon name={icons.repeat}/>
+    <p>
+      <b>"{state.house.person(rut.person).name} keeps getting {rut.room.in_a_sentence}:"</b>
+      " {rut.taken} of the last {rut.out_of} turns."
+      if relief_name(rut) is some(name) { " {name} could take the next." }
+    </p>
+  </aside>
+}
+
+pub view Turns() {
+  <section>
+    <hgroup>
+      <h2>"Who gets which room"</h2>
+      <p>
+        "These are the last {turns_watched} days on which each room was worked on, with the latest last. Days when someone was home alone are left out."
+      </p>
+    </hgroup>
+    <ul class="rooms">
+      for room in Room.all { <RoomTurns room={room}/> }
+    </ul>
+  </section>
+}
+
+view RoomTurns(room: Room) {
+  live turns = recent_turns(state.house, room, state.today)
+
+  <li class="panel turns-{room.name}">
+    <h3><RoomIcon room={room}/>{room.label}</h3>
+    if @turns.is_empty() {
+      <p class="muted">"Nobody has had a turn yet."</p>
+    } else {
+      <ol>
+        for turn in @turns { <Takers turn={turn}/> }
+      </ol>
+    }
+    for rut in state.noticed_ruts if rut.room == room { <RutNotice rut={rut}/> }
+  </li>
+}
+
+view Takers(turn: Turn) {
+  live takers = state.house.people.filter(person => turn.takers.has(person.id))
+
+  <li class="turn">
+    <span class="faces" role="img" aria-label={locale.list(@takers.map(person => "{person.name}"))}>
+      for person in @takers { <Face person={person}/> }
+    </span>
+    <small>{words.date(turn.day)}</small>
+  </li>
+}

@@ -1,0 +1,48 @@
+import test_tabs { css }
+import ../kitchen { monday, open_with, tap_name }
+import ../rules/fixtures { ada, ben, cleo, dev, dishes, small_house, toilet }
+import ../rules/household { Household }
+
+with test_tabs
+
+fn with_cleo_in_a_rut() -> Household {
+  var house = small_house(monday)
+  for days_ago in [43, 40, 42, 41] { _ = house.record(toilet, [cleo], monday - days_ago) }
+  house
+}
+
+test "a rut is pointed out until others have taken two turns" {
+  var house = with_cleo_in_a_rut()
+  _ = house.record(dishes, [ada], monday - 1)
+  tab = open_with(house)
+  expect tab.texts(css(".rut"))
+    == ["Cleo keeps getting the bathroom: 4 of the last 4 turns. Ben could take the next."]
+  expect tab.count(css(".swap")) == 0
+
+  tab.click("More ways to log Toilet")
+  tab.click("Dev")
+  tab.type("When", "Yesterday")
+  tab.click("Log it")
+  tap_name(tab, "Ben did Toilet")
+  expect tab.count(css(".rut")) == 0
+}
+
+test "if the points give someone their rut's room again, the job suggests a swap" {
+  var house = with_cleo_in_a_rut()
+  for person in [ada, ada, ben, ben, dev] { _ = house.record(dishes, [person], monday - 1) }
+  tab = open_with(house)
+  expect tab.texts(css(".offered span")) == ["Cleo", "Dev"]
+  expect tab.texts(css(".swap")) == ["Cleo again? Dev could swap."]
+}
+
+test "each room lists its turns in order" {
+  var house = with_cleo_in_a_rut()
+  _ = house.record(toilet, [ada, ben], monday)
+  tab = open_with(house)
+  tab.click("Fair share")
+  expect tab.texts(css(".turns-bathroom .face")) == ["C", "C", "C", "C", "A", "B"]
+  expect tab.texts(css(".turns-bathroom small"))
+    == ["Jan 17", "Jan 18", "Jan 19", "Jan 20", "Mar 1"]
+  expect tab.has_text(css(".turns-bathroom .rut"), "4 of the last 5 turns")
+  expect tab.has_text(css(".turns-kitchen"), "Nobody has had a turn yet.")
+}
