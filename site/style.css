@@ -5,6 +5,7 @@
 :root {
   --radius: 12px;
   --font-size: 16px;
+  --spacing: 4.5px;
   --font-heading: "Iowan Old Style", Charter, Georgia, "DejaVu Serif", serif;
   --background: light-dark(#faf5ea, #1b1816);
   --card: light-dark(#fffefb, #27221f);
@@ -17,12 +18,16 @@
 /* Two quick taps mustn't zoom the tablet. */
 button { touch-action: manipulation; }
 
+h1, h2, h3 { margin: 0; }
 h2 { font-family: var(--font-heading); font-size: 1.25rem; }
 
-section > hgroup { max-width: 48rem; margin-bottom: 0.9rem; }
+section > hgroup { max-width: 48rem; margin-block: 0.5rem 0.9rem; }
 
 /* A button that stands apart from the others at the foot of a form. */
 footer .aside { margin-inline-end: auto; }
+
+/* On the right, Undo would appear under the finger that has just tapped a name. */
+.toasts { --toasts-inset: auto auto 1rem 1rem; }
 
 .panel { border: 1px solid var(--border); border-radius: 16px; background: var(--card); }
 

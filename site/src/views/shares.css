@@ -1,5 +1,5 @@
 ul { margin: 0; padding: 0; list-style: none; }
-p { margin: 0; color: var(--muted-foreground); font-size: 0.875rem; }
+.panel p { margin: 0; color: var(--muted-foreground); font-size: 0.875rem; }
 li, .legend { display: grid; gap: 0.6rem 2rem; align-items: center; padding: 0.7rem 1.1rem; }
 li { border-top: 1px solid var(--border); }
 

@@ -29,7 +29,7 @@ pub view Turns() {
     <hgroup>
       <h2>"Who gets which room"</h2>
       <p>
-        "These are the last {turns_watched} days on which each room was worked on, with the latest last. Days when someone was home alone are left out."
+        "These are the last {turns_watched} days on which each room was worked on. Days when someone was home alone are left out."
       </p>
     </hgroup>
     <ul class="rooms">
