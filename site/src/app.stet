@@ -1,9 +1,11 @@
 import icons { Icon }
 import locale
 import time
+import widgets/dialog
 import widgets/tabs
 import widgets/toasts
 import ./state
+import ./views/history { History }
 import ./views/shares { Shares }
 import ./views/today { Today }
 import ./views/turns { Turns }
@@ -11,6 +13,7 @@ import ./views/turns { Turns }
 table Screen | label: Str {
   today      | "Today"
   fair_share | "Fair share"
+  log        | "Log"
 }
 
 view Page() {
@@ -41,9 +44,11 @@ view Page() {
             <Shares/>
             <Turns/>
           }
+          :log => <History/>
         }
       </tabs.Panel>
     </main>
     <toasts.ToastList/>
+    <dialog.ConfirmDialog/>
   </div>
 }

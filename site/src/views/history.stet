@@ -1,0 +1,85 @@
+// The log, as a table to search and to correct.
+import fields
+import icons { Icon }
+import time
+import extra/data_table { DataTable }
+import widgets/dialog
+import ../rules/entries { Entry }
+import ../state
+import ../words
+import ./marks { tint }
+
+data Line { id: Int, chore: Text, room: Text, date: time.Date, who: Text, points: Int }
+Line is fields.Fields
+
+fn line_for(entry: Entry) -> Line {
+  chore = state.house.chore(entry.chore)
+  names = entry.doers.map(id => "{state.house.person(id).name}")
+  Line {
+    id: entry.id,
+    chore: chore.name,
+    room: chore.room.label,
+    date: time.Date.from_day_number(entry.day),
+    who: if entry.is_skipped() { "Skipped" } else { names.join(", ") },
+    points: if entry.is_skipped() { 0 } else { entry.effort },
+  }
+}
+
+fn entry_for(line: Line) -> Entry? { state.house.log.last_where(entry => entry.id == line.id) }
+
+action ask_to_remove(line: Line) {
+  skip if running
+
+  entry = entry_for(line) else return
+  question = "Remove “{line.chore}” from the log?"
+  detail = "Everything will be worked out as if it hadn't been logged."
+  if await dialog.confirm(question, detail: detail, accept: "Remove", is_destructive: true) {
+    state.remove_entry(entry)
+  }
+}
+
+pub view History() {
+  live lines = state.house.log.reversed().map(entry => line_for(entry))
+  live columns = [
+    data_table.column("chore", "Chore"),
+    data_table.column("date", "When"),
+    data_table.column("who", "Who"),
+    data_table.column("room", "Room", filter: true),
+    data_table.column("points", "Points"),
+    data_table.actions_column("Corrections"),
+  ]
+  live table = data_table.table(@lines, line => "{line.id}", @columns, default_sort: "-date")
+
+  <section>
+    <hgroup>
+      <h2>"Who did what"</h2>
+      <p>"If a name was tapped by mistake, remove its line here."</p>
+    </hgroup>
+    <DataTable table={@table} label="Chores done" empty="Nothing has been logged yet.">
+      view cell(line, field) {
+        match field {
+          "date" => "{words.day(line.date.day_number(), state.today)}"
+          "who" => if entry_for(line) is some(entry) { <Doers entry={entry}/> }
+          "actions" => <button
+            class="ghost icon"
+            aria-label="Remove {line.chore}, {line.who}"
+            on.click={ask_to_remove(line)}
+          >
+            <Icon name={icons.trash_2}/>
+          </button>
+          else => "{@table.cell_text(line, field)}"
+        }
+      }
+    </DataTable>
+  </section>
+}
+
+view Doers(entry: Entry) {
+  if entry.is_skipped() { <span class="muted">"Skipped"</span> }
+  for i, part in entry.earned() key i {
+    <span class="doer tint-{tint(part.person)}">
+      {state.house.person(part.person).name}
+      if entry.doers.size > 1 { <small>" {words.amount(part.amount)}"</small> }
+    </span>
+  }
+}
