@@ -29,6 +29,8 @@ footer .aside { margin-inline-end: auto; }
 /* On the right, Undo would appear under the finger that has just tapped a name. */
 .toasts { --toasts-inset: auto auto 1rem 1rem; }
 
+.pair { display: grid; grid-template-columns: repeat(2, minmax(0, 1fr)); gap: 0.75rem; align-items: start; }
+
 .panel { border: 1px solid var(--border); border-radius: 16px; background: var(--card); }
 
 /* Each housemate has a color, which is dark enough for white text. */

@@ -8,7 +8,7 @@ import ./rules/chores { ChoreId }
 import ./rules/entries { Entry }
 import ./rules/example { example_household }
 import ./rules/fairness { Standing }
-import ./rules/household { Household }
+import ./rules/household { Household, PersonChange }
 import ./rules/offers { Offer, candidates, deal }
 import ./rules/people { Person, PersonId }
 import ./rules/ruts { all_ruts }
@@ -58,3 +58,7 @@ pub fn record(chore: ChoreId, doers: [PersonId], day: Day) -> Entry {
 }
 
 pub fn remove_entry(entry: Entry) { @store.change(saved => saved.house.remove_entry(entry)) }
+
+pub fn change_person(id: PersonId, change: PersonChange) {
+  @store.change(saved => saved.house.change_person(id, change))
+}

@@ -25,17 +25,17 @@ pub fn balance(hundredths: Hundredths) -> Text {
   if hundredths > 0 { "{size} ahead" } else { "{size} behind" }
 }
 
-pub fn date(number: Day) -> Text {
-  locale.date(time.Date.from_day_number(number), :month_and_day)
+// The year is only given if it isn't this one.
+pub fn date(number: Day, today: Day) -> Text {
+  named = time.Date.from_day_number(number)
+  is_this_year = named.year == time.Date.from_day_number(today).year
+  locale.date(named, if is_this_year { :month_and_day } else { :medium })
 }
 
 pub fn day(number: Day, today: Day) -> Text {
   if number == today { return "Today" }
   if number == today - 1 { return "Yesterday" }
-
-  named = time.Date.from_day_number(number)
-  if named.year != time.Date.from_day_number(today).year { return locale.date(named) }
-  "{locale.date(named, :short_weekday)}, {date(number)}"
+  "{locale.date(time.Date.from_day_number(number), :short_weekday)}, {date(number, today)}"
 }
 
 pub fn when_due(job: Job, today: Day) -> Text { due_in(job.due - today) }

@@ -11,3 +11,6 @@ b, .next { overflow: hidden; text-overflow: ellipsis; white-space: nowrap; }
 .balance { color: var(--muted-foreground); font-size: 0.875rem; }
 .next { grid-column: 1 / -1; color: var(--tint-text); font-size: 0.925rem; font-weight: 700; }
 .away .next { color: var(--muted-foreground); font-weight: 400; }
+
+.travel { position: absolute; inset: 0.2rem 0.2rem auto auto; width: 2.75rem; height: 2.75rem; color: var(--muted-foreground); }
+.travel :global(svg) { width: 1.35rem; height: 1.35rem; }

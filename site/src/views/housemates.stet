@@ -1,13 +1,15 @@
 // A tile for each housemate, with how they stand and what they should take next.
-import ../rules/people { Person }
+import icons { Icon }
+import ../rules/people { Person, PersonId }
 import ../state
 import ../words
 import ./filter { Filter }
 import ./marks { Face, tint }
+import ./trips_dialog { TripsDialog }
 
 fn next_for(person: Person) -> Text {
   if person.trips.first_where(trip => trip.covers(state.today)) is some(trip) {
-    return "Away through {words.date(trip.last)}"
+    return "Away through {words.date(trip.last, state.today)}"
   }
 
   next = state.suggestions.first_where(
@@ -17,6 +19,8 @@ fn next_for(person: Person) -> Text {
 }
 
 pub view Housemates(edit chosen: Filter) {
+  var traveler: PersonId? = none
+
   <ul aria-label="Housemates">
     for person in state.house.residents() {
       own = Filter.person(person.id, person.name)
@@ -33,7 +37,17 @@ pub view Housemates(edit chosen: Filter) {
           </span>
           <span class="next">{next_for(person)}</span>
         </button>
+        <button
+          class="ghost icon travel"
+          aria-label="Days away for {person.name}"
+          on.click={@traveler = person.id}
+        >
+          <Icon name={icons.luggage}/>
+        </button>
       </li>
     }
   </ul>
+  for person in state.house.residents() if @traveler == person.id {
+    <TripsDialog person={person} on.close={@traveler = none}/>
+  }
 }

@@ -61,6 +61,6 @@ view Takers(turn: Turn) {
     <span class="faces" role="img" aria-label={locale.list(@takers.map(person => "{person.name}"))}>
       for person in @takers { <Face person={person}/> }
     </span>
-    <small>{words.date(turn.day)}</small>
+    <small>{words.date(turn.day, state.today)}</small>
   </li>
 }

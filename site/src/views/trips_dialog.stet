@@ -1,0 +1,81 @@
+// Where someone says when they're away.
+import icons { Icon }
+import time { Date }
+import widgets/dialog
+import widgets/toasts
+import ../rules/household { PersonChange }
+import ../rules/people { Person, Trip }
+import ../state
+import ../words
+
+fn dates(trip: Trip) -> Text {
+  (first, last) = (words.date(trip.first, state.today), words.date(trip.last, state.today))
+  if trip.first == trip.last { first } else { "{first} to {last}" }
+}
+
+pub view TripsDialog(person: Person, on.close) {
+  var first: Date? = Date.from_day_number(state.today)
+  var last: Date? = none
+  var problem: Text? = none
+
+  fn add_trip() {
+    if @first is some(from) and @last is some(to) {
+      if to < from {
+        @problem = "The last day can't come before the first."
+        return
+      }
+
+      trip = Trip { first: from.day_number(), last: to.day_number() }
+      state.change_person(person.id, :add_trip(trip))
+      toasts.show("{person.name} owes nothing for {dates(trip)}.")
+      on.close()
+    } else {
+      @problem = "Choose both the first day and the last."
+    }
+  }
+
+  <dialog.Dialog aria-label="Days away" on.close={on.close()}>
+    <form on.submit={add_trip()}>
+      <hgroup>
+        <h2>"When is {person.name} away?"</h2>
+        <p>"Nothing is owed or offered on these days. You can add a trip that's already over."</p>
+      </hgroup>
+      <Trips person={person} on.change={state.change_person(person.id, value)}/>
+      <div class="pair">
+        <label>"First day away" <input type="date" value={edit @first}/></label>
+        <label>"Last day away" <input type="date" autofocus value={edit @last}/></label>
+      </div>
+      if @problem is some(message) { <p class="alert danger" role="alert">{message}</p> }
+      <footer>
+        <button type="button" on.click={on.close()}>"Close"</button>
+        <button class="primary">"Add trip"</button>
+      </footer>
+    </form>
+  </dialog.Dialog>
+}
+
+// Trips that are too old to change anything are left out.
+view Trips(person: Person, on.change: PersonChange) {
+  live trips = person.trips.filter(trip => trip.last >= person.recent_from(state.today))
+
+  if not @trips.is_empty() {
+    <ul class="list">
+      for trip in @trips key (trip.first, trip.last) {
+        <li>
+          <div class="trip">{dates(trip)}</div>
+          if trip.covers(state.today) {
+            <button type="button" on.click={on.change(:come_home(state.today))}>"I'm back"</button>
+          }
+          <button
+            type="button"
+            class="ghost icon"
+            aria-label="Remove {dates(trip)}"
+            on.click={on.change(:cancel_trip(trip))}
+          >
+            <Icon name={icons.trash_2}/>
+          </button>
+        </li>
+      }
+    </ul>
+  }
+}
