@@ -5,6 +5,7 @@ import widgets/dialog
 import widgets/tabs
 import widgets/toasts
 import ./state
+import ./views/chore_list { ChoreList }
 import ./views/history { History }
 import ./views/shares { Shares }
 import ./views/today { Today }
@@ -14,6 +15,7 @@ table Screen | label: Str {
   today      | "Today"
   fair_share | "Fair share"
   log        | "Log"
+  setup      | "Setup"
 }
 
 view Page() {
@@ -45,6 +47,7 @@ view Page() {
             <Turns/>
           }
           :log => <History/>
+          :setup => <ChoreList/>
         }
       </tabs.Panel>
     </main>

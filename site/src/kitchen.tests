@@ -24,3 +24,7 @@ pub fn tap_name(tab: BrowserTab, label: Str) {
 }
 
 pub fn to_do(tab: BrowserTab) -> List<Text> { tab.texts(css(".now h3")) }
+
+pub fn column(tab: BrowserTab, number: Int) -> List<Text> {
+  tab.texts(css("tbody tr > :nth-child({number})"))
+}

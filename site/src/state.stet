@@ -4,7 +4,7 @@ import locale
 import storage
 import ./rules/agenda { all_jobs }
 import ./rules/calendar { Day }
-import ./rules/chores { ChoreId }
+import ./rules/chores { Chore, ChoreId }
 import ./rules/entries { Entry }
 import ./rules/example { example_household }
 import ./rules/fairness { Standing }
@@ -62,3 +62,9 @@ pub fn remove_entry(entry: Entry) { @store.change(saved => saved.house.remove_en
 pub fn change_person(id: PersonId, change: PersonChange) {
   @store.change(saved => saved.house.change_person(id, change))
 }
+
+pub fn add_chore(chore: Chore) { _ = @store.change(saved => saved.house.add_chore(chore)) }
+
+pub fn change_chore(chore: Chore) { @store.change(saved => saved.house.change_chore(chore)) }
+
+pub fn retire_chore(id: ChoreId) { @store.change(saved => saved.house.retire_chore(id)) }

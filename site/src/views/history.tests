@@ -1,5 +1,5 @@
 import test_tabs { BrowserTab, css, wait }
-import ../kitchen { monday, open_small_house, open_with, to_do }
+import ../kitchen { column, monday, open_small_house, open_with, to_do }
 import ../rules/fixtures { ada, ben, cleo, dev, dishes, fold, small_house, toilet, wash }
 
 with test_tabs
@@ -14,10 +14,6 @@ fn open_log() -> BrowserTab {
   tab = open_with(house)
   tab.click("Log")
   tab
-}
-
-fn column(tab: BrowserTab, number: Int) -> List<Text> {
-  tab.texts(css("tbody tr > :nth-child({number})"))
 }
 
 test "the log has the newest first, and shows how points were divided" {

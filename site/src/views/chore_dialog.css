@@ -1,0 +1,1 @@
+.picker { --gap: 0.35rem; }

@@ -1,0 +1,131 @@
+// Adds a chore, or changes one.
+import locale
+import text_search
+import widgets/combobox { MultiSelect, Option }
+import widgets/dialog
+import ../rules/agenda { triggers_of }
+import ../rules/chores { Chore, ChoreId, Effort, Interval, Room }
+import ../rules/names { read_name }
+import ../state
+
+// `original` is none for a new chore.
+pub view ChoreDialog(original: Chore?, on.close) {
+  var name: Text = original?.name else ""
+  var room = original?.room else Room.kitchen
+  var effort: Effort? = original?.effort else 3
+  var interval: Interval? = original?.interval else 7
+  var leads_to = original?.leads_to else Set<ChoreId>()
+  var problem: Text? = none
+
+  live triggers = if original is some(chore) { triggers_of(state.house, chore.id) } else { [] }
+
+  fn filled_in() -> Chore? {
+    Chore {
+      id: original?.id else ChoreId(0),
+      name: try read_name(@name),
+      room: @room,
+      effort: try @effort,
+      interval: try @interval,
+      first_due: original?.first_due else state.today,
+      leads_to: @leads_to,
+    }
+  }
+
+  fn store(chore: Chore) {
+    if original is none { state.add_chore(chore) } else { state.change_chore(chore) }
+  }
+
+  fn save() {
+    chore = filled_in() else {
+      @problem = "A chore needs a name, its points and its days."
+      return
+    }
+
+    store(chore) catch refusal {
+      @problem = refusal.message
+      return
+    }
+
+    on.close()
+  }
+
+  action ask_to_retire(chore: Chore) {
+    skip if running
+
+    detail = "It won't come up any more. The points that it has earned stay in the log."
+    if await dialog.confirm(
+      "Retire “{chore.name}”?",
+      detail: detail,
+      accept: "Retire",
+      is_destructive: true,
+    ) {
+      state.retire_chore(chore.id)
+      await on.close()
+    }
+  }
+
+  <dialog.Dialog aria-label="Chore" on.close={on.close()}>
+    <form on.submit={save()}>
+      <h2>
+        if original is none { "A new chore" } else { "Change this chore" }
+      </h2>
+      <div class="pair">
+        <label>"Name" <input value={edit @name} autocomplete="off"/></label>
+        <label>
+          "Where"
+          <select value={edit @room}>
+            for choice in Room.all { <option value={choice.name}>{choice.label}</option> }
+          </select>
+        </label>
+        <label>
+          "Effort in points"
+          <input inputmode="numeric" aria-label="Effort in points" value={edit @effort}/>
+          <small>"A point is about five minutes."</small>
+        </label>
+        <label>
+          if @triggers.is_empty() { "Days between" } else { "Days it can wait" }
+          <input inputmode="numeric" value={edit @interval}/>
+          if not @triggers.is_empty() {
+            <small>"It comes up after {locale.list(@triggers.map(it => "“{it.name}”"))}."</small>
+          }
+        </label>
+      </div>
+      <FollowOnPicker of={original?.id} chosen={edit @leads_to}/>
+      if @problem is some(message) { <p class="alert danger" role="alert">{message}</p> }
+      <footer>
+        if original is some(chore) {
+          <button type="button" class="ghost danger aside" on.click={ask_to_retire(chore)}>
+            "Retire it"
+          </button>
+        }
+        <button type="button" on.click={on.close()}>"Cancel"</button>
+        <button class="primary">"Save"</button>
+      </footer>
+    </form>
+  </dialog.Dialog>
+}
+
+fn option_for(chore: Chore) -> Option { Option { value: "{Int(chore.id)}", label: chore.name } }
+
+view FollowOnPicker(of: ChoreId?, edit chosen: Set<ChoreId>) {
+  var typed = ""
+  live others = state.house.active_chores().filter(chore => of != chore.id)
+
+  fn choose(options: [Option]) {
+    @chosen = Set.of(@others.filter(chore => options.has(option_for(chore))).map(chore => chore.id))
+  }
+
+  <div class="stack picker">
+    <label for="leads-to">"Leads to"</label>
+    <MultiSelect
+      id="leads-to"
+      chosen={@others.filter(chore => @chosen.has(chore.id)).map(option_for)}
+      options={@others.filter(chore => text_search.contains(chore.name, @typed)).map(option_for)}
+      on.search={@typed = value}
+      on.change={choose(value)}
+    />
+    <small class="muted">
+      "These come up once each time this chore is done, and not by the calendar."
+    </small>
+  </div>
+}

@@ -1,0 +1,81 @@
+import test_tabs { BrowserTab, css, role }
+import ../kitchen { column, open_small_house, tap_name, to_do }
+
+with test_tabs
+
+fn open_setup() -> BrowserTab {
+  tab = open_small_house()
+  tab.click("Setup")
+  tab
+}
+
+fn lead_to(tab: BrowserTab, chore: Str) {
+  tab.type("Leads to", chore)
+  tab.click(role(:option, chore))
+}
+
+test "the chores are listed by room, with how often each comes up" {
+  tab = open_setup()
+  expect column(tab, 1) == ["Toilet", "Dishes", "Fold", "Wash"]
+  expect column(tab, 3) == ["Every 4 days", "Every day", "Within 2 days of “Wash”", "Every 5 days"]
+  expect column(tab, 4) == ["8", "2", "4", "1"]
+}
+
+test "a new chore is due at once, and then keeps its points, its interval and its follow-on" {
+  tab = open_setup()
+  tab.click("Add a chore")
+  tab.type("Name", " Sheets ")
+  tab.type("Where", "Hall")
+  tab.type("Effort in points", "6")
+  tab.type("Days between", "9")
+  lead_to(tab, "Fold")
+  tab.click("Save")
+  tab.click("Today")
+  expect tab.is_visible("Hall: Due")
+
+  tap_name(tab, "Dev did Sheets")
+  expect tab.is_visible("Sheets: 6 points to Dev") and tab.is_visible("Due in 9 days")
+  expect to_do(tab) == ["Toilet", "Dishes", "Fold"]
+}
+
+test "a chore with a blank name, a taken name or impossible numbers isn't saved" {
+  (field, typed) = each(
+    ("Name", " "),
+    ("Name", "toilet"),
+    ("Effort in points", "0"),
+    ("Days between", ""),
+    ("Days between", "366"),
+  )
+  tab = open_setup()
+  tab.click("Add a chore")
+  tab.type("Name", "Sheets")
+  tab.type(field, typed)
+  tab.click("Save")
+  expect tab.is_visible("A new chore")
+  tab.click("Cancel")
+  expect column(tab, 1).size == 4
+}
+
+test "a circle of follow-ons is refused, with the reason" {
+  tab = open_setup()
+  tab.click("Change Fold")
+  lead_to(tab, "Wash")
+  tab.click("Save")
+  expect tab.has_text(role(:dialog), "That would go round in a circle")
+}
+
+test "changing a chore keeps its follow-on" {
+  tab = open_setup()
+  tab.click("Change Wash")
+  tab.type("Name", "Laundry")
+  tab.click("Save")
+  expect column(tab, 3)[2..] == ["Within 2 days of “Laundry”", "Every 5 days"]
+}
+
+test "a retired chore leaves the list, and its points stay" {
+  tab = open_small_house()
+  tap_name(tab, "Ada did Toilet")
+  for step in ["Setup", "Change Toilet", "Retire it", "Retire", "Today"] { tab.click(step) }
+  expect tab.texts(css(".job h3")) == ["Dishes", "Wash"]
+  expect tab.texts(css(".balance"))[0] == "6 ahead"
+}
