@@ -7,6 +7,7 @@ import widgets/toasts
 import ./state
 import ./views/chore_list { ChoreList }
 import ./views/history { History }
+import ./views/residents { Residents }
 import ./views/shares { Shares }
 import ./views/today { Today }
 import ./views/turns { Turns }
@@ -47,7 +48,10 @@ view Page() {
             <Turns/>
           }
           :log => <History/>
-          :setup => <ChoreList/>
+          :setup => {
+            <Residents/>
+            <ChoreList/>
+          }
         }
       </tabs.Panel>
     </main>

@@ -9,6 +9,7 @@ import ./rules/entries { Entry }
 import ./rules/example { example_household }
 import ./rules/fairness { Standing }
 import ./rules/household { Household, PersonChange }
+import ./rules/names { Name }
 import ./rules/offers { Offer, candidates, deal }
 import ./rules/people { Person, PersonId }
 import ./rules/ruts { all_ruts }
@@ -58,6 +59,11 @@ pub fn record(chore: ChoreId, doers: [PersonId], day: Day) -> Entry {
 }
 
 pub fn remove_entry(entry: Entry) { @store.change(saved => saved.house.remove_entry(entry)) }
+
+pub fn move_in(name: Name) {
+  day = @today
+  _ = @store.change(saved => saved.house.move_in(name, day))
+}
 
 pub fn change_person(id: PersonId, change: PersonChange) {
   @store.change(saved => saved.house.change_person(id, change))

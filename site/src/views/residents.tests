@@ -1,0 +1,43 @@
+import test_tabs { BrowserTab, css, role }
+import ../kitchen { column, monday, open_with }
+import ../rules/fixtures { ada, small_house, toilet }
+
+with test_tabs
+
+fn open_setup() -> BrowserTab {
+  var house = small_house(monday)
+  _ = house.record(toilet, [ada], monday - 1)
+  tab = open_with(house)
+  tab.click("Setup")
+  tab
+}
+
+test "a newcomer owes nothing for earlier days" {
+  tab = open_setup()
+  tab.click("Add a housemate")
+  expect tab.is_disabled("Save")
+  tab.type("Name", "Eve")
+  for step in ["Save", "Today"] { tab.click(step) }
+  expect tab.texts(css(".balance")) == ["6 ahead", "2 behind", "2 behind", "2 behind", "Level"]
+  expect tab.is_visible("Eve did Dishes")
+}
+
+test "a new name keeps the person's history, and can't be someone else's" {
+  tab = open_setup()
+  tab.click("Change Ada")
+  tab.type("Name", "ben")
+  tab.click("Save")
+  expect tab.has_text(role(:dialog), "That name is already in use.")
+  tab.type("Name", "Adaeze")
+  for step in ["Save", "Log"] { tab.click(step) }
+  expect column(tab, 3) == ["Adaeze"]
+}
+
+test "someone who moves out stays in the log, and leaves the others' past shares alone" {
+  tab = open_setup()
+  for step in ["Change Ada", "Move out", "Yes, moved out", "Log"] { tab.click(step) }
+  expect column(tab, 3) == ["Ada"]
+  tab.click("Today")
+  expect tab.texts(css(".balance")) == ["2 behind", "2 behind", "2 behind"]
+  expect not tab.is_visible("Ada did Dishes")
+}
