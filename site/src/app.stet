@@ -5,8 +5,10 @@ import widgets/dialog
 import widgets/tabs
 import widgets/toasts
 import ./state
+import ./views/backup { Backup }
 import ./views/chore_list { ChoreList }
 import ./views/history { History }
+import ./views/notices { Notices }
 import ./views/residents { Residents }
 import ./views/shares { Shares }
 import ./views/today { Today }
@@ -39,6 +41,7 @@ view Page() {
         view label(tab) { {tab.label} }
       </tabs.Tabs>
     </header>
+    <Notices/>
     <main>
       <tabs.Panel id="screens" class="screen">
         match @screen {
@@ -51,6 +54,7 @@ view Page() {
           :setup => {
             <Residents/>
             <ChoreList/>
+            <Backup/>
           }
         }
       </tabs.Panel>

@@ -21,6 +21,8 @@ pub action finish(chore: Chore, doers: List<PersonId>, day: Day) {
   }
 }
 
+pub fn withdraw_undo() { finish.stop() }
+
 fn who_earned(entry: Entry) -> Text {
   if entry.is_skipped() { return "skipped" }
   locale.list(

@@ -22,6 +22,10 @@ pub var today = read_today()
 // The area is the one that outlasts a crash, since a kitchen tablet's battery will run out.
 live store = storage.slot("household", example(@today), area: :unsent, shows_notice: false)
 
+pub live is_example = @store.value.is_example
+pub live is_unreadable = @store.is_unreadable
+pub live has_save_failed = @store.has_failed
+
 pub live house = @store.value.house
 pub live jobs = all_jobs(@house, @today)
 pub live noticed_ruts = all_ruts(@house, @today)
@@ -74,3 +78,5 @@ pub fn add_chore(chore: Chore) { _ = @store.change(saved => saved.house.add_chor
 pub fn change_chore(chore: Chore) { @store.change(saved => saved.house.change_chore(chore)) }
 
 pub fn retire_chore(id: ChoreId) { @store.change(saved => saved.house.retire_chore(id)) }
+
+pub fn replace_everything(saved: Saved) { @store.set(saved) }

@@ -28,6 +28,14 @@ action tap(position: Int, offer: Offer, person: Person) {
   @held = none
 }
 
+fn why_nothing_to_do() -> Text {
+  if state.house.active_chores().is_empty() {
+    return "There are no chores yet. Add some under Setup."
+  }
+
+  "Nothing needs doing. Put the kettle on."
+}
+
 pub view Board(edit chosen: Filter) {
   <div class="board">
     <section class="now">
@@ -38,7 +46,7 @@ pub view Board(edit chosen: Filter) {
           <button class="link" on.click={@chosen = :everything}>"Show everything"</button>
         }
       </header>
-      <Cards chosen={@chosen} are_ready={true} if_empty="Nothing needs doing. Put the kettle on."/>
+      <Cards chosen={@chosen} are_ready={true} if_empty={why_nothing_to_do()}/>
     </section>
     <section class="later">
       <header><h2>"Coming up"</h2></header>

@@ -1,0 +1,25 @@
+// What has to be said above every screen.
+import ../state
+import ./start_dialog { StartDialog }
+
+pub view Notices() {
+  var is_starting = false
+
+  if state.has_save_failed {
+    <p class="alert danger" role="alert">
+      "This browser couldn't save your last change. Its storage may be full."
+    </p>
+  }
+  if state.is_unreadable {
+    <p class="alert danger" role="alert">
+      "The household that was saved here couldn't be read. If you have a backup, restore it under Setup."
+    </p>
+  }
+  if state.is_example {
+    <aside class="example">
+      <p><b>"This is an example household."</b>" Tap a few names to see how it works."</p>
+      <button class="primary" on.click={@is_starting = true}>"Set up your own"</button>
+    </aside>
+  }
+  if @is_starting { <StartDialog on.close={@is_starting = false}/> }
+}

@@ -1,0 +1,46 @@
+import test_tabs { css, open_tab, role }
+import ../kitchen { open_small_house, to_do }
+
+with test_tabs
+
+test "a first visit shows the example, which gives way to a household of your own" {
+  tab = open_tab("/")
+  tab.click("Set up your own")
+  expect tab.is_disabled("Move in")
+  tab.type("Housemate 1", "Mo")
+  tab.type("Housemate 3", "mo ")
+  tab.click("Move in")
+  expect tab.has_text(role(:dialog), "Give each of you a different name.")
+
+  tab.type("Housemate 3", "Noor")
+  tab.click("Move in")
+  expect tab.count(role(:dialog)) == 0
+  tab.reload()
+  expect tab.texts(css(".tile b")) == ["Mo", "Noor"]
+  expect to_do(tab).has("Wash up") and tab.is_visible("No room is slipping.")
+  expect not tab.is_visible("Set up your own")
+}
+
+test "a household can start with no chores" {
+  tab = open_tab("/")
+  tab.click("Set up your own")
+  tab.type("Housemate 1", "Mo")
+  for step in ["Start with the usual chores", "Move in"] { tab.click(step) }
+  expect tab.is_visible("There are no chores yet. Add some under Setup.")
+}
+
+test "a save that fails is reported" {
+  tab = open_small_house()
+  tab.set_storage_full(true)
+  tab.click("Ada did Toilet")
+  expect tab.has_text(css(".alert"), "couldn't save your last change")
+}
+
+test "a save that can't be read is reported, and isn't thrown away" {
+  tab = open_tab("/")
+  tab.store(:unsent, "household", "damaged")
+  tab.reload()
+  expect tab.has_text(css(".alert"), "couldn't be read")
+  tab.click("Ada did Wash up")
+  expect tab.stored(:unsent, "household.unread") == "damaged"
+}
