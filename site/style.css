@@ -9,6 +9,8 @@
   --font-heading: "Iowan Old Style", Charter, Georgia, "DejaVu Serif", serif;
   --background: light-dark(#faf5ea, #1b1816);
   --card: light-dark(#fffefb, #27221f);
+  --secondary: light-dark(#eee5d3, #38312c);
+  --border: light-dark(#e6ddcb, #3b342f);
   --sky: linear-gradient(light-dark(#cfe6f3, #1d2740), light-dark(#f1f6ee, #3a3f58));
   --hatching: repeating-linear-gradient(135deg, var(--border) 0 2px, transparent 2px 6px);
 }
@@ -33,6 +35,7 @@ footer .aside { margin-inline-end: auto; }
 .pair { display: grid; grid-template-columns: repeat(2, minmax(0, 1fr)); gap: 0.75rem; align-items: start; }
 
 .panel { border: 1px solid var(--border); border-radius: 16px; background: var(--card); }
+.panel.padded { padding: 0.75rem 1.1rem; --background: var(--card); }
 
 /* Each housemate has a color, which is dark enough for white text. */
 .tint-0 { --tint: #2f66b8; }

@@ -1,5 +1,5 @@
-.board { display: grid; gap: 1.5rem; align-content: start; }
-header { align-items: baseline; justify-content: start; }
+.board { display: grid; grid-template-columns: minmax(0, 1fr); gap: 1.5rem; align-content: start; }
+header { align-items: baseline; }
 header p { margin: 0; color: var(--muted-foreground); }
 ul { display: grid; gap: 0.5rem; margin: 0; padding: 0; list-style: none; outline: none; }
 .nothing { padding: 1.5rem; border: 2px dashed var(--border); border-radius: var(--radius); color: var(--muted-foreground); text-align: center; }

@@ -50,22 +50,24 @@ pub view ChoreList() {
       <h2>"Chores"</h2>
       <button on.click={@editing = :new_chore}><Icon name={icons.plus}/>"Add a chore"</button>
     </header>
-    <data_table.Table table={@table} label="Chores" empty="There are no chores yet.">
-      view cell(line, field) {
-        if field == "actions" {
-          <button
-            class="ghost icon"
-            aria-label="Change {line.name}"
-            on.click={@editing = :chore(state.house.chore(ChoreId(line.id)))}
-          >
-            <Icon name={icons.pencil}/>
-          </button>
-        } else {
-          "{@table.cell_text(line, field)}"
+    <div class="panel padded">
+      <data_table.Table table={@table} label="Chores" empty="There are no chores yet.">
+        view cell(line, field) {
+          if field == "actions" {
+            <button
+              class="ghost icon"
+              aria-label="Change {line.name}"
+              on.click={@editing = :chore(state.house.chore(ChoreId(line.id)))}
+            >
+              <Icon name={icons.pencil}/>
+            </button>
+          } else {
+            "{@table.cell_text(line, field)}"
+          }
         }
-      }
-    </data_table.Table>
-    if @table.page_count > 1 { <data_table.Footer table={@table}/> }
+      </data_table.Table>
+      if @table.page_count > 1 { <data_table.Footer table={@table}/> }
+    </div>
     match @editing {
       :nothing => {}
       :new_chore => <ChoreDialog key="new" original={none} on.close={@editing = :nothing}/>

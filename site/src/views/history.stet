@@ -55,22 +55,24 @@ pub view History() {
       <h2>"Who did what"</h2>
       <p>"If a name was tapped by mistake, remove its line here."</p>
     </hgroup>
-    <DataTable table={@table} label="Chores done" empty="Nothing has been logged yet.">
-      view cell(line, field) {
-        match field {
-          "date" => "{words.day(line.date.day_number(), state.today)}"
-          "who" => if entry_for(line) is some(entry) { <Doers entry={entry}/> }
-          "actions" => <button
-            class="ghost icon"
-            aria-label="Remove {line.chore}, {line.who}"
-            on.click={ask_to_remove(line)}
-          >
-            <Icon name={icons.trash_2}/>
-          </button>
-          else => "{@table.cell_text(line, field)}"
+    <div class="panel padded">
+      <DataTable table={@table} label="Chores done" empty="Nothing has been logged yet.">
+        view cell(line, field) {
+          match field {
+            "date" => "{words.day(line.date.day_number(), state.today)}"
+            "who" => if entry_for(line) is some(entry) { <Doers entry={entry}/> }
+            "actions" => <button
+              class="ghost icon"
+              aria-label="Remove {line.chore}, {line.who}"
+              on.click={ask_to_remove(line)}
+            >
+              <Icon name={icons.trash_2}/>
+            </button>
+            else => "{@table.cell_text(line, field)}"
+          }
         }
-      }
-    </DataTable>
+      </DataTable>
+    </div>
   </section>
 }
 

@@ -1,10 +1,10 @@
-ul { display: grid; grid-column: 1 / -1; grid-template-columns: repeat(auto-fit, minmax(10rem, 1fr)); gap: 0.75rem; margin: 0; padding: 0; list-style: none; }
+ul { display: grid; grid-template-columns: repeat(auto-fit, minmax(var(--tile-width, 10rem), 1fr)); gap: 0.75rem; margin: 0; padding: 0; list-style: none; }
 
 .tile { position: relative; --face-size: 2.5rem; }
 .tile.away { border-style: dashed; border-color: var(--input); background: none; }
 .tile:has([aria-pressed="true"]) { border-color: var(--tint); background: var(--tint-pale); }
 
-.who { display: grid; grid-template-columns: auto minmax(0, 1fr); align-items: center; gap: 0.35rem 0.6rem; width: 100%; padding: 0.65rem 0.85rem; border-radius: inherit; text-align: start; }
+.who { display: grid; grid-template-columns: auto minmax(0, 1fr); align-items: center; gap: 0.35rem 0.6rem; width: 100%; height: 100%; align-content: center; padding: 0.65rem 0.85rem; border-radius: inherit; text-align: start; }
 .title { display: grid; line-height: 1.25; }
 b { margin-inline-end: 1.75rem; font-size: 1.1rem; }
 b, .next { overflow: hidden; text-overflow: ellipsis; white-space: nowrap; }
@@ -12,5 +12,5 @@ b, .next { overflow: hidden; text-overflow: ellipsis; white-space: nowrap; }
 .next { grid-column: 1 / -1; color: var(--tint-text); font-size: 0.925rem; font-weight: 700; }
 .away .next { color: var(--muted-foreground); font-weight: 400; }
 
-.travel { position: absolute; inset: 0.2rem 0.2rem auto auto; width: 2.75rem; height: 2.75rem; color: var(--muted-foreground); }
-.travel :global(svg) { width: 1.35rem; height: 1.35rem; }
+.travel { position: absolute; inset: 0.2rem 0.2rem auto auto; display: grid; place-content: center; justify-items: center; gap: 0; width: 3rem; height: 3rem; line-height: 1.15; color: var(--muted-foreground); }
+.travel small { font-size: 0.72rem; }

@@ -39,10 +39,11 @@ pub view Housemates(edit chosen: Filter) {
         </button>
         <button
           class="ghost icon travel"
-          aria-label="Days away for {person.name}"
+          aria-label="Trips for {person.name}"
           on.click={@traveler = person.id}
         >
           <Icon name={icons.luggage}/>
+          <small>"trips"</small>
         </button>
       </li>
     }

@@ -1,5 +1,5 @@
 .job { display: flex; flex-wrap: wrap; align-items: center; gap: 0.5rem 0.75rem; padding: 0.6rem 0.75rem; }
-.about { flex: 1 1 10rem; min-width: 0; }
+.about { flex: 1000 1 9.5rem; min-width: 0; }
 h3 { font: 700 1.05rem/1.25 var(--font-sans); overflow-wrap: anywhere; }
 .about p { margin: 0; color: var(--muted-foreground); font-size: 0.875rem; }
 strong { color: var(--condition-text); }
@@ -12,10 +12,10 @@ strong { color: var(--condition-text); }
 circle { fill: none; stroke: var(--border); stroke-width: 4; }
 circle.filled { stroke: currentColor; }
 
-.answer { position: relative; }
+.answer { position: relative; flex: 1 1 auto; }
 .names { display: flex; flex-wrap: wrap; gap: 0.35rem; }
 .names.covered { visibility: hidden; }
-.name { display: grid; place-content: center; gap: 0; min-width: 4.4rem; height: 3rem; padding: 0 0.5rem; border: 0; background: var(--tint-pale); box-shadow: none; color: var(--tint-text); font-weight: 700; line-height: 1.15; }
+.name { display: grid; flex: 1 1 auto; place-content: center; gap: 0; min-width: 3.9rem; height: 3rem; padding: 0 0.4rem; border: 0; background: var(--tint-pale); box-shadow: none; color: var(--tint-text); font-weight: 700; line-height: 1.15; }
 .name span { max-width: 6rem; overflow: hidden; text-overflow: ellipsis; }
 .name small { color: inherit; font-size: 0.72rem; font-weight: 400; }
 .name:active { scale: 0.95; }
@@ -32,9 +32,4 @@ circle.filled { stroke: currentColor; }
 
 @keyframes stamp {
   from { opacity: 0; scale: 1.08; }
-}
-
-@media (width < 40rem) {
-  .answer { flex: 1 1 100%; }
-  .name { flex: 1; min-width: 3.6rem; padding: 0 0.25rem; }
 }

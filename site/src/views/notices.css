@@ -1,2 +1,2 @@
-.example { display: flex; flex-wrap: wrap; align-items: center; justify-content: space-between; gap: 0.5rem 1rem; padding: 0.45rem 0.5rem 0.45rem 1rem; border-radius: 16px; background: #f4c95d40; }
+.example { display: flex; flex-wrap: wrap; align-items: center; justify-content: space-between; gap: 0.5rem 1rem; padding: 0.45rem 0.5rem 0.45rem 1rem; border-radius: 16px; background: #f4c95d30; }
 p { margin: 0; }

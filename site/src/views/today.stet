@@ -19,11 +19,11 @@ pub view Today() {
   }
 
   <div class="today">
-    <Housemates chosen={edit @chosen}/>
+    <div class="people"><Housemates chosen={edit @chosen}/></div>
     <div class="picture">
       <House chosen={edit @chosen}/>
       for rut in state.noticed_ruts { <RutNotice rut={rut}/> }
     </div>
-    <Board chosen={edit @chosen}/>
+    <div class="jobs"><Board chosen={edit @chosen}/></div>
   </div>
 }

@@ -4,7 +4,7 @@ import ../kitchen { open_small_house, tap_name }
 with test_tabs
 
 fn add_trip(tab: BrowserTab, name: Str, first: Str, last: Str) {
-  tab.click("Days away for {name}")
+  tab.click("Trips for {name}")
   tab.type("First day away", first)
   tab.type("Last day away", last)
   tab.click("Add trip")
@@ -17,7 +17,7 @@ test "a trip that's added afterward clears the debt for its days, until it's rem
   expect tab.texts(css(".balance")) == ["5 ahead", "Level", "3 behind", "3 behind"]
   expect tab.texts(css(".next"))[1..3] == ["Away through Mar 4", "Next: Dishes"]
 
-  tab.click("Days away for Ben")
+  tab.click("Trips for Ben")
   tab.click("Remove Feb 27 to Mar 4")
   tab.click("Close")
   expect tab.texts(css(".balance")) == ["6 ahead", "2 behind", "2 behind", "2 behind"]
@@ -27,7 +27,7 @@ test "coming back early keeps the days that were spent away" {
   tab = open_small_house()
   add_trip(tab, "Ada", "2027-02-27", "2028-03-04")
   expect tab.texts(css(".next"))[0] == "Away through Mar 4, 2028"
-  tab.click("Days away for Ada")
+  tab.click("Trips for Ada")
   tab.click("I'm back")
   expect tab.texts(css(".trip")) == ["Feb 27 to Feb 28"]
   tab.click("Close")
@@ -36,7 +36,7 @@ test "coming back early keeps the days that were spent away" {
 
 test "a trip needs both of its days, in order" {
   tab = open_small_house()
-  tab.click("Days away for Ada")
+  tab.click("Trips for Ada")
   tab.click("Add trip")
   expect tab.has_text(role(:dialog), "Choose both the first day and the last.")
   tab.type("Last day away", "2027-02-28")

@@ -1,7 +1,7 @@
 ul, ol { display: grid; margin: 0; padding: 0; list-style: none; }
 li p, .rut p { margin: 0; }
 
-.rut { display: flex; align-items: center; gap: 0.75rem; padding: 0.7rem 1rem; border-radius: var(--radius); background: var(--tint-pale); color: var(--tint-text); font-size: 0.925rem; }
+.rut { display: flex; align-items: center; gap: 0.75rem; padding: 0.7rem 1rem; border-radius: var(--radius); background: var(--tint-pale); color: var(--tint-text); font-size: 0.925rem; overflow-wrap: anywhere; }
 .rut :global(svg) { flex: none; width: 1.4rem; height: 1.4rem; }
 
 .rooms { grid-template-columns: repeat(auto-fill, minmax(min(21rem, 100%), 1fr)); gap: 0.75rem; }

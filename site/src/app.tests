@@ -1,0 +1,31 @@
+import test_tabs { css, open_blank_tab, open_tab }
+import ./kitchen { monday, open_with }
+import ./rules/example { example_household }
+
+with test_tabs
+
+test "the day is the kitchen's own, and not Greenwich's" {
+  tab = open_blank_tab()
+  tab.set_time_zone("Pacific/Honolulu")
+  tab.visit("/")
+  expect tab.is_visible("Sunday, February 28, 2027")
+}
+
+test "every screen fits a phone and a tablet, even with a long name" {
+  set_time_limit(120s)
+  var house = example_household(monday)
+  house.move_in("Wolfeschlegelsteinhausenbergerdorff", monday)
+  tab = open_with(house)
+  for (width, height) in [(360, 740), (768, 1024), (1024, 768)] {
+    tab.resize(width, height)
+    for screen in Screen.all {
+      tab.click(css("[role=tab]", text: screen.label))
+      expect not tab.overflows_horizontally(css("html"))
+    }
+  }
+}
+
+test "tapping at random breaks nothing" {
+  set_time_limit(120s)
+  open_tab("/").run_random_steps(120)
+}
