@@ -35,7 +35,10 @@ footer .aside { margin-inline-end: auto; }
 .pair { display: grid; grid-template-columns: repeat(2, minmax(0, 1fr)); gap: 0.75rem; align-items: start; }
 
 .panel { border: 1px solid var(--border); border-radius: 16px; background: var(--card); }
-.panel.padded { padding: 0.75rem 1.1rem; --background: var(--card); }
+.panel.padded { padding: 0.75rem 1.1rem; }
+.panel tr { --row-background: var(--card); }
+.panel thead th { background: var(--card); }
+.alert { margin: 0; }
 
 /* Each housemate has a color, which is dark enough for white text. */
 .tint-0 { --tint: #2f66b8; }
