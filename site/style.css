@@ -17,8 +17,9 @@
 
 :root:has(:modal) { overflow: hidden; }
 
-/* Two quick taps mustn't zoom the tablet. */
+/* Two quick taps mustn't zoom the tablet, or press two different buttons. */
 button { touch-action: manipulation; }
+:root:has(.ignores-taps) button { pointer-events: none; }
 
 h1, h2, h3 { margin: 0; }
 h2 { font-family: var(--font-heading); font-size: 1.25rem; }

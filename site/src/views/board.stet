@@ -13,6 +13,10 @@ import ./job_card { JobCard }
 data Held { offers: List<Offer>, thanked: Map<Int, Person> = Map() }
 
 var held: Held? = none
+
+// The second half of a double tap could still land on Undo, which may appear under the finger.
+var ignores_taps = false
+
 var in_dialog: Job? = none
 
 live shown = @held?.offers else state.suggestions
@@ -24,7 +28,10 @@ action tap(position: Int, offer: Offer, person: Person) {
   still.thanked[position] = person
   @held = still
   finishing.finish(offer.job.chore, [person.id], state.today)
-  await sleep(1.2s)
+  @ignores_taps = true
+  await sleep(350ms)
+  @ignores_taps = false
+  await sleep(850ms)
   @held = none
 }
 
@@ -37,7 +44,7 @@ fn why_nothing_to_do() -> Text {
 }
 
 pub view Board(edit chosen: Filter) {
-  <div class="board">
+  <div class="board" class.ignores-taps={@ignores_taps}>
     <section class="now">
       <header>
         <h2>{@chosen.heading()}</h2>

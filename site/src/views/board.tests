@@ -37,6 +37,7 @@ test "the list holds still after a tap, and the other jobs can still be tapped" 
   tab.click("Ada did Toilet")
   expect to_do(tab) == ["Toilet", "Dishes"]
   expect not tab.is_visible("Ada did Toilet")
+  wait(500ms)
   tab.click("Ben did Dishes")
   expect tab.texts(css(".thanks")) == ["Thanks, Ada!", "Thanks, Ben!"]
   wait(2s)
@@ -48,6 +49,18 @@ test "a double tap logs one wash" {
   tab.double_click("Ada did Wash")
   wait(2s)
   expect to_do(tab) == ["Toilet", "Dishes", "Fold"]
+}
+
+test "the second half of a double tap doesn't press Undo" {
+  tab = open_small_house()
+  tab.click("Ada did Toilet")
+  undo = tab.bounding_box("Undo")
+  toast = tab.bounding_box(css(".toast"))
+  tab.point_at(css(".toast"), undo.x - toast.x + 10.0, undo.y - toast.y + 10.0)
+  tab.pointer_down()
+  tab.pointer_up()
+  wait(2s)
+  expect to_do(tab) == ["Dishes"]
 }
 
 test "each wash brings one folding, and undoing a wash takes its folding back" {
@@ -73,6 +86,7 @@ test "two tabs keep one log, and Undo only takes back its own chore" {
   second = open_tab("/")
   first.click("Ada did Toilet")
   second.click("Ben did Dishes")
+  wait(500ms)
   first.click("Undo")
   wait(2s)
   expect to_do(first) == ["Toilet"] and to_do(second) == ["Toilet"]
