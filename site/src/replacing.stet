@@ -2,9 +2,10 @@ import widgets/dialog
 import ./finishing
 import ./state { Saved }
 
-// This can't be undone, so it asks first, unless all that would be lost is the example.
+// This can't be undone, so it asks first, even for the example once that has been changed. People
+// may have renamed its housemates and made it their own.
 pub fn replace_household(next: Saved) -> Bool {
-  if not state.is_example and not await is_sure() { return false }
+  if state.has_saved_anything and not await is_sure() { return false }
 
   // The Undo that's on offer belongs to the old household.
   finishing.withdraw_undo()

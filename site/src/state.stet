@@ -23,6 +23,7 @@ pub var today = read_today()
 live store = storage.slot("household", example(@today), area: :unsent, shows_notice: false)
 
 pub live is_example = @store.value.is_example
+pub live has_saved_anything = @store.found is not none
 pub live is_unreadable = @store.is_unreadable
 pub live has_save_failed = @store.has_failed
 

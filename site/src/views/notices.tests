@@ -1,5 +1,5 @@
 import test_tabs { css, open_tab, role }
-import ../kitchen { open_small_house, to_do }
+import ../kitchen { open_small_house, tap_name, to_do }
 
 with test_tabs
 
@@ -19,6 +19,15 @@ test "a first visit shows the example, which gives way to a household of your ow
   expect tab.texts(css(".tile b")) == ["Mo", "Noor"]
   expect to_do(tab).has("Wash up") and tab.is_visible("No room is slipping.")
   expect not tab.is_visible("Set up your own")
+}
+
+test "an example that has been used isn't erased without asking" {
+  tab = open_tab("/")
+  tap_name(tab, "Ada did Wash up")
+  tab.click("Set up your own")
+  tab.type("Housemate 1", "Mo")
+  tab.click("Move in")
+  expect tab.has_text(css("dialog.confirm"), "Replace this household?")
 }
 
 test "a household can start with no chores" {
