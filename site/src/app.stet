@@ -1,5 +1,6 @@
 import icons { Icon }
 import locale
+import site
 import time
 import widgets/dialog
 import widgets/tabs
@@ -13,6 +14,9 @@ import ./views/residents { Residents }
 import ./views/shares { Shares }
 import ./views/today { Today }
 import ./views/turns { Turns }
+
+// The built site works from any folder of any static host.
+const config = site.Config { base: "./" }
 
 table Screen | label: Str {
   today      | "Today"
