@@ -9,7 +9,7 @@
   --font-heading: "Iowan Old Style", Charter, Georgia, "DejaVu Serif", serif;
   --background: light-dark(#faf5ea, #1b1816);
   --card: light-dark(#fffefb, #27221f);
-  --secondary: light-dark(#eee5d3, #38312c);
+  --secondary: light-dark(#f2eada, #38312c);
   --border: light-dark(#e6ddcb, #3b342f);
   --sky: linear-gradient(light-dark(#cfe6f3, #1d2740), light-dark(#f1f6ee, #3a3f58));
   --hatching: repeating-linear-gradient(135deg, var(--border) 0 2px, transparent 2px 6px);
@@ -19,7 +19,7 @@
 
 /* Two quick taps mustn't zoom the tablet, or press two different buttons. */
 button { touch-action: manipulation; }
-:root:has(.ignores-taps) button { pointer-events: none; }
+.ignores-taps button { pointer-events: none; }
 
 h1, h2, h3 { margin: 0; }
 h2 { font-family: var(--font-heading); font-size: 1.25rem; }

@@ -7,6 +7,7 @@ import widgets/tabs
 import widgets/toasts
 import ./state
 import ./views/backup { Backup }
+import ./views/board
 import ./views/chore_list { ChoreList }
 import ./views/history { History }
 import ./views/notices { Notices }
@@ -28,7 +29,7 @@ table Screen | label: Str {
 view Page() {
   var screen = Screen.today
 
-  <div class="page">
+  <div class="page" class.ignores-taps={board.ignores_taps}>
     <header>
       <span class="logo"><Icon name={icons.house_heart}/></span>
       <div class="titles">

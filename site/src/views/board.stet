@@ -15,7 +15,7 @@ data Held { offers: List<Offer>, thanked: Map<Int, Person> = Map() }
 var held: Held? = none
 
 // The second half of a double tap could still land on Undo, which may appear under the finger.
-var ignores_taps = false
+pub var ignores_taps = false
 
 var in_dialog: Job? = none
 
@@ -44,7 +44,7 @@ fn why_nothing_to_do() -> Text {
 }
 
 pub view Board(edit chosen: Filter) {
-  <div class="board" class.ignores-taps={@ignores_taps}>
+  <div class="board">
     <section class="now">
       <header>
         <h2>{@chosen.heading()}</h2>

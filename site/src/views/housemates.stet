@@ -12,10 +12,13 @@ fn next_for(person: Person) -> Text {
     return "Away through {words.date(trip.last, state.today)}"
   }
 
-  next = state.suggestions.first_where(
-    offer => offer.to == person.id and offer.job.is_ready(state.today)
-  )
-  if next is some(offer) { "Next: {offer.job.chore.name}" } else { "Feet up for now" }
+  for offer in state.suggestions {
+    if offer.to == person.id and offer.job.is_ready(state.today) {
+      return "Next: {offer.job.chore.name}"
+    }
+  }
+
+  "Feet up for now"
 }
 
 pub view Housemates(edit chosen: Filter) {
