@@ -9,7 +9,7 @@
   --font-heading: "Iowan Old Style", Charter, Georgia, "DejaVu Serif", serif;
   --background: light-dark(#faf5ea, #1b1816);
   --card: light-dark(#fffefb, #27221f);
-  --secondary: light-dark(#f2eada, #38312c);
+  --secondary: light-dark(#f2eada, #332c28);
   --border: light-dark(#e6ddcb, #3b342f);
   --sky: linear-gradient(light-dark(#cfe6f3, #1d2740), light-dark(#f1f6ee, #3a3f58));
   --hatching: repeating-linear-gradient(135deg, var(--border) 0 2px, transparent 2px 6px);
