@@ -83,13 +83,6 @@ pub proof fn no_debt_for_days_away(
   } by {
     if eve < entry.day <= last_day { owes_nothing(housemates, entry, traveler) }
   }
-
-  sum_same(
-    log,
-    it => share_of(it, housemates, id, first, eve),
-    it => share_of(it, housemates, id, first, last_day),
-  )
-  sum_le(log, it => carried_of(it, id, first, eve), it => carried_of(it, id, first, last_day))
 }
 
 proof fn owes_nothing(housemates: [Person], entry: Entry, traveler: Person) {

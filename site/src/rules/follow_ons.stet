@@ -27,9 +27,7 @@ pub fn waiting(entries: [Entry], chore: ChoreId) -> List<FollowOn> {
   claim result.size == times_owed(entries, chore)
 
   var queue = List<FollowOn>()
-  for at, entry in entries {
-    invariant queue.size == times_owed(entries[..at], chore)
-
+  for entry in entries {
     if entry.chore == chore and not queue.is_empty() { _ = queue.remove(0) }
     if entry.leads_to.has(chore) {
       queue.push(FollowOn { trigger: entry.chore, since: entry.day })

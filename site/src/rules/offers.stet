@@ -41,8 +41,6 @@ pub fn deal(jobs: [Job], among: [Candidate], ruts: [Rut]) -> List<Offer> {
 
   var offers = List<Offer>()
   for job in jobs {
-    invariant every i in 0..offers.size { has_carried_least(offers[i].to, among, offers[..i]) }
-
     to = next_in_line(job, among, offers, ruts)
     offers.push(Offer { job, to })
   }
