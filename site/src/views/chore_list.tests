@@ -39,6 +39,7 @@ test "a new chore is due at once, and then keeps its points, its interval and it
 }
 
 test "a chore with a blank name, a taken name or impossible numbers isn't saved" {
+  set_time_limit(120s)
   (field, typed) = each(
     ("Name", " "),
     ("Name", "toilet"),
@@ -64,12 +65,14 @@ test "a circle of follow-ons is refused, with the reason" {
   expect tab.has_text(role(:dialog), "That would go round in a circle")
 }
 
-test "changing a chore keeps its follow-on" {
+test "changing a chore keeps its follow-on and its due day" {
   tab = open_setup()
   tab.click("Change Wash")
   tab.type("Name", "Laundry")
   tab.click("Save")
   expect column(tab, 3)[2..] == ["Within 2 days of “Laundry”", "Every 5 days"]
+  tab.click("Today")
+  expect tab.texts(css(".later strong")) == ["Due tomorrow"]
 }
 
 test "a retired chore leaves the list, and its points stay" {

@@ -1,6 +1,7 @@
 import test_tabs { css, wait }
 import ../kitchen { monday, open_small_house, open_with, to_do }
 import ../rules/fixtures { ada, small_house, wash }
+import ../rules/starter { new_household }
 
 with test_tabs
 
@@ -47,6 +48,12 @@ test "folding can't be dated before its wash" {
   tab = open_with(house)
   tab.click("More ways to log Fold")
   expect tab.texts(css("option")) == ["Today", "Yesterday", "Sat, Feb 27"]
+}
+
+test "a chore can't be dated before the household began" {
+  tab = open_with(new_household(["Ada"], true, monday - 1))
+  tab.click("More ways to log Wash up")
+  expect tab.texts(css("option")) == ["Today", "Yesterday"]
 }
 
 test "a skipped wash earns nothing, and leaves nothing to fold" {

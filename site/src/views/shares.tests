@@ -39,6 +39,17 @@ test "the bars are drawn to one scale" {
   expect has_style(tab, ".tint-0 .share", "left: 40%")
 }
 
+test "a share that's more than anyone has carried stays on the scale" {
+  var house = small_house(monday)
+  _ = house.record(toilet, [ada], monday - 1)
+  _ = house.record(dishes, [ben], monday - 1)
+  house.change_person(ada, :move_out(monday))
+  tab = open_with(house)
+  tab.click("Fair share")
+  expect has_style(tab, ".tint-1 .carried", "width: 80%")
+  expect has_style(tab, ".tint-1 .share", "left: 100%")
+}
+
 test "the diary shows each day's points, the days away and the days that no longer count" {
   tab = open_shares()
   expect has_style(tab, `.tint-0 [data-tip="Yesterday: 6 points"] .earned`, "height: 75%")

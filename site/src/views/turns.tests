@@ -35,6 +35,13 @@ test "if the points give someone their rut's room again, the job suggests a swap
   expect tab.texts(css(".swap")) == ["Cleo again? Dev could swap."]
 }
 
+test "when all are level, a room goes to someone who isn't in a rut there" {
+  var house = small_house(monday)
+  for days_ago in 40..44 { _ = house.record(toilet, [ada], monday - days_ago) }
+  tab = open_with(house)
+  expect tab.texts(css(".offered span")) == ["Ben", "Ada"]
+}
+
 test "each room lists its turns in order" {
   var house = with_cleo_in_a_rut()
   _ = house.record(toilet, [ada, ben], monday)
