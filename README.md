@@ -26,18 +26,18 @@ The rules are in site/src/rules, and so are the proofs. That the screens pass th
 
 **Nobody builds up a debt for days spent away.** A chore is owed equally by those who were home that day. A person's balance is what they carried less what they owed, over their last 28 days *at home*.
 - Proved: only those who were home owe any of a chore, and if anyone was, their parts add up to its value. From the eve of a trip to its last day, the traveler's share doesn't change and they lose none of what they'd carried.
-- Only tested: the totals themselves, and adding, joining and ending trips.
+- Only tested: the totals themselves, that a resident who isn't on a trip counts as home, and adding, joining and ending trips.
 
 **A shared chore's points add up to exactly its value.** They're divided in hundredths, so 5 points for three is 1.66, 1.67 and 1.67.
 - Proved: the parts go to those who did it, add up to its value, and differ by at most a hundredth.
 
 **A follow-on chore appears once for each time its trigger was done.** It stays until it's done or skipped, and doesn't also come up by the calendar. A skipped trigger leads to nothing.
 - Proved: logging a chore records its follow-ons. The list has a follow-on once for each of those, less one for each time that it was done or skipped while waiting. A retired chore isn't listed.
-- Only tested: the one that was logged first is settled first, and follow-ons can't go round in a circle.
+- Only tested: finding which chores are follow-ons, that the one logged first is settled first, and that follow-ons can't go round in a circle.
 
 **Chores grow more pressing.** Pressure is the time since a chore was last done or triggered, divided by its interval. A room is slipping once a job in it is late, and neglected once that's by more than a whole interval.
-- Proved: a job's pressure rises with each day that it's left. Jobs that are due or triggered come before the rest, and each group is in order of pressure. A room is slipping or neglected exactly when one of its jobs is late.
-- Only tested: each job's due day, and the line between slipping and neglected.
+- Proved: a job's pressure rises with each day that it's left. Jobs that are ready come before the rest, and each group is in order of pressure. A room is slipping or neglected exactly when one of its jobs is late.
+- Only tested: each job's due day, that a job is ready once it's due or triggered, and the line between slipping and neglected.
 
 **The next chore is offered to whoever has carried the least.** That's the lowest balance, with the offers further up the list counted as carried.
 - Proved: only those who are home are candidates, and each job goes to a candidate with the lowest load, if there's any candidate.
