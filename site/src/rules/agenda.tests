@@ -1,4 +1,5 @@
 import ./fixtures { ada, dishes, fold, small_house, toilet, wash }
+import ./people { PersonId }
 
 fn listed(house: Household, today: Day) -> List<Text> {
   all_jobs(house, today).map(job => "{job.chore.name} {job.due}")
@@ -56,4 +57,27 @@ test "the foldings on the list match a pile of washing" (steps: List<Step>) {
 
     expect all_jobs(house, 10).count(job => job.chore.id == fold) == pile
   }
+}
+
+// There are few chores and days, so that lines often meet.
+type ChoreNumber = Int where 0 <= it <= 3
+type NearDay = Int where 8 <= it <= 12
+type Line { chore: ChoreNumber, day: NearDay, is_skipped: Bool }
+
+// Here Fold has two triggers, Wash and Dishes, and leads on to Toilet.
+fn house_with(lines: [Line]) -> Household {
+  var house = small_house(10)
+  house.change_chore(Chore { ..house.chore(dishes), leads_to: Set.of([fold]) })
+  house.change_chore(Chore { ..house.chore(fold), leads_to: Set.of([toilet]) })
+  for line in lines {
+    doers = if line.is_skipped { List<PersonId>() } else { [ada] }
+    _ = house.record(ChoreId(line.chore), doers, line.day)
+  }
+
+  house
+}
+
+test "lines that are dated after today change no job" (lines: List<Line>, today: NearDay) {
+  so_far = lines.filter(line => line.day <= today)
+  expect all_jobs(house_with(lines), today) == all_jobs(house_with(so_far), today)
 }
