@@ -31,7 +31,7 @@ The rules are in site/src/rules, and so are the proofs. That the screens pass th
 **A shared chore's points add up to exactly its value.** They're divided in hundredths, so 5 points for three is 1.66, 1.67 and 1.67.
 - Proved: the parts go to those who did it, add up to its value, and differ by at most a hundredth.
 
-**A follow-on chore appears once for each time its trigger was done.** It stays until it's done or skipped, and doesn't also come up by the calendar. A skipped trigger leads to nothing.
+**A follow-on chore appears once for each time its trigger was done.** It stays until it's done or skipped, and doesn't also come up by the calendar. A skipped trigger leads to nothing. A line that's dated after today, by a wrong clock, neither brings one up nor settles one until its day comes.
 - Proved: logging a chore records its follow-ons. The list has a follow-on once for each of those, less one for each time that it was done or skipped while waiting. A retired chore isn't listed.
 - Only tested: finding which chores are follow-ons, that the one logged first is settled first, and that follow-ons can't go round in a circle.
 

@@ -15,13 +15,13 @@ pub fn triggers_of(house: Household, id: ChoreId) -> List<Chore> {
 fn jobs_for(house: Household, chore: Chore, today: Day) -> List<Job> {
   claim every job in result { job.chore.id == chore.id }
   claim if not triggers_of(house, chore.id).is_empty() {
-    result.size == times_owed(house.log, chore.id)
+    result.size == times_owed(house.log, chore.id, today)
   } else {
     result.size >= 1
   }
 
   // What's already waiting stays, even if the chore has since stopped being a follow-on.
-  queue = waiting(house.log, chore.id)
+  queue = waiting(house.log, chore.id, today)
   if not queue.is_empty() or not triggers_of(house, chore.id).is_empty() {
     return queue.map(it => Job { chore, due: it.since + chore.interval, trigger: it.trigger })
   }
@@ -34,7 +34,7 @@ fn jobs_for(house: Household, chore: Chore, today: Day) -> List<Job> {
 pub fn all_jobs(house: Household, today: Day) -> List<Job> {
   claim every i in 1..result.size { are_in_order(result[i - 1], result[i], today) }
   claim every chore in house.chores {
-    is_listed_rightly(house, chore, result.count(job => job.chore.id == chore.id))
+    is_listed_rightly(house, chore, today, result.count(job => job.chore.id == chore.id))
   }
 
   var found = List<Job>()
@@ -44,6 +44,7 @@ pub fn all_jobs(house: Household, today: Day) -> List<Job> {
       is_listed_rightly(
         house,
         house.chores[i],
+        today,
         found.count(job => job.chore.id == house.chores[i].id),
       )
     }
@@ -57,12 +58,12 @@ pub fn all_jobs(house: Household, today: Day) -> List<Job> {
 }
 
 // A follow-on appears once for each time that it's owed, and any other chore in use always appears.
-spec fn is_listed_rightly(house: Household, chore: Chore, times: Int) -> Bool {
+spec fn is_listed_rightly(house: Household, chore: Chore, today: Day, times: Int) -> Bool {
   if chore.is_retired { return times == 0 }
   if triggers_of(house, chore.id).is_empty() {
     times >= 1
   } else {
-    times == times_owed(house.log, chore.id)
+    times == times_owed(house.log, chore.id, today)
   }
 }
 

@@ -7,7 +7,7 @@ fn washed(day: Day) -> Entry {
 
 fn folded(day: Day) -> Entry { Entry { id: day, chore: fold, day, doers: [], effort: 1 } }
 
-fn unfolded(entries: [Entry]) -> List<Day> { waiting(entries, fold).map(it => it.since) }
+fn unfolded(entries: [Entry]) -> List<Day> { waiting(entries, fold, 9).map(it => it.since) }
 
 test "each wash leads to one folding, even on the same day" {
   expect unfolded([]).is_empty()
