@@ -1,7 +1,8 @@
 // Follows washes and their foldings across the screens, whatever order they're logged in.
 import test_tabs { BrowserTab, css, wait }
-import ./kitchen { monday, open_with }
-import ./rules/fixtures { ada, cleo, fold, small_house, wash }
+import ./kitchen { monday, open_small_house, open_with, tap_name }
+import ./rules/chores { Chore }
+import ./rules/fixtures { ada, ben, cleo, fold, small_house, wash }
 
 with test_tabs
 
@@ -14,6 +15,94 @@ fn cards(tab: BrowserTab, chore: Str) -> List<Text> {
   }
 
   found
+}
+
+fn log_earlier(tab: BrowserTab, chore: Str, who: Str, day: Str) {
+  for step in ["More ways to log {chore}", who] { tab.click(step) }
+  tab.type("When", day)
+  tab.click("Log it")
+}
+
+fn remove_line(tab: BrowserTab, chore: Str, who: Str) {
+  for step in ["Log", "Remove {chore}, {who}", "Remove"] { tab.click(step) }
+  tab.click(css("[role=tab]", text: "Today"))
+}
+
+test "correcting yesterday's wash doesn't bring its folding back" {
+  var house = small_house(monday)
+  _ = house.record(wash, [ada], monday - 1)
+  _ = house.record(fold, [cleo], monday)
+  tab = open_with(house)
+  remove_line(tab, "Wash", "Ada")
+  log_earlier(tab, "Wash", "Ben", "Yesterday")
+  expect cards(tab, "Fold") == []
+  tab.reload()
+  expect cards(tab, "Fold") == []
+  tab.click("Fair share")
+  expect tab.texts(css(".figures")) == [
+    "0 points of a fair 1.25",
+    "1 point of a fair 1.25",
+    "4 points of a fair 1.25",
+    "0 points of a fair 1.25",
+  ]
+}
+
+test "correcting today's wash brings no folding back, and one more wash brings one" {
+  tab = open_small_house()
+  for label in ["Ada did Wash", "Cleo did Fold"] { tap_name(tab, label) }
+  remove_line(tab, "Wash", "Ada")
+  tap_name(tab, "Ben did Wash")
+  expect cards(tab, "Fold") == []
+  tap_name(tab, "Ben did Wash")
+  expect cards(tab, "Fold") == ["Due in 2 days"]
+}
+
+test "the late folding goes first, whichever card is tapped" {
+  tab = open_small_house()
+  tap_name(tab, "Ada did Wash")
+  log_earlier(tab, "Wash", "Ben", "Thu, Feb 25")
+  expect cards(tab, "Fold") == ["2 days late", "Due in 2 days"]
+  expect tab.is_visible("Laundry: Slipping")
+  tab.click(css(each(".job.is-slipping", ".job.is-due") + ` [aria-label="Ada did Fold"]`))
+  wait(2s)
+  expect cards(tab, "Fold") == ["Due in 2 days"]
+  expect tab.is_visible("Laundry: Due")
+}
+
+test "a folding doesn't use up a wash that's moved to a later day" {
+  var house = small_house(monday)
+  for chore in [wash, fold] { _ = house.record(chore, [ada], monday - 2) }
+  tab = open_with(house)
+  remove_line(tab, "Wash", "Ada")
+  log_earlier(tab, "Wash", "Ada", "Yesterday")
+  expect cards(tab, "Fold") == ["Due tomorrow"]
+}
+
+test "a folding and a skip are matched to the washes afresh after each correction" {
+  var house = small_house(monday)
+  _ = house.record(wash, [ada], monday - 3)
+  _ = house.record(fold, [cleo], monday - 2)
+  _ = house.record(wash, [ben], monday - 1)
+  _ = house.record(fold, [], monday)
+  tab = open_with(house)
+  remove_line(tab, "Wash", "Ada")
+  expect cards(tab, "Fold") == []
+  log_earlier(tab, "Wash", "Ada", "Fri, Feb 26")
+  expect cards(tab, "Fold") == []
+  remove_line(tab, "Fold", "Cleo")
+  expect cards(tab, "Fold") == ["Due tomorrow"]
+}
+
+test "correcting the middle of a chain doesn't bring its end back" {
+  var house = small_house(monday)
+  hang = house.add_chore(Chore { ..house.chore(fold), name: "Hang", leads_to: Set.of([fold]) })
+  house.change_chore(Chore { ..house.chore(wash), leads_to: Set.of([hang]) })
+  for chore in [wash, hang, fold] { _ = house.record(chore, [ada], monday - 1) }
+  tab = open_with(house)
+  remove_line(tab, "Hang", "Ada")
+  expect cards(tab, "Hang") == ["Due tomorrow"] and cards(tab, "Fold") == []
+  log_earlier(tab, "Hang", "Dev", "Yesterday")
+  expect cards(tab, "Hang") == [] and cards(tab, "Fold") == []
 }
 
 test "a wash that's dated after today brings no folding until its day" {
