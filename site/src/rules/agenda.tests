@@ -1,4 +1,4 @@
-import ./fixtures { ada, dishes, fold, small_house, toilet, wash }
+import ./fixtures { ada, ben, cleo, dishes, fold, small_house, toilet, wash }
 import ./people { PersonId }
 
 fn listed(house: Household, today: Day) -> List<Text> {
@@ -49,12 +49,9 @@ test "the foldings on the list match a pile of washing" (steps: List<Step>) {
       :remove(at) => if house.log.get(at % 8) is some(entry) { house.remove_entry(copy entry) }
     }
 
-    var pile = 0
-    for entry in house.log {
-      if entry.chore == wash { pile += 1 }
-      if entry.chore == fold and pile > 0 { pile -= 1 }
-    }
-
+    // It's all on one day, so the washes count as coming first.
+    washed = house.log.count(entry => entry.chore == wash)
+    pile = max(0, washed - house.log.count(entry => entry.chore == fold))
     expect all_jobs(house, 10).count(job => job.chore.id == fold) == pile
   }
 }
@@ -80,4 +77,49 @@ fn house_with(lines: [Line]) -> Household {
 test "lines that are dated after today change no job" (lines: List<Line>, today: NearDay) {
   so_far = lines.filter(line => line.day <= today)
   expect all_jobs(house_with(lines), today) == all_jobs(house_with(so_far), today)
+}
+
+fn jobs_of(house: Household, chore: ChoreId, today: Day) -> List<Job> {
+  all_jobs(house, today).filter(job => job.chore.id == chore)
+}
+
+test "the foldings match a basket that's filled and emptied a day at a time" (lines: List<Line>) {
+  house = house_with(lines)
+  var basket = List<Int>()
+  for day in 8..=12 {
+    that_day = lines.filter(line => line.day == day)
+    for line in that_day {
+      if [wash, dishes].has(ChoreId(line.chore)) and not line.is_skipped { basket.push(day) }
+    }
+
+    for line in that_day {
+      if ChoreId(line.chore) == fold and not basket.is_empty() { _ = basket.remove(0) }
+    }
+
+    expect jobs_of(house, fold, day).map(job => job.due - 2) == basket
+  }
+}
+
+test "logging a line again under other names changes no job" (lines: List<Line>, today: NearDay) {
+  original = house_with(lines)
+  var house = copy original
+  for entry in original.log {
+    house.remove_entry(entry)
+    doers = if entry.is_skipped() { List<PersonId>() } else { [ben, cleo] }
+    _ = house.record(entry.chore, doers, entry.day)
+    expect all_jobs(house, today) == all_jobs(original, today)
+  }
+}
+
+test "doing or skipping a listed follow-on takes just the earliest off the list" (
+  lines: List<Line>,
+  day: NearDay,
+  is_skipped: Bool,
+) {
+  for chore in [fold, toilet] {
+    before = jobs_of(house_with(lines), chore, 12)
+    if not before.any(job => job.due - job.chore.interval <= day) { continue }
+    done = Line { chore: Int(chore), day, is_skipped }
+    expect jobs_of(house_with(lines + [done]), chore, 12) == before[1..]
+  }
 }
