@@ -31,9 +31,13 @@ The rules are in site/src/rules, and so are the proofs. That the screens pass th
 **A shared chore's points add up to exactly its value.** They're divided in hundredths, so 5 points for three is 1.66, 1.67 and 1.67.
 - Proved: the parts go to those who did it, add up to its value, and differ by at most a hundredth.
 
-**A follow-on chore appears once for each time its trigger was done.** It stays until it's done or skipped, and doesn't also come up by the calendar. A skipped trigger leads to nothing. A line that's dated after today, by a wrong clock, neither brings one up nor settles one until its day comes.
-- Proved: logging a chore records its follow-ons. The list has a follow-on once for each of those, less one for each time that it was done or skipped while waiting. A retired chore isn't listed.
-- Only tested: finding which chores are follow-ons, that the one logged first is settled first, and that follow-ons can't go round in a circle.
+**A follow-on chore appears once for each time its trigger was done.** It stays until it's done or skipped, and doesn't also come up by the calendar. A skipped trigger leads to nothing.
+
+What's waiting goes by the days on which things were done, whatever order they were logged in. Doing or skipping a follow-on settles the earliest open trigger that's dated that day or before, whichever card was tapped. If there's none it settles nothing, and never a later day's. A line that's dated after today, by a wrong clock, neither brings one up nor settles one until its day comes.
+
+The log has no times, so within one day triggers count as coming before their follow-ons. A fold in the morning, with nothing else waiting, settles a wash from that evening.
+- Proved: logging a chore records its follow-ons. The list has a follow-on once for each of those up to today, less one for each time that it was done or skipped while one from that day or before was open. It's the earliest that are settled. A retired chore isn't listed.
+- Only tested: finding which chores are follow-ons, and that follow-ons can't go round in a circle.
 
 **Chores grow more pressing.** Pressure is the time since a chore was last done or triggered, divided by its interval. A room is slipping once a job in it is late, and neglected once that's by more than a whole interval.
 - Proved: a job's pressure rises with each day that it's left. Jobs that are ready come before the rest, and each group is in order of pressure. A room is slipping or neglected exactly when one of its jobs is late.
@@ -51,6 +55,7 @@ The rules are in site/src/rules, and so are the proofs. That the screens pass th
 - Each person has their own 28 days, so after a trip the balances needn't add up to zero.
 - A chore that's done on a day away still earns its points.
 - Changing a chore's points or follow-ons doesn't change what's already logged.
+- If different chores trigger the same follow-on on one day, the chore that was added first has its follow-on settled first.
 - The six rooms are fixed, since each has a drawing. There can be more or fewer than four housemates.
 
 ## The code

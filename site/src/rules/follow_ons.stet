@@ -1,5 +1,5 @@
-// Follow-on chores aren't stored. They're found by replaying the log, so removing an entry can't
-// leave one behind or lose one.
+// Follow-on chores aren't stored. They're found by replaying the log in order of day, so removing
+// an entry or logging one late can't leave one behind or lose one.
 import ./calendar { Day, earliest_day }
 import ./chores { ChoreId }
 import ./entries { Entry }
@@ -32,8 +32,20 @@ spec fn brought_up(entries: [Entry], chore: ChoreId, today: Day) -> [FollowOn] {
     .map(entry => FollowOn { trigger: entry.chore, since: entry.day })
 }
 
+spec fn is_earlier(a: FollowOn, b: FollowOn) -> Bool {
+  (a.since, Int(a.trigger)) < (b.since, Int(b.trigger))
+}
+
 spec fn earliest_first(all: [FollowOn]) -> [FollowOn] {
+  claim is_permutation(result, all) and result.sorted(is_earlier)
+
   all.sorted_by(one => (one.since, Int(one.trigger)))
+}
+
+spec fn last_of(all: [FollowOn], count: Int) -> [FollowOn] {
+  require 0 <= count <= all.size
+
+  all[all.size - count..]
 }
 
 // The times that a chore is still to be done, earliest first.
@@ -42,16 +54,69 @@ pub fn waiting(entries: [Entry], chore: ChoreId, today: Day) -> List<FollowOn> {
 
   // It's the earliest that have been settled.
   spec all = earliest_first(brought_up(entries, chore, today))
-  claim result == all[all.size - result.size..]
+  claim result == last_of(all, result.size)
 
+  history = history_of(entries, chore, today)
   var queue = List<FollowOn>()
-  for entry in entries {
-    if entry.day > today { continue }  // It came from a wrong clock.
-    if entry.chore == chore and not queue.is_empty() { _ = queue.remove(0) }
+  for at, entry in history {
+    invariant queue.size == times_owed(history[..at], chore, today)
+    invariant queue == last_of(brought_up(history[..at], chore, today), queue.size)
+
+    proof one_more(history[..at], entry, chore, today)
     if entry.leads_to.has(chore) {
       queue.push(FollowOn { trigger: entry.chore, since: entry.day })
     }
+
+    if entry.chore == chore and not queue.is_empty() { _ = queue.remove(0) }
   }
 
+  proof same_days(history, entries, chore, today)
+  proof permutation_sorted(brought_up(history, chore, today), all, is_earlier)
   queue
+}
+
+// The entries that bring a chore up or settle it, in the order in which they count. The log has no
+// times, so a day's triggers come first, in the order of their chores. An entry that's dated after
+// today came from a wrong clock, and waits for its day.
+fn history_of(entries: [Entry], chore: ChoreId, today: Day) -> List<Entry> {
+  claim is_permutation(brought_up(result, chore, today), brought_up(entries, chore, today))
+  claim brought_up(result, chore, today).sorted(is_earlier)
+
+  entries
+    .filter(entry => entry.day <= today and (entry.chore == chore or entry.leads_to.has(chore)))
+    .sorted_by(entry => (entry.day, not entry.leads_to.has(chore), Int(entry.chore)))
+}
+
+// What's owed can be worked out an entry at a time, if they're taken in that order.
+proof fn one_more(earlier: [Entry], last: Entry, chore: ChoreId, day: Int) {
+  decreases max(0, day - earliest_day + 1)
+  require every entry in earlier { entry.day <= last.day }
+  require every entry in earlier {
+    if entry.day == last.day and last.leads_to.has(chore) { entry.leads_to.has(chore) }
+  }
+
+  spec before = times_owed(earlier, chore, day)
+  claim times_owed(earlier + [last], chore, day)
+    == if day < last.day {
+      before
+    } else {
+      max(0, before + Int(last.leads_to.has(chore)) - Int(last.chore == chore))
+    }
+
+  if day >= earliest_day { one_more(earlier, last, chore, day - 1) }
+}
+
+// What's owed depends only on how many were triggered and done each day.
+proof fn same_days(a: [Entry], b: [Entry], chore: ChoreId, today: Int) {
+  decreases max(0, today - earliest_day + 1)
+  require every day in earliest_day..=today {
+    a.count(entry => entry.day == day and entry.leads_to.has(chore))
+        == b.count(entry => entry.day == day and entry.leads_to.has(chore))
+      and a.count(entry => entry.day == day and entry.chore == chore)
+        == b.count(entry => entry.day == day and entry.chore == chore)
+  }
+
+  claim times_owed(a, chore, today) == times_owed(b, chore, today)
+
+  if today >= earliest_day { same_days(a, b, chore, today - 1) }
 }
