@@ -37,7 +37,8 @@ What's waiting goes by the days on which things were done, whatever order they w
 
 The log has no times, so within one day triggers count as coming before their follow-ons. A fold in the morning, with nothing else waiting, settles a wash from that evening.
 - Proved: logging a chore records its follow-ons. The list has a follow-on once for each of those up to today, less one for each time that it was done or skipped while one from that day or before was open. It's the earliest that are settled. A retired chore isn't listed.
-- Only tested: finding which chores are follow-ons, and that follow-ons can't go round in a circle.
+- Proved: removing a line and logging it again, with the same chore, day and follow-ons, leaves the same ones waiting since the same days. Doing or skipping one that's waiting, on any day since it came up, takes away the earliest of that chore and no other.
+- Only tested: finding which chores are follow-ons, turning those that wait into cards with due days, that Remove takes out just its own line, and that follow-ons can't go round in a circle.
 
 **Chores grow more pressing.** Pressure is the time since a chore was last done or triggered, divided by its interval. A room is slipping once a job in it is late, and neglected once that's by more than a whole interval.
 - Proved: a job's pressure rises with each day that it's left. Jobs that are ready come before the rest, and each group is in order of pressure. A room is slipping or neglected exactly when one of its jobs is late.

@@ -87,6 +87,49 @@ fn history_of(entries: [Entry], chore: ChoreId, today: Day) -> List<Entry> {
     .sorted_by(entry => (entry.day, not entry.leads_to.has(chore), Int(entry.chore)))
 }
 
+// Removing an entry and logging it again, under any names, leaves the same follow-ons waiting.
+pub proof fn correcting_changes_nothing(
+  log: [Entry],
+  at: Int,
+  again: Entry,
+  corrected: [Entry],
+  chore: ChoreId,
+  today: Day,
+) {
+  require 0 <= at < log.size and identical(corrected, log[..at] + log[at + 1..] + [again])
+  require again.chore == log[at].chore and again.day == log[at].day
+  require again.leads_to == log[at].leads_to
+  claim waiting(corrected, chore, today) == waiting(log, chore, today)
+
+  prove identical(log, log[..at] + [log[at]] + log[at + 1..])
+
+  same_days(corrected, log, chore, today)
+  spec all = earliest_first(brought_up(log, chore, today))
+  permutation_sorted(earliest_first(brought_up(corrected, chore, today)), all, is_earlier)
+}
+
+// Doing or skipping a follow-on that's waiting, on any day since it came up, takes away the
+// earliest and no other.
+pub proof fn doing_one_settles_one(log: [Entry], done: Entry, after: [Entry], today: Day) {
+  spec listed = waiting(log, done.chore, today)
+
+  require identical(after, log + [done]) and not done.leads_to.has(done.chore)
+  require any one in listed { one.since <= done.day <= today }
+
+  claim waiting(after, done.chore, today) == listed[1..]
+
+  // More are waiting than have come up since that day.
+  spec all = earliest_first(brought_up(log, done.chore, today))
+  prove listed[0].since <= done.day
+  prove every one in all[..all.size - listed.size + 1] { one.since <= done.day }
+  prove all[..all.size - listed.size + 1].count(one => one.since > done.day) == 0
+  prove all.count(one => one.since > done.day) < listed.size
+  prove all.count(one => one.since > done.day) == triggered_after(log, done, today)
+  one_fewer(log, done, today)
+  prove identical(brought_up(after, done.chore, today), brought_up(log, done.chore, today))
+  permutation_sorted(earliest_first(brought_up(after, done.chore, today)), all, is_earlier)
+}
+
 // What's owed can be worked out an entry at a time, if they're taken in that order.
 proof fn one_more(earlier: [Entry], last: Entry, chore: ChoreId, day: Int) {
   decreases max(0, day - earliest_day + 1)
@@ -119,4 +162,26 @@ proof fn same_days(a: [Entry], b: [Entry], chore: ChoreId, today: Int) {
   claim times_owed(a, chore, today) == times_owed(b, chore, today)
 
   if today >= earliest_day { same_days(a, b, chore, today - 1) }
+}
+
+spec fn triggered_after(log: [Entry], done: Entry, day: Int) -> Int {
+  log.count(entry => done.day < entry.day <= day and entry.leads_to.has(done.chore))
+}
+
+// An entry that's logged late leaves one fewer owed, if some have been owed ever since its day.
+proof fn one_fewer(log: [Entry], done: Entry, day: Int) {
+  decreases max(0, day - earliest_day + 1)
+  require not done.leads_to.has(done.chore)
+
+  spec before = times_owed(log, done.chore, day)
+  spec after = times_owed(log + [done], done.chore, day)
+  claim if day < done.day { after == before }
+  claim if day >= done.day and before > triggered_after(log, done, day) { after == before - 1 }
+
+  if day >= earliest_day { one_fewer(log, done, day - 1) }
+  prove if day > done.day {
+    triggered_after(log, done, day)
+      == triggered_after(log, done, day - 1)
+        + log.count(entry => entry.day == day and entry.leads_to.has(done.chore))
+  }
 }
