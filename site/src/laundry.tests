@@ -93,6 +93,18 @@ test "a folding and a skip are matched to the washes afresh after each correctio
   expect cards(tab, "Fold") == ["Due tomorrow"]
 }
 
+test "a folding can be logged again for its day, though a later one has taken over its wash" {
+  var house = small_house(monday)
+  _ = house.record(wash, [ada], monday - 3)
+  _ = house.record(fold, [cleo], monday - 2)
+  _ = house.record(wash, [ben], monday - 1)
+  _ = house.record(fold, [ben], monday)
+  tab = open_with(house)
+  remove_line(tab, "Fold", "Cleo")
+  log_earlier(tab, "Fold", "Dev", "Sat, Feb 27")
+  expect cards(tab, "Fold") == []
+}
+
 test "correcting the middle of a chain doesn't bring its end back" {
   var house = small_house(monday)
   hang = house.add_chore(Chore { ..house.chore(fold), name: "Hang", leads_to: Set.of([fold]) })
