@@ -74,3 +74,13 @@ spec fn are_in_order(a: Job, b: Job, today: Day) -> Bool {
     a.is_ready(today)
   }
 }
+
+const most_days_ago = 6
+
+// A chore can't have been done before the household began, or a follow-on before its trigger.
+pub fn possible_days(house: Household, job: Job, today: Day) -> List<Day> {
+  began = house.people.map(person => person.moved_in).min() else today
+  triggered = if job.trigger is none { began } else { job.due - job.chore.interval }
+  days_back = (today - max(began, triggered)).clamp(0, most_days_ago)
+  List.filled_by(days_back + 1, ago => today - ago)
+}

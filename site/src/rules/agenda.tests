@@ -123,3 +123,16 @@ test "doing or skipping a listed follow-on takes just the earliest off the list"
     expect jobs_of(house_with(lines + [done]), chore, 12) == before[1..]
   }
 }
+
+test "each card can be logged for just the days that take one off the list" (lines: List<Line>) {
+  house = house_with(lines)
+  cards = jobs_of(house, fold, 12)
+  var settling = List<Day>()
+  for day in reverse 6..=12 {
+    var after = copy house
+    _ = after.record(fold, [ben], day)
+    if jobs_of(after, fold, 12).size == cards.size - 1 { settling.push(day) }
+  }
+
+  for card in cards { expect possible_days(house, card, 12) == settling }
+}

@@ -1,22 +1,13 @@
 // Logs a chore when one tap won't do: it was shared, done on an earlier day, or not needed.
 import widgets/dialog
 import ../finishing
+import ../rules/agenda { possible_days }
 import ../rules/calendar { Day }
 import ../rules/jobs { Job }
 import ../rules/people { Person, PersonId }
 import ../state
 import ../words
 import ./marks { Face, tint }
-
-const most_days_ago = 6
-
-// A chore can't have been done before the household began, or a follow-on before its trigger.
-fn possible_days(job: Job) -> List<Day> {
-  began = state.house.people.map(person => person.moved_in).min() else state.today
-  triggered = if job.trigger is none { began } else { job.due - job.chore.interval }
-  days_back = (state.today - max(began, triggered)).clamp(0, most_days_ago)
-  List.filled_by(days_back + 1, ago => state.today - ago)
-}
 
 pub view DoneDialog(job: Job, on.close) {
   var ticked = Set<PersonId>()
@@ -60,7 +51,7 @@ pub view DoneDialog(job: Job, on.close) {
       <label>
         "When"
         <select value={edit @earlier_day}>
-          for day in possible_days(job) {
+          for day in possible_days(state.house, job, state.today) {
             <option value={if day == state.today { "" } else { "{day}" }}>
               {words.day(day, state.today)}
             </option>
