@@ -38,7 +38,7 @@ What's waiting goes by the days on which things were done, whatever order they w
 The log has no times, so within one day triggers count as coming before their follow-ons. A fold in the morning, with nothing else waiting, settles a wash from that evening.
 - Proved: logging a chore records its follow-ons. The list has a follow-on once for each of those up to today, less one for each time that it was done or skipped while one from that day or before was open. It's the earliest that are settled. A retired chore isn't listed.
 - Proved: removing a line and logging it again, with the same chore, day and follow-ons, leaves the same ones waiting since the same days. Doing or skipping one that's waiting, on any day since it came up, takes away the earliest of that chore and no other.
-- Only tested: finding which chores are follow-ons, turning those that wait into cards with due days, that Remove takes out just its own line, and that follow-ons can't go round in a circle.
+- Only tested: finding which chores are follow-ons, turning those that wait into cards with due days, that Remove takes out just its own line, the days that **more** offers, and that follow-ons can't go round in a circle.
 
 **Chores grow more pressing.** Pressure is the time since a chore was last done or triggered, divided by its interval. A room is slipping once a job in it is late, and neglected once that's by more than a whole interval.
 - Proved: a job's pressure rises with each day that it's left. Jobs that are ready come before the rest, and each group is in order of pressure. A room is slipping or neglected exactly when one of its jobs is late.
@@ -57,6 +57,8 @@ The log has no times, so within one day triggers count as coming before their fo
 - A chore that's done on a day away still earns its points.
 - Changing a chore's points or follow-ons doesn't change what's already logged.
 - If different chores trigger the same follow-on on one day, the chore that was added first has its follow-on settled first.
+- On any of a follow-on's cards, **more** offers those of the last six days on which doing it would take one off the list.
+- A chore that has stopped being a follow-on keeps what was waiting. Once the last of those is settled, it's listed by the calendar again.
 - The six rooms are fixed, since each has a drawing. There can be more or fewer than four housemates.
 
 ## The code

@@ -1,7 +1,7 @@
 // Works out which jobs a household has.
 import ./calendar { Day }
 import ./chores { Chore, ChoreId }
-import ./entries { last_done }
+import ./entries { Entry, last_done }
 import ./follow_ons { times_owed, waiting }
 import ./household { Household }
 import ./jobs { Job }
@@ -77,10 +77,19 @@ spec fn are_in_order(a: Job, b: Job, today: Day) -> Bool {
 
 const most_days_ago = 6
 
-// A chore can't have been done before the household began, or a follow-on before its trigger.
+// The days that a job can be logged for, latest first. A chore can't have been done before the
+// household began, or a follow-on when there was none to do.
 pub fn possible_days(house: Household, job: Job, today: Day) -> List<Day> {
   began = house.people.map(person => person.moved_in).min() else today
-  triggered = if job.trigger is none { began } else { job.due - job.chore.interval }
-  days_back = (today - max(began, triggered)).clamp(0, most_days_ago)
-  List.filled_by(days_back + 1, ago => today - ago)
+  days_back = (today - began).clamp(0, most_days_ago)
+  days: List<Day> = List.filled_by(days_back + 1, ago => today - ago)
+  if job.trigger is none { return days }
+  days.filter(day => day == today or would_leave_fewer(house, job.chore, day, today))
+}
+
+// This can hold for a day before any that's waiting came up. A forgotten fold settles an earlier
+// wash, which frees the next fold to settle a later one.
+fn would_leave_fewer(house: Household, chore: Chore, day: Day, today: Day) -> Bool {
+  trial = Entry { id: 0, chore: chore.id, day, doers: [], effort: chore.effort }
+  waiting(house.log + [trial], chore.id, today).size < waiting(house.log, chore.id, today).size
 }
