@@ -25,18 +25,24 @@ pub fn Person.lives_here(self, day: Int) -> Bool {
   @moved_in <= day
 }
 
-pub fn Person.is_home(self, day: Int) -> Bool {
-  claim every trip in @trips {
-    if trip.first <= day <= trip.last { not result }
-  }
+pub spec fn is_on_a_trip(trips: [Trip], day: Int) -> Bool {
+  any trip in trips { trip.first <= day <= trip.last }
+}
 
-  claim if day < @moved_in { not result }
+pub fn Person.is_home(self, day: Int) -> Bool {
+  spec has_moved_out = @moved_out is some(gone) and day >= gone
+  claim result == not (day < @moved_in or has_moved_out or is_on_a_trip(@trips, day))
 
   @lives_here(day) and not @trips.any(trip => trip.covers(day))
 }
 
 // Trips that overlap or touch become one, so that each says when the person is really back.
 pub fn Person.add_trip(edit self, trip: Trip) {
+  claim identical(self, Person { ..old self, trips: @trips })
+  claim every day: Int {
+    is_on_a_trip(@trips, day) == (is_on_a_trip(old @trips, day) or trip.first <= day <= trip.last)
+  }
+
   var joined = trip, others = List<Trip>()
   for other in @trips {
     if other.first <= joined.last + 1 and joined.first <= other.last + 1 {
@@ -52,10 +58,21 @@ pub fn Person.add_trip(edit self, trip: Trip) {
 
 // Ends a trip early. The days that were already spent away still count as away.
 pub fn Person.come_home(edit self, today: Day) {
+  claim identical(self, Person { ..old self, trips: @trips })
+  claim every day: Int {
+    is_on_a_trip(@trips, day) == is_still_away(old @trips, today, day)
+  }
+
   @trips.retain(trip => trip.first != today)
   for edit trip in @trips {
     if trip.covers(today) { trip.last = today - 1 }
   }
+}
+
+// Coming home changes no earlier day. From then on, only the trips that haven't begun are left.
+pub spec fn is_still_away(trips: [Trip], came_home: Day, day: Int) -> Bool {
+  if day < came_home { return is_on_a_trip(trips, day) }
+  any trip in trips { came_home < trip.first <= day <= trip.last }
 }
 
 // The day that's reached by going back over `count` days at home, beginning with `day`.
@@ -85,6 +102,37 @@ pub fn Person.recent_from(self, today: Day) -> Int {
   }
 
   earliest_day
+}
+
+// The recent days hold exactly 28 days at home, or all of them for someone who has had fewer.
+pub proof fn recent_is_28_days_at_home(person: Person, today: Day) {
+  spec ever = days_at_home(person, earliest_day, today)
+  claim days_at_home(person, person.recent_from(today), today) == min(28, ever)
+
+  counts_back(person, today, recent_days)
+}
+
+spec fn days_at_home(person: Person, first: Int, last: Int) -> Int {
+  decreases max(0, last - earliest_day + 1)
+  claim result >= 0
+  claim if last < person.moved_in { result == 0 }
+
+  if last < max(first, earliest_day) { return 0 }
+  days_at_home(person, first, last - 1) + Int(person.is_home(last))
+}
+
+proof fn counts_back(person: Person, day: Int, count: Int) {
+  decreases max(0, day - person.moved_in + 1)
+  require count >= 1
+
+  spec first = back_over(person, day, count)
+  claim first <= max(day, earliest_day)
+  claim days_at_home(person, first, day) == min(count, days_at_home(person, earliest_day, day))
+
+  if day >= person.moved_in {
+    counts_back(person, day - 1, count)
+    if count > 1 { counts_back(person, day - 1, count - 1) }
+  }
 }
 
 pub proof fn clock_stops(person: Person, eve: Int, last_day: Int) {
