@@ -11,7 +11,7 @@ pub fn at_home(housemates: [Person], day: Day) -> List<PersonId> {
 // A chore is owed equally by those who were home on the day that it was done.
 pub fn owed(housemates: [Person], entry: Entry) -> List<Part> {
   claim if housemates.any(person => person.is_home(entry.day)) {
-    result.sum(part => part.amount) == entry.worth()
+    result.sum(part => part.amount) == if entry.doers.is_empty() { 0 } else { entry.effort * 100 }
   }
 
   claim every a in result {
@@ -23,6 +23,8 @@ pub fn owed(housemates: [Person], entry: Entry) -> List<Part> {
   }
 
   claim result.size == housemates.count(person => person.is_home(entry.day))
+  claim result.map(part => part.person)
+    == housemates.filter(person => person.is_home(entry.day)).map(person => person.id)
 
   points.divide(entry.worth(), at_home(housemates, entry.day), entry.id)
 }
@@ -34,6 +36,10 @@ pub fn Standing.balance(self) -> Hundredths { @carried - @share }
 
 // How a person stands over their recent days.
 pub fn standing(housemates: [Person], log: [Entry], person: Person, today: Day) -> Standing {
+  spec recent = log.filter(entry => person.recent_from(today) <= entry.day <= today)
+  claim result.carried == recent.sum(entry => amount_for(entry.earned(), person.id))
+  claim result.share == recent.sum(entry => amount_for(owed(housemates, entry), person.id))
+
   first = person.recent_from(today)
   Standing {
     carried: log.sum(entry => carried_of(entry, person.id, first, today)),

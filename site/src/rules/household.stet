@@ -4,7 +4,7 @@ import ./calendar { Day }
 import ./chores { Chore, ChoreId, reaches }
 import ./entries { Entry }
 import ./names { Name, is_same_name }
-import ./people { Person, PersonId, Trip }
+import ./people { Person, PersonId, Trip, is_on_a_trip, is_still_away }
 
 pub table Refusal | message: Str {
   name_taken      | "That name is already in use."
@@ -109,6 +109,15 @@ pub fn Household.retire_chore(edit self, id: ChoreId) {
 }
 
 pub fn Household.move_in(edit self, name: Name, today: Day) -> ignorable PersonId {
+  spec newcomer = Person { id: PersonId(old @people.size), name, moved_in: today }
+  claim succeeds == is_name_free(old @people, newcomer.id, name)
+  claim if fails { identical(self, old self) }
+  claim if succeeds {
+    result == newcomer.id and @people == old @people + [newcomer]
+  }
+
+  claim identical(self, Household { ..old self, people: @people })
+
   id = PersonId(@people.size)
   @check_name(id, name)
   @people.push(Person { id, name, moved_in: today })
@@ -123,6 +132,16 @@ pub type PersonChange =
   | move_out(Day)
 
 pub fn Household.change_person(edit self, id: PersonId, change: PersonChange) {
+  spec is_allowed = change is not :rename(name) or is_name_free(old @people, id, name)
+  claim succeeds == (0 <= Int(id) < @people.size and is_allowed)
+  claim if fails { identical(self, old self) }
+  claim if succeeds { is_changed_as_asked(old @person(id), @person(id), change) }
+
+  // Everyone and everything else is left alone.
+  claim identical(self, Household { ..old self, people: @people })
+  claim @people.size == old @people.size
+  claim every other in old @people { other.id == id or @person(other.id) == other }
+
   at = position(Int(id), @people.size)
   if change is :rename(name) { @check_name(id, name) }
 
@@ -133,6 +152,28 @@ pub fn Household.change_person(edit self, id: PersonId, change: PersonChange) {
     :cancel_trip(trip) => person.trips.retain(other => other != trip)
     :come_home(today) => person.come_home(today)
     :move_out(today) => person.moved_out = today
+  }
+}
+
+spec fn is_changed_as_asked(was: Person, now: Person, change: PersonChange) -> Bool {
+  is_rest_kept = now == Person { ..was, trips: now.trips }
+  match change {
+    :rename(name) => now == Person { ..was, name }
+    :move_out(today) => now == Person { ..was, moved_out: today }
+    :cancel_trip(trip) => is_rest_kept and now.trips == was.trips.filter(other => other != trip)
+    :add_trip(trip) => is_rest_kept and every day: Int {
+      is_on_a_trip(now.trips, day)
+        == (is_on_a_trip(was.trips, day) or trip.first <= day <= trip.last)
+    }
+    :come_home(today) => is_rest_kept and every day: Int {
+      is_on_a_trip(now.trips, day) == is_still_away(was.trips, today, day)
+    }
+  }
+}
+
+spec fn is_name_free(housemates: [Person], id: PersonId, name: Name) -> Bool {
+  every other in housemates {
+    other.id == id or other.moved_out is not none or not is_same_name(other.name, name)
   }
 }
 

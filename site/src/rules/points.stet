@@ -40,5 +40,7 @@ pub fn divide(whole: Hundredths, among: [PersonId], turn: Int) -> List<Part> {
 }
 
 pub fn amount_for(parts: [Part], person: PersonId) -> Hundredths {
+  claim result == parts.filter(part => part.person == person).sum(part => part.amount)
+
   parts.sum(part => if part.person == person { part.amount } else { 0 })
 }
