@@ -32,7 +32,11 @@ pub fn owed(housemates: [Person], entry: Entry) -> List<Part> {
 pub data Standing { carried: Hundredths, share: Hundredths }
 
 // This is negative for someone who's behind.
-pub fn Standing.balance(self) -> Hundredths { @carried - @share }
+pub fn Standing.balance(self) -> Hundredths {
+  claim @share + result == @carried
+
+  @carried - @share
+}
 
 // How a person stands over their recent days.
 pub fn standing(housemates: [Person], log: [Entry], person: Person, today: Day) -> Standing {
@@ -89,6 +93,29 @@ pub proof fn no_debt_for_days_away(
   } by {
     if eve < entry.day <= last_day { owes_nothing(housemates, entry, traveler) }
   }
+}
+
+// Nor does a debt turn up later. On any day, before or after they're back, a chore from a day when
+// someone wasn't home adds nothing to their share, wherever it is in the log.
+pub proof fn no_debt_after_coming_back(
+  housemates: [Person],
+  log: [Entry],
+  at: Int,
+  rest: [Entry],
+  traveler: Person,
+  today: Day,
+) {
+  require every other in housemates { other.id != traveler.id or other == traveler }
+  require 0 <= at < log.size and identical(rest, log.without(at))
+  require not traveler.is_home(log[at].day)
+
+  spec with_it = standing(housemates, log, traveler, today)
+  spec without_it = standing(housemates, rest, traveler, today)
+  claim with_it.share == without_it.share
+  claim with_it.carried >= without_it.carried
+
+  prove identical(log, log[..at] + [log[at]] + log[at + 1..])
+  owes_nothing(housemates, log[at], traveler)
 }
 
 proof fn owes_nothing(housemates: [Person], entry: Entry, traveler: Person) {

@@ -46,3 +46,38 @@ test "a chore that's done on a day away still earns its points" {
 test "nobody owes a chore that was done while everyone was away" {
   expect owed([cleo], done(50, 4, cleo)).is_empty()
 }
+
+// The days fall on both sides of Cleo's trip, and 6 points divide evenly among any of the three.
+type Tenth = Int where 0 <= it <= 9
+type Work { tenth: Tenth, nudge: Tenth, is_by_ada: Bool, is_by_cleo: Bool }
+
+fn Work.day(self) -> Day { 20 + @tenth * 10 + @nudge }
+
+test "a standing matches a tally that goes back a day at a time" (works: List<Work>, now: Work) {
+  var log = List<Entry>()
+  for id, work in works {
+    var doers = List<PersonId>()
+    if work.is_by_ada { doers.push(ada.id) }
+    if work.is_by_cleo { doers.push(cleo.id) }
+    log.push(Entry { id, chore: ChoreId(0), day: work.day(), doers, effort: 6 })
+  }
+
+  for person in [ada, cleo] {
+    var carried = 0, share = 0, days_counted = 0
+    for day in reverse 0..=now.day() {
+      is_cleo_away = 50 <= day <= 89
+      is_home = person == ada or not is_cleo_away
+      if days_counted == 28 { break }
+      if is_home { days_counted += 1 }
+      for entry in log.filter(entry => entry.day == day and not entry.doers.is_empty()) {
+        if is_home {
+          share += if is_cleo_away { 300 } else { 200 }
+        }
+
+        if entry.doers.has(person.id) { carried += 600 / entry.doers.size }
+      }
+    }
+
+    expect figures(log, person, now.day()) == (carried, share)
+  }
+}
