@@ -15,12 +15,20 @@ pub data Job {
 
 // A follow-on can be done as soon as its trigger has been, though it isn't late until its interval
 // has passed.
-pub fn Job.is_ready(self, today: Day) -> Bool { @due <= today or @trigger is not none }
+pub fn Job.is_ready(self, today: Day) -> Bool {
+  claim if @trigger is none { result == (today >= @due) } else { result }
+
+  @due <= today or @trigger is not none
+}
 
 // Pressure is measured against the chore's own interval, so dishes that are a day late come before
 // an oven that's a day late.
 pub fn Job.pressure(self, today: Day) -> Int {
   claim (result >= due_pressure) == (today >= @due)
+
+  // It's the days since the job's interval began, in whole thousandths of that interval.
+  spec began = @due - @chore.interval
+  claim if today < began { result == 0 } else { result == (today - began) * 1000 / @chore.interval }
 
   elapsed = max(0, today - @due + @chore.interval)
   elapsed * due_pressure / @chore.interval
@@ -40,6 +48,10 @@ pub table Condition | label: Str {
 }
 
 pub fn Job.condition(self, today: Day) -> Condition {
+  claim (result == :fresh) == not @is_ready(today)
+  claim (result == :slipping) == (@due < today <= @due + @chore.interval)
+  claim (result == :neglected) == (today > @due + @chore.interval)
+
   days_late = today - @due
   if not @is_ready(today) { return :fresh }
   if days_late <= 0 { return :due }
@@ -50,6 +62,9 @@ pub fn Job.condition(self, today: Day) -> Condition {
 pub fn room_condition(jobs: [Job], room: Room, today: Day) -> Condition {
   claim (result is :slipping | :neglected)
     == jobs.any(job => job.chore.room == room and job.due < today)
+  claim (result == :neglected)
+    == jobs.any(job => job.chore.room == room and job.due + job.chore.interval < today)
+  claim (result == :fresh) == not jobs.any(job => job.chore.room == room and job.is_ready(today))
 
   var worst = Condition.fresh
   for job in jobs {
