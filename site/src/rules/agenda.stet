@@ -9,16 +9,19 @@ import ./jobs { Job }
 // The chores that lead to this one. If there are any, it comes up after them and not by the
 // calendar.
 pub fn triggers_of(house: Household, id: ChoreId) -> List<Chore> {
+  claim result.is_empty() == not is_a_follow_on(house.chores, id)
+
   house.chores.filter(other => not other.is_retired and other.leads_to.has(id))
 }
 
+spec fn is_a_follow_on(all: [Chore], id: ChoreId) -> Bool {
+  any trigger in all { trigger.leads_to.has(id) and not trigger.is_retired }
+}
+
 fn jobs_for(house: Household, chore: Chore, today: Day) -> List<Job> {
-  claim every job in result { job.chore.id == chore.id }
-  claim if not triggers_of(house, chore.id).is_empty() {
-    result.size == times_owed(house.log, chore.id, today)
-  } else {
-    result.size >= 1
-  }
+  claim every job in result { identical(job.chore, chore) }
+  claim result.size == times_listed(house, chore, today)
+  claim result.map(timing) == timings_for(house, chore, today)
 
   // What's already waiting stays, even if the chore has since stopped being a follow-on.
   queue = waiting(house.log, chore.id, today)
@@ -37,6 +40,15 @@ pub fn all_jobs(house: Household, today: Day) -> List<Job> {
     is_listed_rightly(house, chore, today, result.count(job => job.chore.id == chore.id))
   }
 
+  claim every job in result {
+    any chore in house.chores { identical(job.chore, chore) }
+  }
+
+  claim every chore in house.chores {
+    chore.is_retired
+      or is_permutation(timings_in(result, chore.id), timings_for(house, chore, today))
+  }
+
   var found = List<Job>()
   for at, chore in house.chores {
     invariant every job in found { Int(job.chore.id) < at }
@@ -49,22 +61,62 @@ pub fn all_jobs(house: Household, today: Day) -> List<Job> {
       )
     }
 
+    invariant every done in house.chores[..at] {
+      done.is_retired or timings_in(found, done.id) == timings_for(house, done, today)
+    }
+
     if not chore.is_retired { found.append(jobs_for(house, chore, today)) }
   }
 
+  spec unsorted = found
+
   // Among equals the heaviest comes first, since the light ones can then even out the offers.
   found.sort_by(job => (not job.is_ready(today), -job.pressure(today), -job.chore.effort))
+  prove every chore in house.chores {
+    is_permutation(timings_in(found, chore.id), timings_in(unsorted, chore.id))
+  } by {
+    sorting_keeps_timings(found, unsorted, chore.id)
+  }
+
   found
 }
 
-// A follow-on appears once for each time that it's owed, and any other chore in use always appears.
 spec fn is_listed_rightly(house: Household, chore: Chore, today: Day, times: Int) -> Bool {
-  if chore.is_retired { return times == 0 }
-  if triggers_of(house, chore.id).is_empty() {
-    times >= 1
-  } else {
-    times == times_owed(house.log, chore.id, today)
+  times == if chore.is_retired { 0 } else { times_listed(house, chore, today) }
+}
+
+// A chore appears once for each time that it's owed. If it isn't owed, and isn't a follow-on, it
+// appears just once.
+spec fn times_listed(house: Household, chore: Chore, today: Day) -> Int {
+  owed = times_owed(house.log, chore.id, today)
+  if is_a_follow_on(house.chores, chore.id) { owed } else { max(1, owed) }
+}
+
+// When a job is due, and what led to it.
+spec fn timing(job: Job) -> (Int, ChoreId?) { (job.due, job.trigger) }
+
+spec fn timings_in(listed: [Job], id: ChoreId) -> [(Int, ChoreId?)] {
+  listed.filter(job => job.chore.id == id).map(timing)
+}
+
+// A job is due one interval after its trigger, or else after it was last done.
+spec fn timings_for(house: Household, chore: Chore, today: Day) -> [(Int, ChoreId?)] {
+  if is_a_follow_on(house.chores, chore.id) or times_owed(house.log, chore.id, today) > 0 {
+    return waiting(house.log, chore.id, today)
+      .map(one => (one.since + chore.interval, some(one.trigger)))
   }
+
+  match last_done(house.log, chore.id, today) {
+    some(last) => [(last + chore.interval, none)]
+    none => [(chore.first_due, none)]
+  }
+}
+
+proof fn sorting_keeps_timings(sorted: [Job], unsorted: [Job], id: ChoreId) {
+  require is_permutation(sorted, unsorted)
+  claim is_permutation(timings_in(sorted, id), timings_in(unsorted, id))
+
+  permutation_filter(sorted, unsorted, job => job.chore.id == id)
 }
 
 spec fn are_in_order(a: Job, b: Job, today: Day) -> Bool {
