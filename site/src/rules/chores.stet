@@ -1,4 +1,4 @@
-// The chores that a household has agreed on, and how one leads to another.
+// The chores that a household has agreed on.
 import ./calendar { Day }
 import ./names { Name }
 
@@ -28,35 +28,4 @@ pub data Chore {
   first_due: Day,
   leads_to: Set<ChoreId> = Set(),
   is_retired: Bool = false,  // A chore is never deleted, since the log still names it.
-}
-
-// Whether a chain of follow-ons goes from `start` to `goal`. A chore counts as reaching itself.
-pub fn reaches(chores: [Chore], start: ChoreId, goal: ChoreId) -> Bool {
-  var reached = Set.of([start])
-
-  // No chain needs more links than there are chores.
-  for _ in chores {
-    for chore in chores {
-      if not reached.has(chore.id) { continue }
-      for next in chore.leads_to { reached.add(next) }
-    }
-  }
-
-  reached.has(goal)
-}
-
-test "a chain is followed to its end, whatever order the chores are in" {
-  base = Chore {
-    id: ChoreId(0),
-    name: "Fold",
-    room: :laundry,
-    effort: 1,
-    interval: 1,
-    first_due: 0,
-  }
-
-  hang = Chore { ..base, id: ChoreId(1), leads_to: Set.of([base.id]) }
-  wash = Chore { ..base, id: ChoreId(2), leads_to: Set.of([hang.id]) }
-  expect reaches([base, hang, wash], wash.id, base.id)
-  expect not reaches([base, hang, wash], hang.id, wash.id)
 }

@@ -1,8 +1,9 @@
 // Everything that a household keeps, and every way in which it can change.
 import json { Json }
 import ./calendar { Day }
-import ./chores { Chore, ChoreId, reaches }
+import ./chores { Chore, ChoreId }
 import ./entries { Entry }
+import ./links { upstream }
 import ./names { Name, is_same_name }
 import ./people { Person, PersonId, Trip, is_on_a_trip, is_still_away }
 
@@ -97,9 +98,9 @@ pub fn Household.change_chore(edit self, chore: Chore) {
 fn Household.check_chore(self, chore: Chore) {
   others = @active_chores().filter(other => other.id != chore.id)
   if others.any(other => is_same_name(other.name, chore.name)) { fail Refusal.name_taken }
-  for next in chore.leads_to {
-    if reaches(others, next, chore.id) { fail Refusal.circular }
-  }
+
+  above = upstream(@chores, chore.id)
+  if not chore.is_retired and above.any(id => chore.leads_to.has(id)) { fail Refusal.circular }
 }
 
 pub fn Household.retire_chore(edit self, id: ChoreId) {
