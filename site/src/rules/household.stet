@@ -3,7 +3,7 @@ import json { Json }
 import ./calendar { Day }
 import ./chores { Chore, ChoreId }
 import ./entries { Entry }
-import ./links { upstream }
+import ./links { are_links_sound, is_put_in, mend_links, upstream }
 import ./names { Name, is_same_name }
 import ./people { Person, PersonId, Trip, is_on_a_trip, is_still_away }
 
@@ -22,6 +22,8 @@ pub type Household {
   // Nobody and no chore is ever deleted, so a position serves as an id.
   claim every i in 0..@people.size { Int(@people[i].id) == i }
   claim every i in 0..@chores.size { Int(@chores[i].id) == i }
+  // A chore only leads to chores that exist, and never round in a circle.
+  claim are_links_sound(@chores)
   // The log only names chores and people that exist.
   claim every entry in @log {
     0 <= Int(entry.chore) < @chores.size and entry.id < @next_entry
@@ -30,7 +32,45 @@ pub type Household {
     every doer in entry.doers { 0 <= Int(doer) < @people.size }
   }
 
+// A household as it's saved. This allows more than a Household does, since earlier versions of the
+// page did, and one bad link mustn't cost anyone their whole log.
+type Stored {
+  people: List<Person> = [],
+  chores: List<Chore> = [],
+  log: List<Entry> = [],
+  next_entry: Int = 0,
+}
+  claim every i in 0..@people.size { Int(@people[i].id) == i }
+  claim every i in 0..@chores.size { Int(@chores[i].id) == i }
+  claim every entry in @log {
+    0 <= Int(entry.chore) < @chores.size and entry.id < @next_entry
+  }
+  claim every entry in @log {
+    every doer in entry.doers { 0 <= Int(doer) < @people.size }
+  }
+
+pub Stored is Json
 pub Household is Json
+
+pub Household is StandIn {
+  fn stand_in(self) -> Stored {
+    Stored { people: @people, chores: @chores, log: @log, next_entry: @next_entry }
+  }
+
+  fn from_stand_in(take stored: Stored) -> Household? {
+    claim result is some(house) and house.people == stored.people and house.log == stored.log
+    claim if are_links_sound(stored.chores) {
+      result is some(house) and house.chores == stored.chores
+    }
+
+    Household {
+      people: stored.people,
+      chores: mend_links(stored.chores),
+      log: stored.log,
+      next_entry: stored.next_entry,
+    }
+  }
+}
 
 pub fn Household.new() -> Household { Household {} }
 
@@ -96,17 +136,43 @@ pub fn Household.change_chore(edit self, chore: Chore) {
 }
 
 fn Household.check_chore(self, chore: Chore) {
+  claim every after: List<Chore> {
+    if is_put_in(@chores, after, chore) {
+      succeeds == (has_own_name(@chores, chore) and are_links_sound(after))
+    }
+  }
+
   others = @active_chores().filter(other => other.id != chore.id)
   if others.any(other => is_same_name(other.name, chore.name)) { fail Refusal.name_taken }
 
+  for next in chore.leads_to {
+    if next != chore.id { _ = position(Int(next), @chores.size) }
+  }
+
   above = upstream(@chores, chore.id)
+  prove every after: List<Chore> {
+    if is_put_in(@chores, after, chore) {
+      links.has_a_circle(after)
+        == (not chore.is_retired and above.any(id => chore.leads_to.has(id)))
+    }
+  } by {
+    links.circle_needs_a_link_back(@chores, after, chore, above)
+  }
+
   if not chore.is_retired and above.any(id => chore.leads_to.has(id)) { fail Refusal.circular }
+}
+
+spec fn has_own_name(all: [Chore], chore: Chore) -> Bool {
+  every other in all {
+    other.id == chore.id or other.is_retired or not is_same_name(other.name, chore.name)
+  }
 }
 
 pub fn Household.retire_chore(edit self, id: ChoreId) {
   claim identical(@log, old @log)
 
   @chores[position(Int(id), @chores.size)].is_retired = true
+  proof links.fewer_make_no_circle(old @chores, @chores)
 }
 
 pub fn Household.move_in(edit self, name: Name, today: Day) -> ignorable PersonId {

@@ -73,3 +73,62 @@ pub spec fn is_put_in(before: [Chore], after: [Chore], chore: Chore) -> Bool {
       if at == before.size { before + [chore] } else { before.with_item_at(at, chore) },
     )
 }
+
+pub spec fn are_links_sound(all: [Chore]) -> Bool {
+  not has_a_circle(all) and every chore in all { leads_within(chore, all.size) }
+}
+
+pub spec fn leads_within(chore: Chore, count: Int) -> Bool {
+  every next in chore.leads_to { 0 <= Int(next) < count }
+}
+
+// Drops each link that goes to no chore, or that closes a circle with those of earlier chores.
+pub fn mend_links(all: [Chore]) -> List<Chore> {
+  proved require every i in 0..all.size { Int(all[i].id) == i }
+  claim are_links_sound(result) and result.size == all.size
+  claim every i in 0..all.size {
+    identical(result[i], Chore { ..all[i], leads_to: result[i].leads_to })
+  }
+
+  claim if are_links_sound(all) { identical(result, all) }
+
+  var mended = List<Chore>()
+  for at, chore in all {
+    invariant mended.size == at and not has_a_circle(mended)
+    invariant every one in mended { leads_within(one, all.size) }
+    invariant every i in 0..at {
+      identical(mended[i], Chore { ..all[i], leads_to: mended[i].leads_to })
+    }
+
+    invariant if are_links_sound(all) { identical(mended, all[..at]) }
+
+    above = upstream(mended, chore.id)
+    var kept = chore
+    kept.leads_to.retain(
+      next => 0 <= Int(next) < all.size and (chore.is_retired or not above.has(next))
+    )
+
+    spec before = mended
+    mended.push(kept)
+    proof circle_needs_a_link_back(before, mended, mended[at], above)
+    proof if are_links_sound(all) {
+      fewer_make_no_circle(all, all[..at + 1])
+      circle_needs_a_link_back(before, all[..at + 1], chore, above)
+    }
+  }
+
+  mended
+}
+
+pub proof fn fewer_make_no_circle(all: [Chore], fewer: [Chore]) {
+  require not has_a_circle(all)
+  require every chore in fewer {
+    chore.is_retired or any one in all { identical(one, chore) }
+  }
+
+  claim not has_a_circle(fewer)
+
+  prove every group: List<ChoreId> { not goes_round(fewer, group) } by {
+    prove not goes_round(all, group)
+  }
+}

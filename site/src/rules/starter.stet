@@ -33,7 +33,12 @@ pub fn new_household(names: [Name], has_usual_chores: Bool, today: Day) -> House
   var house = Household()
   for name in names { house.move_in(name, today) }
   if has_usual_chores {
-    for usual in Usual.all { house.add_chore(usual.chore(today)) }
+    // A chore can only lead to one that's already there.
+    for usual in Usual.all {
+      house.add_chore(Chore { ..usual.chore(today), leads_to: Set() })
+    }
+
+    for usual in Usual.all { house.change_chore(usual.chore(today)) }
   }
 
   house

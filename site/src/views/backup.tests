@@ -30,6 +30,52 @@ test "a file that isn't a backup changes nothing" {
   expect tab.count(css(".resident")) == 4
 }
 
+// This is laid out as the first version saved it. Wash leads to Fold, which leads to `after_fold`.
+fn old_backup(after_fold: Str = "", log: Str = "") -> Text {
+  """
+    \{"house": \{
+      "people": [\{"id": 0, "name": "Ada", "moved_in": 20800}, \{"id": 1, "name": "Ben", "moved_in": 20800}],
+      "chores": [
+        \{"id": 0, "name": "Wash", "room": "laundry", "effort": 1, "interval": 5, "first_due": 20878, "leads_to": [1]},
+        \{"id": 1, "name": "Fold", "room": "laundry", "effort": 4, "interval": 2, "first_due": 20878, "leads_to": [{after_fold}]}
+      ],
+      "log": [{log}],
+      "next_entry": 9
+    }, "is_example": false}
+    """
+}
+
+// Opens the page with this text as what's saved, and then again with it as a backup.
+fn open_saved_or_restored(text: Str) -> BrowserTab {
+  tab = open_tab("/")
+  if each(true, false) {
+    tab.store(:unsent, "household", text)
+    tab.reload()
+  } else {
+    choose_file(tab, text)
+    tab.click("Today")
+  }
+
+  tab
+}
+
+test "a saved circle of follow-ons is cut, so that its chores still come up" {
+  tab = open_saved_or_restored(old_backup(after_fold: each("0", "1")))
+  expect to_do(tab) == ["Wash"]
+  tap_name(tab, "Ada did Wash")
+  expect to_do(tab) == ["Fold"]
+  tap_name(tab, "Ada did Fold")
+  expect to_do(tab) == []
+}
+
+test "a saved link to no chore doesn't catch the next one that's added" {
+  tab = open_saved_or_restored(old_backup(after_fold: "2"))
+  for step in ["Setup", "Add a chore"] { tab.click(step) }
+  tab.type("Name", "Sweep")
+  for step in ["Save", "Today"] { tab.click(step) }
+  expect to_do(tab) == ["Sweep", "Wash"]
+}
+
 test "a real household is only replaced after a yes" {
   tab = open_small_house()
   tap_name(tab, "Ada did Toilet")
