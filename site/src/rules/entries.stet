@@ -36,6 +36,78 @@ pub fn Entry.earned(self) -> List<Part> {
   points.divide(@worth(), @doers, @id)
 }
 
+pub spec fn names_nobody_twice(doers: [PersonId]) -> Bool { doers.all_distinct(doer => doer) }
+
+pub fn each_once(doers: [PersonId]) -> List<PersonId> {
+  claim names_nobody_twice(result)
+  claim every doer: PersonId { result.has(doer) == doers.has(doer) }
+  claim (result == doers) == names_nobody_twice(doers)
+
+  var once = List<PersonId>()
+  for at, doer in doers {
+    invariant if names_nobody_twice(doers) { once == doers[..at] }
+
+    if not once.has(doer) { once.push(doer) }
+  }
+
+  once
+}
+
+// Each entry has an id of its own, names nobody twice, and only leads to chores that exist.
+pub spec fn is_log_sound(log: [Entry], chore_count: Int) -> Bool {
+  ids_rise(log) and every entry in log { entry.is_sound(chore_count) }
+}
+
+spec fn ids_rise(log: [Entry]) -> Bool {
+  every later in 0..log.size {
+    every earlier in 0..later { log[earlier].id < log[later].id }
+  }
+}
+
+spec fn Entry.is_sound(self, chore_count: Int) -> Bool {
+  names_nobody_twice(@doers) and every next in @leads_to { 0 <= Int(next) < chore_count }
+}
+
+pub fn mend_log(edit log: List<Entry>, chore_count: Size) {
+  claim is_log_sound(log, chore_count) and log.size == old log.size
+  claim every i in 0..log.size {
+    is_same_work(log[i], old log[i]) and log[i].id <= max(i, old log[i].id)
+  }
+
+  claim if is_log_sound(old log, chore_count) { identical(log, old log) }
+
+  var do_ids_rise = true
+  for i in 1..log.size {
+    invariant do_ids_rise == ids_rise(log[..min(i, log.size)])
+
+    if log[i - 1].id >= log[i].id { do_ids_rise = false }
+  }
+
+  for i, edit entry in log {
+    invariant every k in 0..i {
+      log[k].id == if do_ids_rise { old log[k].id } else { k }
+    }
+
+    invariant if is_log_sound(old log, chore_count) { identical(log, old log) }
+
+    if not do_ids_rise { entry.id = i }
+    entry.mend(chore_count)
+  }
+}
+
+fn Entry.mend(edit self, chore_count: Size) {
+  claim @is_sound(chore_count) and is_same_work(self, old self) and @id == old @id
+  claim if (old self).is_sound(chore_count) { identical(self, old self) }
+
+  if @doers.size > 1 { @doers = each_once(@doers) }
+  if not @leads_to.is_empty() { @leads_to.retain(next => 0 <= Int(next) < chore_count) }
+}
+
+pub spec fn is_same_work(a: Entry, b: Entry) -> Bool {
+  (a.chore, a.day, a.effort) == (b.chore, b.day, b.effort)
+    and every doer: PersonId { a.doers.has(doer) == b.doers.has(doer) }
+}
+
 // Entries can be out of order, since a chore can be logged late. One that's dated after today came
 // from a wrong clock, and mustn't keep its chore fresh until then.
 pub fn last_done(entries: [Entry], chore: ChoreId, today: Day) -> Day? {

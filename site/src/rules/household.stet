@@ -2,7 +2,7 @@
 import json { Json }
 import ./calendar { Day }
 import ./chores { Chore, ChoreId }
-import ./entries { Entry }
+import ./entries { Entry, each_once, is_log_sound, is_same_work, mend_log, names_nobody_twice }
 import ./links { are_links_sound, is_put_in, mend_links, upstream }
 import ./names { Name, is_same_name }
 import ./people { Person, PersonId, Trip, is_on_a_trip, is_still_away }
@@ -10,6 +10,7 @@ import ./people { Person, PersonId, Trip, is_on_a_trip, is_still_away }
 pub table Refusal | message: Str {
   name_taken      | "That name is already in use."
   circular        | "That would go round in a circle, and none of those chores would ever come up."
+  named_twice     | "Someone was named twice."
   out_of_date     | "The household was changed in another tab. Please try again."
 }
 
@@ -31,6 +32,7 @@ pub type Household {
   claim every entry in @log {
     every doer in entry.doers { 0 <= Int(doer) < @people.size }
   }
+  claim is_log_sound(@log, @chores.size)
 
 // A household as it's saved. This allows more than a Household does, since earlier versions of the
 // page did, and one bad link mustn't cost anyone their whole log.
@@ -58,17 +60,23 @@ pub Household is StandIn {
   }
 
   fn from_stand_in(take stored: Stored) -> Household? {
-    claim result is some(house) and house.people == stored.people and house.log == stored.log
+    claim result is some(house) and house.people == stored.people
+    claim result is some(house)
+      and house.log.size == stored.log.size
+      and every i in 0..stored.log.size { is_same_work(house.log[i], stored.log[i]) }
+    claim if is_log_sound(stored.log, stored.chores.size) {
+      result is some(house) and house.log == stored.log
+    }
+
     claim if are_links_sound(stored.chores) {
       result is some(house) and house.chores == stored.chores
     }
 
-    Household {
-      people: stored.people,
-      chores: mend_links(stored.chores),
-      log: stored.log,
-      next_entry: stored.next_entry,
-    }
+    var log = stored.log
+    mend_log(edit log, stored.chores.size)
+    next_entry = max(stored.next_entry, log.size)
+
+    Household { people: stored.people, chores: mend_links(stored.chores), log, next_entry }
   }
 }
 
@@ -88,6 +96,10 @@ fn position(id: Int, size: Size) -> Size {
 
 // Logs a chore as done, or as skipped if there are no doers.
 pub fn Household.record(edit self, id: ChoreId, doers: [PersonId], day: Day) -> Entry {
+  spec are_known = 0 <= Int(id) < old @chores.size
+    and every doer in doers { 0 <= Int(doer) < old @people.size }
+  claim succeeds == (are_known and names_nobody_twice(doers))
+  claim identical(@people, old @people) and identical(@chores, old @chores)
   claim if fails { identical(self, old self) } else { @log == old @log + [result] }
   claim if succeeds {
     result.chore == id and result.doers == doers and result.day == day
@@ -101,6 +113,7 @@ pub fn Household.record(edit self, id: ChoreId, doers: [PersonId], day: Day) -> 
 
   chore = @chores[position(Int(id), @chores.size)]
   if not doers.all(doer => 0 <= Int(doer) < @people.size) { fail Refusal.out_of_date }
+  if each_once(doers) != doers { fail Refusal.named_twice }
 
   entry = Entry {
     id: @next_entry,

@@ -62,3 +62,8 @@ test "a retired chore is no part of a circle, and keeps its links when it's read
   house.change_chore(Chore { ..house.chore(fold), leads_to: Set.of([wash]) })
   expect json.try_decode<Household>(json.encode(house)) == house
 }
+
+test "nobody can take two parts of one chore" {
+  var house = small_house(0)
+  expect house.record(dishes, [ada, ben, ada], 0) fails Refusal.named_twice
+}

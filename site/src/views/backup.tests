@@ -69,11 +69,28 @@ test "a saved circle of follow-ons is cut, so that its chores still come up" {
 }
 
 test "a saved link to no chore doesn't catch the next one that's added" {
-  tab = open_saved_or_restored(old_backup(after_fold: "2"))
+  folded = `{"id": 3, "chore": 1, "day": 20870, "doers": [0], "effort": 4, "leads_to": [2]}`
+  tab = open_saved_or_restored(old_backup(after_fold: "2", log: folded))
   for step in ["Setup", "Add a chore"] { tab.click(step) }
   tab.type("Name", "Sweep")
   for step in ["Save", "Today"] { tab.click(step) }
   expect to_do(tab) == ["Sweep", "Wash"]
+  expect tab.texts(css(".about strong")) == ["Due today", "Due today"]
+}
+
+test "someone who's named twice in a saved line gets one part" {
+  folded = `{"id": 3, "chore": 1, "day": 20878, "doers": [0, 1, 0], "effort": 4}`
+  tab = open_saved_or_restored(old_backup(log: folded))
+  tab.click("Log")
+  expect tab.texts(css(".doer")) == ["Ada 2", "Ben 2"]
+}
+
+test "saved lines that share an id can each be removed" {
+  washed = `{"id": 3, "chore": 0, "day": 20878, "doers": [0], "effort": 1}`
+  folded = `{"id": 3, "chore": 1, "day": 20878, "doers": [1], "effort": 4}`
+  tab = open_saved_or_restored(old_backup(log: "{washed}, {folded}"))
+  for step in ["Log", "Remove Wash, Ada", "Remove"] { tab.click(step) }
+  expect tab.texts(css(".doer")) == ["Ben"]
 }
 
 test "a real household is only replaced after a yes" {
