@@ -3,6 +3,7 @@ import json { Json }
 import ./calendar { Day }
 import ./chores { Chore, ChoreId }
 import ./entries { Entry, each_once, is_log_sound, is_same_work, mend_log, names_nobody_twice }
+import ./follow_ons { waiting }
 import ./links { are_links_sound, is_put_in, mend_links, upstream }
 import ./names { Name, is_same_name }
 import ./people { Person, PersonId, Trip, is_on_a_trip, is_still_away }
@@ -129,7 +130,39 @@ pub fn Household.record(edit self, id: ChoreId, doers: [PersonId], day: Day) -> 
   entry
 }
 
-pub fn Household.remove_entry(edit self, entry: Entry) { @log.retain(other => other != entry) }
+pub fn Household.remove_entry(edit self, entry: Entry) {
+  claim identical(self, Household { ..old self, log: @log })
+  claim every at in 0..old @log.size {
+    if old @log[at] == entry { identical(@log, (old @log).without(at)) }
+  }
+
+  claim if not (old @log).has(entry) { identical(@log, old @log) }
+
+  if @log.find(entry) is some(at) { _ = @log.remove(at) }
+}
+
+// This is only here to be proved, since a lemma can't change a household. It makes a correction as
+// the screens do, by removing a line and logging it again under any names.
+pub fn correction_keeps_follow_ons(
+  house: Household,
+  at: Size,
+  doers: [PersonId],
+  chore: ChoreId,
+  today: Day,
+) -> Bool {
+  require at < house.log.size
+  claim if succeeds { result }
+
+  line = house.log[at]
+  var after = copy house
+  after.remove_entry(line)
+  again = after.record(line.chore, doers, line.day)
+
+  // It's another matter if it's now skipped, or the chore's follow-ons have been changed.
+  if again.leads_to != line.leads_to { return true }
+  proof follow_ons.correcting_changes_nothing(house.log, at, again, after.log, chore, today)
+  waiting(after.log, chore, today) == waiting(house.log, chore, today)
+}
 
 // The chore is given a new id, whichever it came with.
 pub fn Household.add_chore(edit self, chore: Chore) -> ignorable ChoreId {
