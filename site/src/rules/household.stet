@@ -166,6 +166,13 @@ pub fn correction_keeps_follow_ons(
 
 // The chore is given a new id, whichever it came with.
 pub fn Household.add_chore(edit self, chore: Chore) -> ignorable ChoreId {
+  spec wanted = Chore { ..chore, id: ChoreId(old @chores.size) }
+  spec after = old @chores + [wanted]
+  claim succeeds == (has_own_name(old @chores, wanted) and are_links_sound(after))
+  claim if fails { identical(self, old self) }
+  claim if succeeds { result == wanted.id and identical(@chores, after) }
+  claim identical(self, Household { ..old self, chores: @chores })
+
   id = ChoreId(@chores.size)
   added = Chore { ..chore, id }
   @check_chore(added)
@@ -174,7 +181,14 @@ pub fn Household.add_chore(edit self, chore: Chore) -> ignorable ChoreId {
 }
 
 pub fn Household.change_chore(edit self, chore: Chore) {
-  claim identical(@log, old @log)
+  spec index = Int(chore.id)
+  claim succeeds
+    == (0 <= index < @chores.size
+      and has_own_name(old @chores, chore)
+      and are_links_sound((old @chores).with_item_at(index, chore)))
+  claim if fails { identical(self, old self) }
+  claim if succeeds { identical(@chores, (old @chores).with_item_at(index, chore)) }
+  claim identical(self, Household { ..old self, chores: @chores })
 
   at = position(Int(chore.id), @chores.size)
   @check_chore(chore)
@@ -215,7 +229,16 @@ spec fn has_own_name(all: [Chore], chore: Chore) -> Bool {
 }
 
 pub fn Household.retire_chore(edit self, id: ChoreId) {
-  claim identical(@log, old @log)
+  claim succeeds == (0 <= Int(id) < @chores.size)
+  claim if fails { identical(self, old self) }
+  claim if succeeds {
+    identical(@chores, (old @chores).with_item_at(Int(id), Chore {
+      ..old @chore(id),
+      is_retired: true,
+    }))
+  }
+
+  claim identical(self, Household { ..old self, chores: @chores })
 
   @chores[position(Int(id), @chores.size)].is_retired = true
   proof links.fewer_make_no_circle(old @chores, @chores)
