@@ -1,5 +1,5 @@
-import test_tabs { css, open_blank_tab, open_tab }
-import ./kitchen { monday, open_with }
+import test_tabs { css, open_blank_tab, open_tab, wait }
+import ./kitchen { monday, open_small_house, open_with, tap_name }
 import ./rules/example { example_household }
 
 with test_tabs
@@ -9,6 +9,20 @@ test "the day is the kitchen's own, and not Greenwich's" {
   tab.set_time_zone("Pacific/Honolulu")
   tab.visit("/")
   expect tab.is_visible("Sunday, February 28, 2027")
+}
+
+// A test can't stop the page's timers, so this wakes it between midnight and the next of them.
+test "a tablet that wakes after midnight logs the new day at once" {
+  tab = open_small_house()
+  wait(30s)
+  tab.reload()
+  tab.hide()
+  wait(15h - 20s)
+  expect tab.is_visible("Monday, March 1, 2027")
+  tab.show()
+  expect tab.is_visible("Tuesday, March 2, 2027")
+  tap_name(tab, "Ada did Toilet")
+  expect tab.texts(css(".later strong")) == ["Due in 4 days"]
 }
 
 test "every screen fits a phone and a tablet, even with a long name" {
