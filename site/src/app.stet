@@ -47,7 +47,8 @@ view Page() {
       </tabs.Tabs>
     </header>
     <Notices/>
-    <main>
+    // Forms and filters hold ids, so they go when the household is replaced.
+    <main key={state.edition}>
       <tabs.Panel id="screens" class="screen">
         match @screen {
           :today => <Today/>

@@ -1,6 +1,7 @@
 // Logs a chore, and offers to undo it.
 import locale
 import widgets/toasts
+import ./asking { show_refusal }
 import ./rules/calendar { Day }
 import ./rules/chores { Chore }
 import ./rules/entries { Entry }
@@ -12,16 +13,19 @@ import ./words
 pub action finish(chore: Chore, doers: List<PersonId>, day: Day) {
   restart if running
 
-  entry = state.record(chore.id, doers, day) catch refusal {
-    return toasts.show(refusal.message, kind: :error)
-  }
+  entry = state.record(chore.id, doers, day) catch refusal { return show_refusal(refusal) }
 
   if await toasts.show_with_button("{chore.name}: {who_earned(entry)}", "Undo", kind: :success) {
-    state.remove_entry(entry)
+    state.remove_entry(entry) catch refusal { show_refusal(refusal) }
   }
 }
 
-pub fn withdraw_undo() { finish.stop() }
+// An Undo belongs to the household that it was offered in.
+task withdraw_undo {
+  restart on state.edition
+
+  finish.stop()
+}
 
 fn who_earned(entry: Entry) -> Text {
   if entry.is_skipped() { return "skipped" }

@@ -1,6 +1,7 @@
 // The household as it's saved in this browser, and all that the screens work out from it.
 import json { Json }
 import locale
+import page
 import storage
 import ./rules/agenda { all_jobs }
 import ./rules/calendar { Day }
@@ -8,13 +9,15 @@ import ./rules/chores { Chore, ChoreId }
 import ./rules/entries { Entry }
 import ./rules/example { example_household }
 import ./rules/fairness { Standing }
-import ./rules/household { Household, PersonChange }
+import ./rules/household { Household, PersonChange, Refusal }
 import ./rules/names { Name }
 import ./rules/offers { Offer, candidates, deal }
 import ./rules/people { Person, PersonId }
 import ./rules/ruts { all_ruts }
 
-pub data Saved { house: Household, is_example: Bool = false }
+// Every household numbers its people and chores from 0, so an id only means something beside the
+// `edition`, which is new each time that the household is replaced.
+pub data Saved { house: Household, is_example: Bool = false, edition: Text = "" }
 pub Saved is Json
 
 pub var today = read_today()
@@ -23,6 +26,7 @@ pub var today = read_today()
 live store = storage.slot("household", example(@today), area: :unsent, shows_notice: false)
 
 pub live is_example = @store.value.is_example
+pub live edition = @store.value.edition
 pub live has_saved_anything = @store.found is not none
 pub live is_unreadable = @store.is_unreadable
 pub live has_save_failed = @store.has_failed
@@ -33,7 +37,9 @@ pub live noticed_ruts = all_ruts(@house, @today)
 pub live people_home = candidates(@house, @today)
 pub live suggestions: List<Offer> = deal(@jobs, @people_home, @noticed_ruts)
 
-fn example(day: Day) -> Saved { Saved { house: example_household(day), is_example: true } }
+fn example(day: Day) -> Saved {
+  Saved { house: example_household(day), is_example: true, edition: "example" }
+}
 
 fn read_today() -> Day {
   (locale.local_date(Clock.now()) else panic("the clock is off the calendar")).day_number()
@@ -59,25 +65,34 @@ pub fn standing(person: Person) -> Standing {
   fairness.standing(@house.people, @house.log, person, @today)
 }
 
-pub fn record(chore: ChoreId, doers: [PersonId], day: Day) -> Entry {
-  @store.change(saved => saved.house.record(chore, doers, day))
+// A tab that was asleep may still show a household that has since been replaced.
+fn change_house<R: Owned>(make_change: pure fn(edit Household) -> R fails Refusal) -> R {
+  shown = @edition
+  @store.change(saved => {
+    if saved.edition != shown { fail Refusal.out_of_date }
+    make_change(edit saved.house)
+  })
 }
 
-pub fn remove_entry(entry: Entry) { @store.change(saved => saved.house.remove_entry(entry)) }
+pub fn record(chore: ChoreId, doers: [PersonId], day: Day) -> Entry {
+  change_house(it => it.record(chore, doers, day))
+}
+
+pub fn remove_entry(entry: Entry) { change_house(it => it.remove_entry(entry)) }
 
 pub fn move_in(name: Name) {
   day = @today
-  _ = @store.change(saved => saved.house.move_in(name, day))
+  _ = change_house(it => it.move_in(name, day))
 }
 
 pub fn change_person(id: PersonId, change: PersonChange) {
-  @store.change(saved => saved.house.change_person(id, change))
+  change_house(it => it.change_person(id, change))
 }
 
-pub fn add_chore(chore: Chore) { _ = @store.change(saved => saved.house.add_chore(chore)) }
+pub fn add_chore(chore: Chore) { _ = change_house(it => it.add_chore(chore)) }
 
-pub fn change_chore(chore: Chore) { @store.change(saved => saved.house.change_chore(chore)) }
+pub fn change_chore(chore: Chore) { change_house(it => it.change_chore(chore)) }
 
-pub fn retire_chore(id: ChoreId) { @store.change(saved => saved.house.retire_chore(id)) }
+pub fn retire_chore(id: ChoreId) { change_house(it => it.retire_chore(id)) }
 
-pub fn replace_everything(saved: Saved) { @store.set(saved) }
+pub fn replace_everything(saved: Saved) { @store.set(Saved { ..saved, edition: page.uuid() }) }

@@ -17,8 +17,6 @@ var held: Held? = none
 // The second half of a double tap could still land on Undo, which may appear under the finger.
 pub var ignores_taps = false
 
-var in_dialog: Job? = none
-
 live shown = @held?.offers else state.suggestions
 
 action tap(position: Int, offer: Offer, person: Person) {
@@ -35,6 +33,12 @@ action tap(position: Int, offer: Offer, person: Person) {
   @held = none
 }
 
+task drop_a_replaced_list {
+  restart on state.edition
+
+  @held = none
+}
+
 fn why_nothing_to_do() -> Text {
   if state.house.active_chores().is_empty() {
     return "There are no chores yet. Add some under Setup."
@@ -44,6 +48,8 @@ fn why_nothing_to_do() -> Text {
 }
 
 pub view Board(edit chosen: Filter) {
+  var in_dialog: Job? = none
+
   <div class="board">
     <section class="now">
       <header>
@@ -53,17 +59,27 @@ pub view Board(edit chosen: Filter) {
           <button class="link" on.click={@chosen = :everything}>"Show everything"</button>
         }
       </header>
-      <Cards chosen={@chosen} are_ready={true} if_empty={why_nothing_to_do()}/>
+      <Cards
+        chosen={@chosen}
+        are_ready={true}
+        if_empty={why_nothing_to_do()}
+        on.more={@in_dialog = value}
+      />
     </section>
     <section class="later">
       <header><h2>"Coming up"</h2></header>
-      <Cards chosen={@chosen} are_ready={false} if_empty="Nothing else is on its way."/>
+      <Cards
+        chosen={@chosen}
+        are_ready={false}
+        if_empty="Nothing else is on its way."
+        on.more={@in_dialog = value}
+      />
     </section>
     if @in_dialog is some(job) { <DoneDialog job={job} on.close={@in_dialog = none}/> }
   </div>
 }
 
-view Cards(chosen: Filter, are_ready: Bool, if_empty: Str) {
+view Cards(chosen: Filter, are_ready: Bool, if_empty: Str, on.more: Job) {
   fn belongs(offer: Offer) -> Bool {
     offer.job.is_ready(state.today) == are_ready and chosen.shows(offer)
   }
@@ -74,7 +90,7 @@ view Cards(chosen: Filter, are_ready: Bool, if_empty: Str) {
         offer={offer}
         thanked={@held?.thanked.get(i)}
         on.tap={tap(i, offer, value)}
-        on.more={@in_dialog = offer.job}
+        on.more={on.more(offer.job)}
       />
     }
   </ul>

@@ -3,6 +3,7 @@ import locale
 import text_search
 import widgets/combobox { MultiSelect, Option }
 import widgets/dialog
+import ../asking { is_sure, show_refusal }
 import ../rules/agenda { triggers_of }
 import ../rules/chores { Chore, ChoreId, Effort, Interval, Room }
 import ../rules/names { read_name }
@@ -42,8 +43,12 @@ pub view ChoreDialog(original: Chore?, on.close) {
     }
 
     store(chore) catch refusal {
-      @problem = refusal.message
-      return
+      if refusal != :out_of_date {
+        @problem = refusal.message
+        return
+      }
+
+      show_refusal(refusal)
     }
 
     on.close()
@@ -53,13 +58,8 @@ pub view ChoreDialog(original: Chore?, on.close) {
     skip if running
 
     detail = "It won't come up any more. The points that it has earned stay in the log."
-    if await dialog.confirm(
-      "Retire “{chore.name}”?",
-      detail: detail,
-      accept: "Retire",
-      is_destructive: true,
-    ) {
-      state.retire_chore(chore.id)
+    if await is_sure("Retire “{chore.name}”?", detail, "Retire") {
+      state.retire_chore(chore.id) catch refusal { show_refusal(refusal) }
       await on.close()
     }
   }

@@ -3,7 +3,7 @@ import fields
 import icons { Icon }
 import time
 import extra/data_table { DataTable }
-import widgets/dialog
+import ../asking { is_sure, show_refusal }
 import ../rules/entries { Entry }
 import ../state
 import ../words
@@ -33,8 +33,8 @@ action ask_to_remove(line: Line) {
   entry = entry_for(line) else return
   question = "Remove “{line.chore}” from the log?"
   detail = "Everything will be worked out as if it hadn't been logged."
-  if await dialog.confirm(question, detail: detail, accept: "Remove", is_destructive: true) {
-    state.remove_entry(entry)
+  if await is_sure(question, detail, "Remove") {
+    state.remove_entry(entry) catch refusal { show_refusal(refusal) }
   }
 }
 

@@ -1,6 +1,7 @@
 // Where housemates move in, are renamed and move out.
 import icons { Icon }
 import widgets/dialog
+import ../asking { is_sure, show_refusal }
 import ../rules/names { Name, read_name }
 import ../rules/people { Person }
 import ../state
@@ -55,8 +56,12 @@ view PersonDialog(original: Person?, on.close) {
 
   fn save() {
     store(read_name(@typed) else return) catch refusal {
-      @problem = refusal.message
-      return
+      if refusal != :out_of_date {
+        @problem = refusal.message
+        return
+      }
+
+      show_refusal(refusal)
     }
 
     on.close()
@@ -66,13 +71,8 @@ view PersonDialog(original: Person?, on.close) {
     skip if running
 
     detail = "They'll owe nothing from today on, and what they did stays in the log."
-    if await dialog.confirm(
-      "Has {person.name} moved out?",
-      detail: detail,
-      accept: "Yes, moved out",
-      is_destructive: true,
-    ) {
-      state.change_person(person.id, :move_out(state.today))
+    if await is_sure("Has {person.name} moved out?", detail, "Yes, moved out") {
+      state.change_person(person.id, :move_out(state.today)) catch refusal { show_refusal(refusal) }
       await on.close()
     }
   }

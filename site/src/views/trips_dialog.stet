@@ -3,6 +3,7 @@ import icons { Icon }
 import time { Date }
 import widgets/dialog
 import widgets/toasts
+import ../asking { show_refusal }
 import ../rules/household { PersonChange }
 import ../rules/people { Person, Trip }
 import ../state
@@ -26,12 +27,16 @@ pub view TripsDialog(person: Person, on.close) {
       }
 
       trip = Trip { first: from.day_number(), last: to.day_number() }
-      state.change_person(person.id, :add_trip(trip))
+      state.change_person(person.id, :add_trip(trip)) catch refusal { return show_refusal(refusal) }
       toasts.show("{person.name} owes nothing for {dates(trip)}.")
       on.close()
     } else {
       @problem = "Choose both the first day and the last."
     }
+  }
+
+  fn change_trips(change: PersonChange) {
+    state.change_person(person.id, change) catch refusal { show_refusal(refusal) }
   }
 
   <dialog.Dialog aria-label="Days away" on.close={on.close()}>
@@ -40,7 +45,7 @@ pub view TripsDialog(person: Person, on.close) {
         <h2>"When is {person.name} away?"</h2>
         <p>"Nothing is owed or offered on these days. You can add a trip that's already over."</p>
       </hgroup>
-      <Trips person={person} on.change={state.change_person(person.id, value)}/>
+      <Trips person={person} on.change={change_trips(value)}/>
       <div class="pair">
         <label>"First day away" <input type="date" value={edit @first}/></label>
         <label>"Last day away" <input type="date" autofocus value={edit @last}/></label>

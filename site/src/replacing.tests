@@ -1,0 +1,94 @@
+// What's left open in one tab when another replaces the household.
+import test_tabs { BrowserTab, css, open_tab, role, wait }
+import ./kitchen { monday, open_with, tap_name, to_do }
+import ./rules/fixtures { ada, dishes, small_house }
+import ./rules/people { Trip }
+
+with test_tabs
+
+fn open_tablet() -> BrowserTab {
+  var house = small_house(monday)
+  _ = house.record(dishes, [ada], monday - 1)
+  house.change_person(ada, :add_trip(Trip { first: monday + 2, last: monday + 2 }))
+  open_with(house)
+}
+
+fn start_anew(tab: BrowserTab) {
+  for step in ["Setup", "Start a new household"] { tab.click(step) }
+  tab.type("Housemate 1", "Mo")
+  tab.type("Housemate 2", "Noor")
+  for step in ["Move in", "Replace"] { tab.click(step) }
+}
+
+fn saved_text(tab: BrowserTab) -> Text { tab.stored(:unsent, "household") else "" }
+
+test "a form or a question closes when another tab replaces the household" {
+  set_time_limit(120s)
+  steps = each(
+    "More ways to log Toilet",
+    "Trips for Ada",
+    "Setup/Add a chore",
+    "Setup/Change Toilet",
+    "Setup/Change Toilet/Retire it",
+    "Setup/Add a housemate",
+    "Setup/Change Ada",
+    "Setup/Change Ada/Move out",
+    "Log/Remove Dishes, Ada",
+  )
+  tablet = open_tablet()
+  for step in steps.split('/') { tablet.click(step) }
+  expect tablet.count(css("dialog")) > 0
+  start_anew(open_tab("/"))
+  wait(1s)
+  expect tablet.count(css("dialog")) == 0
+}
+
+test "a form stays open while another tab only logs a chore" {
+  tablet = open_tablet()
+  for step in ["More ways to log Toilet", "Ada"] { tablet.click(step) }
+  tap_name(open_tab("/"), "Ben did Dishes")
+  tablet.click("Log it")
+  expect to_do(tablet) == []
+}
+
+test "a list that's held still, a filter and an Undo all go with their household" {
+  tablet = open_tablet()
+  for step in ["Bathroom: Slipping", "Ada did Toilet"] { tablet.click(step) }
+  expect tablet.is_visible("Undo")
+  other = open_tab("/")
+  start_anew(other)
+  other.click("Today")
+  expect to_do(tablet) == to_do(other) and not tablet.is_visible("Undo")
+  wait(500ms)  // Any sooner, and this would be the second half of a double tap.
+  tap_name(tablet, "Noor did Wash up")
+  expect other.texts(css(".balance")) == ["2 behind", "2 ahead"]
+}
+
+test "a tab that slept through the change can't alter the new household" {
+  set_time_limit(120s)
+  (opening, last) = each(
+    ("Today", "Ada did Toilet"),
+    ("More ways to log Toilet/Ada", "Log it"),
+    ("Trips for Ada", "Remove Mar 3"),
+    ("Setup/Change Toilet", "Save"),
+    ("Setup/Change Toilet/Retire it", "Retire"),
+    ("Setup/Change Ada", "Save"),
+    ("Setup/Change Ada/Move out", "Yes, moved out"),
+    ("Log/Remove Dishes, Ada", "Remove"),
+  )
+  tablet = open_tablet()
+  before = saved_text(tablet)
+  start_anew(tablet)
+  replacement = saved_text(tablet)
+  tablet.store(:unsent, "household", before)
+  tablet.reload()
+
+  for step in opening.split('/') { tablet.click(step) }
+  tablet.store(:unsent, "household", replacement, is_heard: false)
+  tablet.click(last)
+  expect saved_text(tablet) == replacement
+  expect tablet.is_visible("The household was changed in another tab. Please try again.")
+  wait(1s)
+  tablet.click(role(:tab, "Today"))
+  expect tablet.texts(css(".tile b")) == ["Mo", "Noor"]
+}
