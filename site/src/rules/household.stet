@@ -184,6 +184,7 @@ pub fn Household.change_chore(edit self, chore: Chore) {
   spec index = Int(chore.id)
   claim succeeds
     == (0 <= index < @chores.size
+      and not old @chores[index].is_retired
       and has_own_name(old @chores, chore)
       and are_links_sound((old @chores).with_item_at(index, chore)))
   claim if fails { identical(self, old self) }
@@ -191,6 +192,7 @@ pub fn Household.change_chore(edit self, chore: Chore) {
   claim identical(self, Household { ..old self, chores: @chores })
 
   at = position(Int(chore.id), @chores.size)
+  if @chores[at].is_retired { fail Refusal.out_of_date }
   @check_chore(chore)
   @chores[at] = chore
 }
@@ -269,7 +271,8 @@ pub type PersonChange =
 
 pub fn Household.change_person(edit self, id: PersonId, change: PersonChange) {
   spec is_allowed = change is not :rename(name) or is_name_free(old @people, id, name)
-  claim succeeds == (0 <= Int(id) < @people.size and is_allowed)
+  claim succeeds
+    == (0 <= Int(id) < @people.size and old @person(id).moved_out is none and is_allowed)
   claim if fails { identical(self, old self) }
   claim if succeeds { is_changed_as_asked(old @person(id), @person(id), change) }
 
@@ -279,6 +282,7 @@ pub fn Household.change_person(edit self, id: PersonId, change: PersonChange) {
   claim every other in old @people { other.id == id or @person(other.id) == other }
 
   at = position(Int(id), @people.size)
+  if @people[at].moved_out is not none { fail Refusal.out_of_date }
   if change is :rename(name) { @check_name(id, name) }
 
   edit person = @people[at]

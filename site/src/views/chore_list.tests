@@ -1,4 +1,4 @@
-import test_tabs { BrowserTab, css, role }
+import test_tabs { BrowserTab, css, open_tab, role }
 import ../kitchen { column, open_small_house, tap_name, to_do }
 
 with test_tabs
@@ -81,4 +81,14 @@ test "a retired chore leaves the list, and its points stay" {
   for step in ["Setup", "Change Toilet", "Retire it", "Retire", "Today"] { tab.click(step) }
   expect tab.texts(css(".job h3")) == ["Dishes", "Wash"]
   expect tab.texts(css(".balance"))[0] == "6 ahead"
+}
+
+test "a form that's left open doesn't bring back a chore that another tab retired" {
+  tab = open_setup()
+  tab.click("Change Toilet")
+  other = open_tab("/")
+  for step in ["Setup", "Change Toilet", "Retire it", "Retire"] { other.click(step) }
+  tab.click("Save")
+  expect column(other, 1) == ["Dishes", "Fold", "Wash"]
+  expect tab.is_visible("The household was changed in another tab. Please try again.")
 }

@@ -1,4 +1,4 @@
-import test_tabs { BrowserTab, css, role }
+import test_tabs { BrowserTab, css, open_tab, role, wait }
 import ../kitchen { column, monday, open_with }
 import ../rules/fixtures { ada, small_house, toilet }
 
@@ -40,4 +40,16 @@ test "someone who moves out stays in the log, and leaves the others' past shares
   tab.click("Today")
   expect tab.texts(css(".balance")) == ["2 behind", "2 behind", "2 behind"]
   expect not tab.is_visible("Ada did Dishes")
+}
+
+test "a question that's left open doesn't move someone out again on a later day" {
+  tab = open_setup()
+  for step in ["Change Ada", "Move out"] { tab.click(step) }
+  other = open_tab("/")
+  for step in ["Setup", "Change Ada", "Move out", "Yes, moved out", "Today"] { other.click(step) }
+  other.click("Ben did Toilet")
+  wait(24h)
+  tab.click("Yes, moved out")
+  expect other.texts(css(".balance")) == ["3 ahead", "5 behind", "5 behind"]
+  expect tab.is_visible("The household was changed in another tab. Please try again.")
 }
