@@ -5,6 +5,8 @@ import time
 import widgets/dialog
 import widgets/tabs
 import widgets/toasts
+import ./asking
+import ./replacing
 import ./state
 import ./views/backup { Backup }
 import ./views/board
@@ -18,6 +20,19 @@ import ./views/turns { Turns }
 
 // The built site works from any folder of any static host.
 const config = site.Config { base: "./" }
+
+// What can't be undone is only done after a yes, on every screen.
+claim before state.retire_chore(_) { asking.is_sure returned true }
+
+claim before state.change_person(_, change) {
+  change is not :move_out(_) or asking.is_sure returned true
+}
+
+// No screen erases the household without going through the function that asks.
+claim never uses state.replace_everything except [replacing.replace_household]
+
+// A question that's asked any other way could outlive its household.
+claim never uses dialog.confirm except [asking.is_sure]
 
 table Screen | label: Str {
   today      | "Today"

@@ -35,17 +35,13 @@ pub view TripsDialog(person: Person, on.close) {
     }
   }
 
-  fn change_trips(change: PersonChange) {
-    state.change_person(person.id, change) catch refusal { show_refusal(refusal) }
-  }
-
   <dialog.Dialog aria-label="Days away" on.close={on.close()}>
     <form on.submit={add_trip()}>
       <hgroup>
         <h2>"When is {person.name} away?"</h2>
         <p>"Nothing is owed or offered on these days. You can add a trip that's already over."</p>
       </hgroup>
-      <Trips person={person} on.change={change_trips(value)}/>
+      <Trips person={person}/>
       <div class="pair">
         <label>"First day away" <input type="date" value={edit @first}/></label>
         <label>"Last day away" <input type="date" autofocus value={edit @last}/></label>
@@ -59,8 +55,12 @@ pub view TripsDialog(person: Person, on.close) {
   </dialog.Dialog>
 }
 
+fn change_trips(person: Person, change: PersonChange) {
+  state.change_person(person.id, change) catch refusal { show_refusal(refusal) }
+}
+
 // Trips that are too old to change anything are left out.
-view Trips(person: Person, on.change: PersonChange) {
+view Trips(person: Person) {
   live trips = person.trips.filter(trip => trip.last >= person.recent_from(state.today))
 
   if not @trips.is_empty() {
@@ -69,13 +69,15 @@ view Trips(person: Person, on.change: PersonChange) {
         <li>
           <div class="trip">{dates(trip)}</div>
           if trip.covers(state.today) {
-            <button type="button" on.click={on.change(:come_home(state.today))}>"I'm back"</button>
+            <button type="button" on.click={change_trips(person, :come_home(state.today))}>
+              "I'm back"
+            </button>
           }
           <button
             type="button"
             class="ghost icon"
             aria-label="Remove {dates(trip)}"
-            on.click={on.change(:cancel_trip(trip))}
+            on.click={change_trips(person, :cancel_trip(trip))}
           >
             <Icon name={icons.trash_2}/>
           </button>
