@@ -87,6 +87,10 @@ pub proof fn no_debt_for_days_away(
   people.clock_stops(traveler, eve, last_day)
   spec first = traveler.recent_from(eve)
   spec id = traveler.id
+  prove before.share == log.sum(entry => share_of(entry, housemates, id, first, eve))
+  prove after.share == log.sum(entry => share_of(entry, housemates, id, first, last_day))
+  prove before.carried == log.sum(entry => carried_of(entry, id, first, eve))
+  prove after.carried == log.sum(entry => carried_of(entry, id, first, last_day))
   prove every entry in log {
     share_of(entry, housemates, id, first, eve) == share_of(entry, housemates, id, first, last_day)
       and carried_of(entry, id, first, eve) <= carried_of(entry, id, first, last_day)
