@@ -115,8 +115,6 @@ spec fn timings_for(house: Household, chore: Chore, today: Day) -> [(Int, ChoreI
 proof fn sorting_keeps_timings(sorted: [Job], unsorted: [Job], id: ChoreId) {
   require is_permutation(sorted, unsorted)
   claim is_permutation(timings_in(sorted, id), timings_in(unsorted, id))
-
-  permutation_filter(sorted, unsorted, job => job.chore.id == id)
 }
 
 spec fn are_in_order(a: Job, b: Job, today: Day) -> Bool {

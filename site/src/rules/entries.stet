@@ -68,6 +68,7 @@ spec fn Entry.is_sound(self, chore_count: Int) -> Bool {
   names_nobody_twice(@doers) and every next in @leads_to { 0 <= Int(next) < chore_count }
 }
 
+// If the ids repeat or are out of order, the entries are all numbered afresh.
 pub fn mend_log(edit log: List<Entry>, chore_count: Size) {
   claim is_log_sound(log, chore_count) and log.size == old log.size
   claim every i in 0..log.size {
@@ -88,6 +89,7 @@ pub fn mend_log(edit log: List<Entry>, chore_count: Size) {
       log[k].id == if do_ids_rise { old log[k].id } else { k }
     }
 
+    // Nothing in a sound log is touched.
     invariant if is_log_sound(old log, chore_count) { identical(log, old log) }
 
     if not do_ids_rise { entry.id = i }

@@ -243,7 +243,6 @@ pub fn Household.retire_chore(edit self, id: ChoreId) {
   claim identical(self, Household { ..old self, chores: @chores })
 
   @chores[position(Int(id), @chores.size)].is_retired = true
-  proof links.fewer_make_no_circle(old @chores, @chores)
 }
 
 pub fn Household.move_in(edit self, name: Name, today: Day) -> ignorable PersonId {

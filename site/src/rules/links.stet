@@ -53,6 +53,7 @@ pub proof fn circle_needs_a_link_back(
   claim has_a_circle(after) == links_back
 
   if links_back {
+    // Each of those upstream leads toward this chore, and it leads back to one of them.
     prove goes_round(after, above)
   } else {
     // No circle has a chore that isn't upstream, so none has this one, and so none is new.
@@ -96,10 +97,6 @@ pub fn mend_links(all: [Chore]) -> List<Chore> {
   for at, chore in all {
     invariant mended.size == at and not has_a_circle(mended)
     invariant every one in mended { leads_within(one, all.size) }
-    invariant every i in 0..at {
-      identical(mended[i], Chore { ..all[i], leads_to: mended[i].leads_to })
-    }
-
     invariant if are_links_sound(all) { identical(mended, all[..at]) }
 
     above = upstream(mended, chore.id)
@@ -120,15 +117,11 @@ pub fn mend_links(all: [Chore]) -> List<Chore> {
   mended
 }
 
-pub proof fn fewer_make_no_circle(all: [Chore], fewer: [Chore]) {
+proof fn fewer_make_no_circle(all: [Chore], fewer: [Chore]) {
   require not has_a_circle(all)
   require every chore in fewer {
     chore.is_retired or any one in all { identical(one, chore) }
   }
 
   claim not has_a_circle(fewer)
-
-  prove every group: List<ChoreId> { not goes_round(fewer, group) } by {
-    prove not goes_round(all, group)
-  }
 }
