@@ -69,9 +69,12 @@ test "a tab that slept through the change can't alter the new household" {
   (opening, last) = each(
     ("Today", "Ada did Toilet"),
     ("More ways to log Toilet/Ada", "Log it"),
+    ("Trips for Ada", "Add trip"),
     ("Trips for Ada", "Remove Mar 3"),
+    ("Setup/Add a chore", "Save"),
     ("Setup/Change Toilet", "Save"),
     ("Setup/Change Toilet/Retire it", "Retire"),
+    ("Setup/Add a housemate", "Save"),
     ("Setup/Change Ada", "Save"),
     ("Setup/Change Ada/Move out", "Yes, moved out"),
     ("Log/Remove Dishes, Ada", "Remove"),
@@ -84,6 +87,8 @@ test "a tab that slept through the change can't alter the new household" {
   tablet.reload()
 
   for step in opening.split('/') { tablet.click(step) }
+  if last == "Save" { tablet.type("Name", "Kit") }
+  if last == "Add trip" { tablet.type("Last day away", "2027-03-09") }
   tablet.store(:unsent, "household", replacement, is_heard: false)
   tablet.click(last)
   expect saved_text(tablet) == replacement

@@ -67,3 +67,40 @@ test "nobody can take two parts of one chore" {
   var house = small_house(0)
   expect house.record(dishes, [ada, ben, ada], 0) fails Refusal.named_twice
 }
+
+type Few = Int where 0 <= it <= 4
+
+type Step =
+  | add_chore(leads_to: Few)
+  | link(from: Few, to: Few)
+  | retire(Few)
+  | record(chore: Few, doers: List<Few>)
+  | remove(Few)
+  | change_person(Few, PersonChange)
+
+fn take_step(edit house: Household, step: Step) {
+  match step {
+    :add_chore(next) => {
+      leads_to = Set.of([ChoreId(next)])
+      house.add_chore(Chore { ..house.chore(dishes), name: "Chore {house.chores.size}", leads_to })
+    }
+    :link(from, to) => {
+      var chore = copy house.chores.get(from) else return
+      chore.leads_to.add(ChoreId(to))
+      house.change_chore(chore)
+    }
+    :retire(id) => house.retire_chore(ChoreId(id))
+    :record(id, doers) => _ = house.record(ChoreId(id), doers.map(doer => PersonId(doer)), 0)
+    :remove(at) => if house.log.get(at) is some(entry) { house.remove_entry(copy entry) }
+    :change_person(id, change) => house.change_person(PersonId(id), change)
+  }
+}
+
+test "a household reads back as it was, after any changes and refusals" (steps: List<Step>) {
+  var house = small_house(0)
+  for step in steps {
+    take_step(edit house, step) catch Refusal(_) { continue }
+  }
+
+  expect json.try_decode<Household>(json.encode(house)) == house
+}

@@ -93,6 +93,20 @@ test "saved lines that share an id can each be removed" {
   expect tab.texts(css(".doer")) == ["Ben"]
 }
 
+test "restoring the same backup twice closes another tab's form each time" {
+  tablet = open_tab("/")
+  other = open_tab("/")
+  tablet.click("Trips for Ada")
+  choose_file(other, old_backup())
+  expect tablet.count(css("dialog")) == 0
+
+  tablet.click("Trips for Ada")
+  choose_file(other, old_backup())
+  expect tablet.count(css("dialog")) == 1
+  other.click("Replace")
+  expect tablet.count(css("dialog")) == 0
+}
+
 test "a real household is only replaced after a yes" {
   tab = open_small_house()
   tap_name(tab, "Ada did Toilet")
