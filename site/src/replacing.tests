@@ -43,6 +43,14 @@ test "a form or a question closes when another tab replaces the household" {
   expect tablet.count(css("dialog")) == 0
 }
 
+test "a form doesn't carry over to the example if the browser's storage is cleared" {
+  tablet = open_tablet()
+  tablet.click("Trips for Ada")
+  expect tablet.count(css("dialog")) == 1
+  tablet.store(:unsent, "household", none)
+  expect tablet.count(css("dialog")) == 0 and tablet.is_visible("Set up your own")
+}
+
 test "a form stays open while another tab only logs a chore" {
   tablet = open_tablet()
   for step in ["More ways to log Toilet", "Ada"] { tablet.click(step) }

@@ -1,5 +1,6 @@
 import test_tabs { BrowserTab, css, open_tab, role }
-import ../kitchen { column, open_small_house, tap_name, to_do }
+import ../kitchen { column, monday, open_small_house, open_with, tap_name, to_do }
+import ../rules/fixtures { dishes, small_house }
 
 with test_tabs
 
@@ -19,6 +20,24 @@ test "the chores are listed by room, with how often each comes up" {
   expect column(tab, 1) == ["Toilet", "Dishes", "Fold", "Wash"]
   expect column(tab, 3) == ["Every 4 days", "Every day", "Within 2 days of “Wash”", "Every 5 days"]
   expect column(tab, 4) == ["8", "2", "4", "1"]
+}
+
+test "the chores that don't fit on one page can still be reached" {
+  var house = small_house(monday)
+  for i in 0..60 {
+    house.add_chore(Chore { ..house.chore(dishes), name: "Chore {i}" })
+  }
+
+  tab = open_with(house)
+  tab.click("Setup")
+  var seen = column(tab, 1)
+  expect seen.size < 64
+  while tab.is_enabled("Next page") {
+    tab.click("Next page")
+    seen.append(column(tab, 1))
+  }
+
+  expect Set.of(seen).size == 64
 }
 
 test "a new chore is due at once, and then keeps its points, its interval and its follow-on" {

@@ -22,6 +22,14 @@ test "a newcomer owes nothing for earlier days" {
   expect tab.is_visible("Eve did Dishes")
 }
 
+test "a newcomer owes a share from their first day" {
+  tab = open_setup()
+  tab.click("Add a housemate")
+  tab.type("Name", "Eve")
+  for step in ["Save", "Today", "Ada did Toilet"] { tab.click(step) }
+  expect tab.texts(css(".balance")) == ["12 ahead", "4 behind", "4 behind", "4 behind", "2 behind"]
+}
+
 test "a new name keeps the person's history, and can't be someone else's" {
   tab = open_setup()
   tab.click("Change Ada")
