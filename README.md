@@ -22,33 +22,55 @@ Everything stays in this browser. Five years of the usual chores take about a te
 
 ## The rules
 
-The rules are in site/src/rules, and so are the proofs. That the screens pass them the right values and draw their answers is only tested.
+The rules are in site/src/rules, and so are their proofs. That the screens pass them the right values and draw their answers is only tested. A proof covers the calls that return: indexes and sums are checked as the page runs, and nothing proves that a loop ends.
 
 **Nobody builds up a debt for days spent away.** A chore is owed equally by those who were home that day. A person's balance is what they carried less what they owed, over their last 28 days *at home*.
-- Proved: only those who were home owe any of a chore, and if anyone was, their parts add up to its value. From the eve of a trip to its last day, the traveler's share doesn't change and they lose none of what they'd carried.
+- Proved: someone is home on just the days from moving in until moving out that no trip covers. Adding a trip adds just its days, and removing one leaves the others. Coming home ends the trips that have begun, and changes no earlier day.
+- Proved: a chore is owed by just those who were home, in parts that differ by at most a hundredth. If anyone was home, those add up to its value. A person's totals are the sums of their parts over their last 28 days at home, or all of those if they've had fewer.
+- Proved: from the eve of a trip to its last day, the traveler's share doesn't change and they lose none of what they'd carried. A chore from a day away adds nothing to their share, then or later.
+- Only tested: that trips which overlap or touch are shown as one, and the six weeks of daily bars.
 - Only tested: the totals themselves, that a resident who isn't on a trip counts as home, and adding, joining and ending trips.
 
 **A shared chore's points add up to exactly its value.** They're divided in hundredths, so 5 points for three is 1.66, 1.67 and 1.67.
-- Proved: the parts go to those who did it, add up to its value, and differ by at most a hundredth.
+- Proved: the parts go to those who did it, add up to its value, and differ by at most a hundredth. No line in the log names anyone twice.
 
 **A follow-on chore appears once for each time its trigger was done.** It stays until it's done or skipped, and doesn't also come up by the calendar. A skipped trigger leads to nothing.
 
 What's waiting goes by the days on which things were done, whatever order they were logged in. Doing or skipping a follow-on settles the earliest open trigger that's dated that day or before, whichever card was tapped. If there's none it settles nothing, and never a later day's. A line that's dated after today, by a wrong clock, neither brings one up nor settles one until its day comes.
 
 The log has no times, so within one day triggers count as coming before their follow-ons. A fold in the morning, with nothing else waiting, settles a wash from that evening.
-- Proved: logging a chore records its follow-ons. The list has a follow-on once for each of those up to today, less one for each time that it was done or skipped while one from that day or before was open. It's the earliest that are settled. A retired chore isn't listed.
-- Proved: removing a line and logging it again, with the same chore, day and follow-ons, leaves the same ones waiting since the same days. Doing or skipping one that's waiting, on any day since it came up, takes away the earliest of that chore and no other.
-- Only tested: finding which chores are follow-ons, turning those that wait into cards with due days, that Remove takes out just its own line, the days that **more** offers, and that follow-ons can't go round in a circle.
+- Proved: logging a chore records its follow-ons, and skipping it records none. The list has a follow-on once for each of those up to today, less one for each time that it was done or skipped while one from that day or before was open. It's the earliest that are settled. Each card has its own trigger, and is due one interval after that.
+- Proved: a chore that no chore in use leads to is listed once for each that's still waiting, or else exactly once. A retired chore isn't listed.
+- Proved: removing a line takes out just that line. Logging it again, with the same chore, day and follow-ons, leaves the same ones waiting since the same days. Doing or skipping one that's waiting, on any day since it came up, takes away the earliest of that chore and no other.
+- Proved: the chores in use never lead round in a circle, and no chore or line leads to one that doesn't exist. A link is refused for no other reason.
+- Only tested: the days that **more** offers.
 
 **Chores grow more pressing.** Pressure is the time since a chore was last done or triggered, divided by its interval. A room is slipping once a job in it is late, and neglected once that's by more than a whole interval.
-- Proved: a job's pressure rises with each day that it's left. Jobs that are ready come before the rest, and each group is in order of pressure. A room is slipping or neglected exactly when one of its jobs is late.
-- Only tested: each job's due day, that a job is ready once it's due or triggered, and the line between slipping and neglected.
+- Proved: a calendar chore is due one interval after it was last done or skipped, up to today, or else on its first due day. A job's pressure is as above, in whole thousandths, and rises with each day that it's left once its interval has begun.
+- Proved: a job is ready exactly when it's due or triggered. Those come before the rest, and each group is in order of pressure. A room is slipping or neglected exactly as above, and fresh exactly when none of its jobs is ready.
 
 **The next chore is offered to whoever has carried the least.** That's the lowest balance, with the offers further up the list counted as carried.
-- Proved: only those who are home are candidates, and each job goes to a candidate with the lowest load, if there's any candidate.
-- Only tested: working out that load.
+- Proved: the candidates are just those who are home, each with their own balance. If there are any, each job goes to one whose balance and earlier offers add up to the least.
+- Proved: someone only gets their rut's room if nobody ties with them. A swap is suggested with another candidate who has the lowest balance, if there is another.
 
-**It notices when one person always gets a room.** That's when they worked on all but one of its last six days of work, on at least four, and on over twice as many as anyone else. This is only tested.
+**It notices when one person always gets a room.** That's when they still live here, and worked on all but one of its last six days of work, on at least four, and on over twice as many as anyone else. Days when fewer than two were home don't count.
+- Proved: the days that are looked at are those last six, each with just the people who worked there. Every rut that's found meets the rule, and none is missed.
+
+## Keeping the household
+
+**A change does just what was asked.**
+- Proved: logging a chore, and adding or changing a chore or a person, alters nothing else. Each is refused exactly when a name is taken, a doer is named twice, a link would break the rule above or an id is unknown, or if it edits a retired chore or someone who has moved out. A refusal changes nothing.
+- Proved, on Stet's experimental model of a page: no screen makes the call that retires a chore or moves someone out unless `is_sure` has returned true.
+- Only tested: that `is_sure` asks and returns the answer, the questions before removing a line or replacing the household, and which names count as the same.
+
+**What was saved is mended rather than lost.** As a household or a backup is read, it loses any link that goes to no chore, or that closes a circle with those of earlier chores. Someone who's named twice in a line counts once, and if the lines' ids repeat or are out of order, they're numbered afresh.
+- Proved: mending keeps every person, chore and line, and changes none of them in a household that has no such fault.
+- Checked as it's read: that people and chores are numbered in order, that each line's chore and doers exist, and that each value is in range. A household that fails this can't be read, and the page says so.
+- Only tested: that mending drops no more links than that, and that what's written reads back.
+
+**A form only acts on the household that it was opened on.** When another tab replaces the household, the forms, questions and Undo for the old one go. A tab that missed the change has its next one refused. This is only tested.
+
+**The page follows the date,** at midnight and when the tablet wakes. This is only tested, and waking only as a hidden tab that's shown again.
 
 ## Where the brief was silent
 
@@ -59,10 +81,11 @@ The log has no times, so within one day triggers count as coming before their fo
 - If different chores trigger the same follow-on on one day, the chore that was added first has its follow-on settled first.
 - On any of a follow-on's cards, **more** offers those of the last six days on which doing it would take one off the list.
 - A chore that has stopped being a follow-on keeps what was waiting. Once the last of those is settled, it's listed by the calendar again.
+- If two tabs edit the same chore, the later Save wins.
 - The six rooms are fixed, since each has a drawing. There can be more or fewer than four housemates.
 
 ## The code
 
-site/src/state.stet holds the saved household, and site/src/views has the screens, each beside its styles and tests. saved/ records the layout of what's stored.
+site/src/state.stet holds the saved household, and site/src/views has the screens, each beside its styles and tests. saved/ records the layout of what's stored, and the code that mends it, so a change to either needs `stet accept`. A new field of `Household` also goes in `Stored`.
 
 The page uses Stet's look, data_table, tabs, dialog, toasts, tooltips, MultiSelect, avatar, icons and uploads. It leaves out sortable, since pressure sets the order; tree_view, since a follow-on can have several triggers; menus and shortcuts, since every action is a button for a finger; and relative_time, since it counts in days. The bars and the house are drawn by hand.
