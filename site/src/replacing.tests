@@ -1,4 +1,5 @@
 // What's left open in one tab when another replaces the household.
+import json
 import test_tabs { BrowserTab, css, open_tab, role, wait }
 import ./kitchen { monday, open_with, tap_name, to_do }
 import ./rules/fixtures { ada, dishes, small_house }
@@ -104,4 +105,25 @@ test "a tab that slept through the change can't alter the new household" {
   wait(1s)
   tablet.click(role(:tab, "Today"))
   expect tablet.texts(css(".tile b")) == ["Mo", "Noor"]
+}
+
+test "a tab that still shows the example doesn't erase the household that was set up since" {
+  tablet = open_tab("/")
+  theirs = json.encode(Saved { house: small_house(monday), edition: "theirs" })
+  tablet.store(:unsent, "household", theirs, is_heard: false)
+  tablet.click("Set up your own")
+  tablet.type("Housemate 1", "Mo")
+  tablet.click("Move in")
+  expect saved_text(tablet) == theirs
+}
+
+test "a backup has the lines that its tab slept through" {
+  tablet = open_tablet()
+  before = saved_text(tablet)
+  tap_name(tablet, "Ada did Toilet")
+  latest = saved_text(tablet)
+  tablet.store(:unsent, "household", before)
+  tablet.store(:unsent, "household", latest, is_heard: false)
+  for step in ["Setup", "Download a backup"] { tablet.click(step) }
+  expect tablet.downloads()[0].text() == latest
 }
