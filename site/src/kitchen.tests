@@ -23,6 +23,14 @@ pub fn tap_name(tab: BrowserTab, label: Str) {
   wait(2s)
 }
 
+pub fn choose_file(tab: BrowserTab, contents: [u8]) {
+  tab.add_file("backup.json", "application/json", contents)
+  tab.click("Setup")
+  tab.type(css("input[type=file]"), "backup.json")
+}
+
+pub fn saved_text(tab: BrowserTab) -> Text { tab.stored(:unsent, "household") else "" }
+
 pub fn to_do(tab: BrowserTab) -> List<Text> { tab.texts(css(".now h3")) }
 
 pub fn column(tab: BrowserTab, number: Int) -> List<Text> {

@@ -1,7 +1,7 @@
 // What's left open in one tab when another replaces the household.
 import json
 import test_tabs { BrowserTab, css, open_tab, role, wait }
-import ./kitchen { monday, open_with, tap_name, to_do }
+import ./kitchen { choose_file, monday, open_with, saved_text, tap_name, to_do }
 import ./rules/fixtures { ada, dishes, small_house }
 import ./rules/people { Trip }
 
@@ -20,8 +20,6 @@ fn start_anew(tab: BrowserTab) {
   tab.type("Housemate 2", "Noor")
   for step in ["Move in", "Replace"] { tab.click(step) }
 }
-
-fn saved_text(tab: BrowserTab) -> Text { tab.stored(:unsent, "household") else "" }
 
 test "a form or a question closes when another tab replaces the household" {
   set_time_limit(120s)
@@ -126,4 +124,27 @@ test "a backup has the lines that its tab slept through" {
   tablet.store(:unsent, "household", latest, is_heard: false)
   for step in ["Setup", "Download a backup"] { tablet.click(step) }
   expect tablet.downloads()[0].text() == latest
+}
+
+test "no way of replacing a household erases anything that its tab hasn't shown" {
+  set_time_limit(120s)
+  is_example = each(true, false)
+  tablet = if is_example { open_tab("/") } else { open_tablet() }
+
+  // The other tab has either changed this household or replaced it.
+  edition = each(if is_example { "example" } else { "" }, "another")
+  missed = json.encode(Saved { house: small_house(monday), edition })
+  tablet.store(:unsent, "household", missed, is_heard: false)
+
+  if each(true, false) {
+    choose_file(tablet, json.encode(Saved { house: small_house(monday - 1) }))
+  } else {
+    for step in ["Setup", "Start a new household"] { tablet.click(step) }
+    tablet.type("Housemate 1", "Mo")
+    tablet.click("Move in")
+  }
+
+  if not is_example { tablet.click("Replace") }
+  expect saved_text(tablet) == missed
+  expect tablet.is_visible("The household was changed in another tab. Please try again.")
 }

@@ -1,13 +1,7 @@
 import test_tabs { BrowserTab, css, open_tab }
-import ../kitchen { open_small_house, tap_name, to_do }
+import ../kitchen { choose_file, open_small_house, tap_name, to_do }
 
 with test_tabs
-
-fn choose_file(tab: BrowserTab, contents: [u8]) {
-  tab.add_file("backup.json", "application/json", contents)
-  tab.click("Setup")
-  tab.type(css("input[type=file]"), "backup.json")
-}
 
 test "a backup carries the household to another device" {
   tablet = open_small_house()
