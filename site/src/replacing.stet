@@ -1,4 +1,4 @@
-import ./asking { is_sure }
+import ./asking { is_sure, show_refusal }
 import ./state { Saved }
 
 // This can't be undone, so it asks first, even for the example once that has been changed. People
@@ -9,6 +9,10 @@ pub fn replace_household(next: Saved) -> Bool {
     return false
   }
 
-  state.replace_everything(next)
+  state.replace_everything(next) catch refusal {
+    show_refusal(refusal)
+    return false
+  }
+
   true
 }

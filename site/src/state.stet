@@ -95,4 +95,17 @@ pub fn change_chore(chore: Chore) { change_house(it => it.change_chore(chore)) }
 
 pub fn retire_chore(id: ChoreId) { change_house(it => it.retire_chore(id)) }
 
-pub fn replace_everything(saved: Saved) { @store.set(Saved { ..saved, edition: page.uuid() }) }
+// Nobody has agreed to erase what this tab hasn't yet shown.
+pub fn replace_everything(next: Saved) {
+  shown = @store.value
+  replacement = Saved { ..next, edition: page.uuid() }
+  @store.change(saved => {
+    if saved != shown { fail Refusal.out_of_date }
+    saved = replacement
+  })
+}
+
+pub fn backup_text() -> Text {
+  @store.read_again()  // This tab may have slept through a change.
+  json.encode(Saved { house: @house, is_example: @is_example })
+}

@@ -11,9 +11,7 @@ import ./start_dialog { StartDialog }
 
 fn download() {
   name = "chores-{time.Date.from_day_number(state.today)}.json"
-  Files.download(
-    File([json.encode(Saved { house: state.house, is_example: state.is_example })], name)
-  )
+  Files.download(File([state.backup_text()], name))
 }
 
 action restore(file: File) {

@@ -1,4 +1,4 @@
-import test_tabs { css, open_tab, role }
+import test_tabs { css, open_tab, role, wait }
 import ../kitchen { open_small_house, tap_name, to_do }
 
 with test_tabs
@@ -52,4 +52,26 @@ test "a save that can't be read is reported, and isn't thrown away" {
   expect tab.has_text(css(".alert"), "couldn't be read")
   tab.click("Ada did Wash up")
   expect tab.stored(:unsent, "household.unread") == "damaged"
+}
+
+test "the example still gives way after it has moved on to another day" {
+  tab = open_tab("/")
+  tab.click("Set up your own")
+  tab.type("Housemate 1", "Mo")
+  wait(24h)
+  tab.click("Move in")
+  expect tab.texts(css(".tile b")) == ["Mo"]
+}
+
+test "a change that couldn't be saved is in the backup, and is saved with the next" {
+  tab = open_small_house()
+  tab.set_storage_full(true)
+  tap_name(tab, "Ada did Toilet")
+  for step in ["Setup", "Download a backup", "Today"] { tab.click(step) }
+  expect tab.downloads()[0].text().contains(`"doers":[0]`)
+
+  tab.set_storage_full(false)
+  tap_name(tab, "Ben did Dishes")
+  tab.reload()
+  expect to_do(tab) == []
 }
