@@ -1,5 +1,5 @@
-import test_tabs { css, open_tab, role, wait }
-import ../kitchen { open_small_house, tap_name, to_do }
+import test_tabs { BrowserTab, css, open_tab, role, wait }
+import ../kitchen { open_small_house, saved_text, tap_name, to_do }
 
 with test_tabs
 
@@ -45,12 +45,35 @@ test "a save that fails is reported" {
   expect tab.has_text(css(".alert"), "couldn't save your last change")
 }
 
-test "a save that can't be read is reported, and isn't thrown away" {
+fn open_damaged() -> BrowserTab {
   tab = open_tab("/")
   tab.store(:unsent, "household", "damaged")
   tab.reload()
+  tab
+}
+
+test "a save that can't be read is reported, and a tap doesn't put the example in its place" {
+  tab = open_damaged()
   expect tab.has_text(css(".alert"), "couldn't be read")
   tab.click("Ada did Wash up")
+  expect saved_text(tab) == "damaged"
+  expect tab.has_text(css(".alert"), "couldn't be read") and tab.count(css(".thanks")) == 0
+}
+
+test "the backup of a save that can't be read is that save, and not the example" {
+  tab = open_damaged()
+  for step in ["Setup", "Download a backup"] { tab.click(step) }
+  expect tab.downloads()[0].text() == "damaged"
+}
+
+test "a save that can't be read is only replaced after a yes, and isn't thrown away" {
+  tab = open_damaged()
+  for step in ["Setup", "Start a new household"] { tab.click(step) }
+  tab.type("Housemate 1", "Mo")
+  tab.click("Move in")
+  expect saved_text(tab) == "damaged"
+  tab.click("Replace")
+  expect tab.texts(css(".resident b")) == ["Mo"] and tab.count(css(".alert")) == 0
   expect tab.stored(:unsent, "household.unread") == "damaged"
 }
 
