@@ -98,3 +98,10 @@ test "a change that couldn't be saved is in the backup, and is saved with the ne
   tab.reload()
   expect to_do(tab) == []
 }
+
+test "whatever is tapped, the example is never saved over what can't be read" {
+  set_time_limit(120s)
+  tab = open_damaged()
+  tab.run_random_steps(40)
+  expect not saved_text(tab).contains(`"is_example":true`)
+}
