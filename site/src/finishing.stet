@@ -9,11 +9,20 @@ import ./rules/people { PersonId }
 import ./state
 import ./words
 
-// Only the latest chore has a toast, so that they don't pile up over the buttons.
-pub action finish(chore: Chore, doers: List<PersonId>, day: Day) {
-  restart if running
+// Returns false if it's refused.
+pub fn finish(chore: Chore, doers: List<PersonId>, day: Day) -> ignorable Bool {
+  entry = state.record(chore.id, doers, day) catch refusal {
+    show_refusal(refusal)
+    return false
+  }
 
-  entry = state.record(chore.id, doers, day) catch refusal { return show_refusal(refusal) }
+  offer_undo(chore, entry)
+  true
+}
+
+// Only the latest chore has a toast, so that they don't pile up over the buttons.
+action offer_undo(chore: Chore, entry: Entry) {
+  restart if running
 
   if await toasts.show_with_button("{chore.name}: {who_earned(entry)}", "Undo", kind: :success) {
     state.remove_entry(entry) catch refusal { show_refusal(refusal) }
@@ -24,7 +33,7 @@ pub action finish(chore: Chore, doers: List<PersonId>, day: Day) {
 task withdraw_undo {
   restart on state.edition
 
-  finish.stop()
+  offer_undo.stop()
 }
 
 fn who_earned(entry: Entry) -> Text {

@@ -20,14 +20,16 @@ import ./rules/ruts { all_ruts }
 pub data Saved { house: Household, is_example: Bool = false, edition: Text = "" }
 pub Saved is Json
 
+const storage_key = "household"
+
 pub var today = read_today()
 
 // The area is the one that outlasts a crash, since a kitchen tablet's battery will run out.
-live store = storage.slot("household", example(@today), area: :unsent, shows_notice: false)
+live store = storage.slot(storage_key, example(@today), area: :unsent, shows_notice: false)
 
 pub live is_example = @store.value.is_example
 pub live edition = @store.value.edition
-pub live has_saved_anything = @store.found is not none
+pub live has_saved_anything = @store.found is not none or @store.is_unreadable
 pub live is_unreadable = @store.is_unreadable
 pub live has_save_failed = @store.has_failed
 
@@ -67,6 +69,7 @@ pub fn standing(person: Person) -> Standing {
 
 // A tab that was asleep may still show a household that has since been replaced.
 fn change_house<R: Owned>(make_change: pure fn(edit Household) -> R fails Refusal) -> R {
+  if @is_unreadable { fail Refusal.unreadable }
   shown = @edition
   @store.change(saved => {
     if saved.edition != shown { fail Refusal.out_of_date }
@@ -105,7 +108,9 @@ pub fn replace_everything(next: Saved) {
   })
 }
 
+// What can't be read is given as it is, since someone may be able to mend it by hand.
 pub fn backup_text() -> Text {
   @store.read_again()  // This tab may have slept through a change.
+  if @is_unreadable and Storage.get(:unsent, storage_key) is some(text) { return text }
   json.encode(Saved { house: @house, is_example: @is_example })
 }

@@ -13,6 +13,7 @@ pub table Refusal | message: Str {
   circular        | "That would go round in a circle, and none of those chores would ever come up."
   named_twice     | "Someone was named twice."
   out_of_date     | "The household was changed in another tab. Please try again."
+  unreadable      | "Nothing can be changed while the saved household can't be read."
 }
 
 pub type Household {

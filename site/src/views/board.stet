@@ -23,9 +23,9 @@ action tap(position: Int, offer: Offer, person: Person) {
   restart if running
 
   var still = @held else Held { offers: state.suggestions }
-  still.thanked[position] = person
+  is_logged = finishing.finish(offer.job.chore, [person.id], state.today)
+  if is_logged { still.thanked[position] = person }
   @held = still
-  finishing.finish(offer.job.chore, [person.id], state.today)
   @ignores_taps = true
   await sleep(350ms)
   @ignores_taps = false

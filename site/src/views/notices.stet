@@ -12,10 +12,9 @@ pub view Notices() {
   }
   if state.is_unreadable {
     <p class="alert danger" role="alert">
-      "The household that was saved here couldn't be read. If you have a backup, restore it under Setup."
+      "The household that was saved here couldn't be read, so this is an example. Under Setup you can download what was saved, restore a backup or start a new household."
     </p>
-  }
-  if state.is_example {
+  } else if state.is_example {
     <aside class="example">
       <p><b>"This is an example household."</b>" Tap a few names to see how it works."</p>
       <button class="primary" on.click={@is_starting = true}>"Set up your own"</button>
