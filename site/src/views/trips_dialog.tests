@@ -52,3 +52,26 @@ test "with everyone away nothing is offered, and nobody owes what's done" {
   tap_name(tab, "Ada did Toilet")
   expect tab.texts(css(".balance")) == ["8 ahead", "Level", "Level", "Level"]
 }
+
+test "removing a trip that was added by mistake leaves the real one" {
+  tab = open_small_house()
+  tap_name(tab, "Ada did Toilet")
+  add_trip(tab, "Ben", "2027-02-27", "2027-03-04")
+  add_trip(tab, "Ben", "2027-03-05", "2027-03-08")
+  expect tab.texts(css(".next"))[1] == "Away through Mar 8"
+
+  tab.click("Trips for Ben")
+  tab.click(css(`[aria-label^="Remove"][aria-label$="Mar 8"]`))
+  tab.click("Close")
+  expect tab.texts(css(".balance"))[1] == "Level"
+  expect tab.texts(css(".next"))[1] == "Away through Mar 4"
+}
+
+test "coming back early keeps a trip that was to follow straight on" {
+  tab = open_small_house()
+  add_trip(tab, "Ben", "2027-02-27", "2027-03-04")
+  add_trip(tab, "Ben", "2027-02-27", "2027-03-02")
+  add_trip(tab, "Ben", "2027-03-05", "2027-03-08")
+  for step in ["Trips for Ben", "I'm back"] { tab.click(step) }
+  expect tab.texts(css(".trip")) == ["Feb 27 to Feb 28", "Mar 5 to Mar 8"]
+}
