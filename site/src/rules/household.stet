@@ -276,6 +276,12 @@ pub fn Household.change_person(edit self, id: PersonId, change: PersonChange) {
   claim if fails { identical(self, old self) }
   claim if succeeds { is_changed_as_asked(old @person(id), @person(id), change) }
 
+  // A trip stays as it was given, until it's the one that's removed or come home from.
+  claim if succeeds and change is :add_trip(trip) { @person(id).trips.has(trip) }
+  claim if succeeds {
+    every trip in old @person(id).trips { @person(id).trips.has(trip) or ends_trip(change, trip) }
+  }
+
   // Everyone and everything else is left alone.
   claim identical(self, Household { ..old self, people: @people })
   claim @people.size == old @people.size
@@ -292,6 +298,14 @@ pub fn Household.change_person(edit self, id: PersonId, change: PersonChange) {
     :cancel_trip(trip) => person.trips.retain(other => other != trip)
     :come_home(today) => person.come_home(today)
     :move_out(today) => person.moved_out = today
+  }
+}
+
+spec fn ends_trip(change: PersonChange, trip: Trip) -> Bool {
+  match change {
+    :cancel_trip(canceled) => canceled == trip
+    :come_home(today) => trip.first <= today <= trip.last
+    else => false
   }
 }
 
