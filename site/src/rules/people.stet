@@ -36,24 +36,28 @@ pub fn Person.is_home(self, day: Int) -> Bool {
   @lives_here(day) and not @trips.any(trip => trip.covers(day))
 }
 
-// Trips that overlap or touch become one, so that each says when the person is really back.
+// Trips that overlap or touch are kept apart, so that a mistaken one can be removed by itself.
 pub fn Person.add_trip(edit self, trip: Trip) {
   claim identical(self, Person { ..old self, trips: @trips })
   claim every day: Int {
     is_on_a_trip(@trips, day) == (is_on_a_trip(old @trips, day) or trip.first <= day <= trip.last)
   }
 
-  var joined = trip, others = List<Trip>()
-  for other in @trips {
-    if other.first <= joined.last + 1 and joined.first <= other.last + 1 {
-      joined = Trip { first: min(joined.first, other.first), last: max(joined.last, other.last) }
-    } else {
-      others.push(other)
-    }
+  if not @trips.has(trip) { @trips.push(trip) }
+}
+
+// The last day before they're back, since one trip may run on into another.
+pub fn Person.away_through(self, today: Day) -> Day? {
+  claim (result is none) == not is_on_a_trip(@trips, today)
+  claim if result is some(last) {
+    today <= last
+      and not is_on_a_trip(@trips, last + 1)
+      and every day in today..=last { is_on_a_trip(@trips, day) }
   }
 
-  others.push(joined)
-  @trips = others.sorted_by(other => other.first)
+  var last = (try @trips.first_where(trip => trip.covers(today))).last
+  while @trips.first_where(trip => trip.covers(last + 1)) is some(next) { last = next.last }
+  last
 }
 
 // Ends a trip early. The days that were already spent away still count as away.

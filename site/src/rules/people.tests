@@ -16,13 +16,12 @@ test "nobody is home before moving in or after moving out" {
 
 type Small = Int where 0 <= it <= 12
 
-test "joining trips keeps just the days that they covered" (spans: List<(Small, Small)>) {
+test "adding trips adds just the days that they cover" (spans: List<(Small, Small)>) {
   trips = spans.map(((start, length)) => Trip { first: start * 2, last: start * 2 + length / 3 })
   var person = ada()
   for trip in trips { person.add_trip(trip) }
 
   expect days_away(person) == days_away(Person { ..ada(), trips })
-  for i in 1..person.trips.size { expect person.trips[i - 1].last + 1 < person.trips[i].first }
 }
 
 test "coming home early keeps the days already spent away, and later trips" {

@@ -8,8 +8,8 @@ import ./marks { Face, tint }
 import ./trips_dialog { TripsDialog }
 
 fn next_for(person: Person) -> Text {
-  if person.trips.first_where(trip => trip.covers(state.today)) is some(trip) {
-    return "Away through {words.date(trip.last, state.today)}"
+  if person.away_through(state.today) is some(last) {
+    return "Away through {words.date(last, state.today)}"
   }
 
   for offer in state.suggestions {

@@ -61,14 +61,19 @@ fn change_trips(person: Person, change: PersonChange) {
 
 // Trips that are too old to change anything are left out.
 view Trips(person: Person) {
-  live trips = person.trips.filter(trip => trip.last >= person.recent_from(state.today))
+  // Coming home can cut two trips down to the same days.
+  live trips = Set.of(person.trips)
+    .keys()
+    .filter(trip => trip.last >= person.recent_from(state.today))
+    .sorted_by(trip => (trip.first, trip.last))
+  live current = @trips.first_where(trip => trip.covers(state.today))
 
   if not @trips.is_empty() {
     <ul class="list">
       for trip in @trips key (trip.first, trip.last) {
         <li>
           <div class="trip">{dates(trip)}</div>
-          if trip.covers(state.today) {
+          if @current == trip {
             <button type="button" on.click={change_trips(person, :come_home(state.today))}>
               "I'm back"
             </button>
