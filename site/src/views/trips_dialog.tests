@@ -1,5 +1,6 @@
 import test_tabs { BrowserTab, css, role }
-import ../kitchen { open_small_house, tap_name }
+import ../kitchen { monday, open_small_house, open_with, tap_name }
+import ../rules/fixtures { ada, ben, cleo, small_house, toilet }
 
 with test_tabs
 
@@ -74,4 +75,16 @@ test "coming back early keeps a trip that was to follow straight on" {
   add_trip(tab, "Ben", "2027-03-05", "2027-03-08")
   for step in ["Trips for Ben", "I'm back"] { tab.click(step) }
   expect tab.texts(css(".trip")) == ["Feb 27 to Feb 28", "Mar 5 to Mar 8"]
+}
+
+test "a mistaken trip can be removed while it still adds to someone else's share" {
+  var house = small_house(monday)
+  _ = house.record(toilet, [cleo], monday - 40)
+  house.change_person(ada, :add_trip(Trip { first: monday - 40, last: monday - 40 }))
+  house.change_person(ben, :add_trip(Trip { first: monday - 20, last: monday - 1 }))
+  tab = open_with(house)
+  expect tab.texts(css(".balance"))[1] == "3 behind"
+
+  for step in ["Trips for Ada", "Show earlier trips", "Remove Jan 20", "Close"] { tab.click(step) }
+  expect tab.texts(css(".balance"))[1] == "2 behind"
 }
