@@ -88,3 +88,16 @@ test "a mistaken trip can be removed while it still adds to someone else's share
   for step in ["Trips for Ada", "Show earlier trips", "Remove Jan 20", "Close"] { tab.click(step) }
   expect tab.texts(css(".balance"))[1] == "2 behind"
 }
+
+test "every trip can be reached, however far off it is" {
+  var house = small_house(monday)
+  days = [-4000, -101, -100, -60, -31, -30, -29, -28, -1, 0, 1, 4000].map(offset => monday + offset)
+  for day in days {
+    house.change_person(ada, :add_trip(Trip { first: day, last: day }))
+  }
+
+  tab = open_with(house)
+  tab.click("Trips for Ada")
+  if tab.is_visible("Show earlier trips") { tab.click("Show earlier trips") }
+  expect tab.texts(css(".trip")).size == days.size
+}
