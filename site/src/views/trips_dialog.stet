@@ -59,15 +59,22 @@ fn change_trips(person: Person, change: PersonChange) {
   state.change_person(person.id, change) catch refusal { show_refusal(refusal) }
 }
 
-// Trips that are too old to change anything are left out.
+// A trip from before this person's recent days is tucked away, but may still count in another's
+// share.
 view Trips(person: Person) {
+  var shows_earlier = false
+
   // Coming home can cut two trips down to the same days.
-  live trips = Set.of(person.trips)
-    .keys()
-    .filter(trip => trip.last >= person.recent_from(state.today))
-    .sorted_by(trip => (trip.first, trip.last))
+  live all = Set.of(person.trips).keys().sorted_by(trip => (trip.first, trip.last))
+  live recent = @all.filter(trip => trip.last >= person.recent_from(state.today))
+  live trips = if @shows_earlier { @all } else { @recent }
   live current = @trips.first_where(trip => trip.covers(state.today))
 
+  if @recent.size < @all.size {
+    <button type="button" class="link" on.click={@shows_earlier = not @shows_earlier}>
+      if @shows_earlier { "Hide earlier trips" } else { "Show earlier trips" }
+    </button>
+  }
   if not @trips.is_empty() {
     <ul class="list">
       for trip in @trips key (trip.first, trip.last) {

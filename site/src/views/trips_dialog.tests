@@ -97,7 +97,6 @@ test "every trip can be reached, however far off it is" {
   }
 
   tab = open_with(house)
-  tab.click("Trips for Ada")
-  if tab.is_visible("Show earlier trips") { tab.click("Show earlier trips") }
+  for step in ["Trips for Ada", "Show earlier trips"] { tab.click(step) }
   expect tab.texts(css(".trip")).size == days.size
 }
