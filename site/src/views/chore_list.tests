@@ -111,3 +111,17 @@ test "a form that's left open doesn't bring back a chore that another tab retire
   expect column(other, 1) == ["Dishes", "Fold", "Wash"]
   expect tab.is_visible("The household was changed in another tab. Please try again.")
 }
+
+test "a form that's left open doesn't undo a link that another tab made" {
+  tab = open_setup()
+  tab.click("Change Toilet")
+  other = open_tab("/")
+  for step in ["Setup", "Change Toilet"] { other.click(step) }
+  lead_to(other, "Fold")
+  for step in ["Save", "Today"] { other.click(step) }
+
+  tab.type("Effort in points", "9")
+  tab.click("Save")
+  tap_name(other, "Ada did Toilet")
+  expect to_do(other) == ["Dishes", "Fold"]
+}
