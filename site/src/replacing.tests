@@ -1,4 +1,4 @@
-// What's left open in one tab when another replaces the household.
+// What's left open in one tab when another changes or replaces the household.
 import json
 import test_tabs { BrowserTab, css, open_tab, role, wait }
 import ./kitchen { choose_file, monday, open_with, saved_text, tap_name, to_do }
@@ -146,5 +146,28 @@ test "no way of replacing a household erases anything that its tab hasn't shown"
 
   if not is_example { tablet.click("Replace") }
   expect saved_text(tablet) == missed
+  expect tablet.is_visible("The household was changed in another tab. Please try again.")
+}
+
+test "no form saves over a field that another tab has changed since it was opened" {
+  set_time_limit(120s)
+  (form, field, typed) = each(
+    ("Change Toilet", "Name", "Loo"),
+    ("Change Toilet", "Where", "Hall"),
+    ("Change Toilet", "Effort in points", "9"),
+    ("Change Toilet", "Days between", "9"),
+    ("Change Ada", "Name", "Adaeze"),
+  )
+  tablet = open_tablet()
+  other = open_tab("/")
+  for tab in [tablet, other] {
+    for step in ["Setup", form] { tab.click(step) }
+  }
+
+  other.type(field, typed)
+  other.click("Save")
+  theirs = saved_text(other)
+  tablet.click("Save")
+  expect saved_text(tablet) == theirs
   expect tablet.is_visible("The household was changed in another tab. Please try again.")
 }
