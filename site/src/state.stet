@@ -94,7 +94,20 @@ pub fn change_person(id: PersonId, change: PersonChange) {
 
 pub fn add_chore(chore: Chore) { _ = change_house(it => it.add_chore(chore)) }
 
-pub fn change_chore(chore: Chore) { change_house(it => it.change_chore(chore)) }
+// `seen` is what the form was opened on. Saving over anything else would undo another tab's edit.
+pub fn change_chore(seen: Chore, chore: Chore) {
+  change_house(it => {
+    if not it.chores.has(seen) { fail Refusal.out_of_date }
+    it.change_chore(chore)
+  })
+}
+
+pub fn rename(seen: Person, name: Name) {
+  change_house(it => {
+    if it.people.get(Int(seen.id))?.name != seen.name { fail Refusal.out_of_date }
+    it.change_person(seen.id, :rename(name))
+  })
+}
 
 pub fn retire_chore(id: ChoreId) { change_house(it => it.retire_chore(id)) }
 

@@ -33,7 +33,7 @@ pub view ChoreDialog(original: Chore?, on.close) {
   }
 
   fn store(chore: Chore) {
-    if original is none { state.add_chore(chore) } else { state.change_chore(chore) }
+    if original is some(seen) { state.change_chore(seen, chore) } else { state.add_chore(chore) }
   }
 
   fn save() {

@@ -47,11 +47,7 @@ view PersonDialog(original: Person?, on.close) {
   var problem: Text? = none
 
   fn store(name: Name) {
-    if original is some(person) {
-      state.change_person(person.id, :rename(name))
-    } else {
-      state.move_in(name)
-    }
+    if original is some(person) { state.rename(person, name) } else { state.move_in(name) }
   }
 
   fn save() {
