@@ -1,6 +1,7 @@
 import test_tabs { BrowserTab, css, open_tab, role }
 import ../kitchen { column, monday, open_small_house, open_with, tap_name, to_do }
 import ../rules/fixtures { dishes, small_house }
+import ../rules/starter { new_household }
 
 with test_tabs
 
@@ -124,4 +125,14 @@ test "a form that's left open doesn't undo a link that another tab made" {
   tab.click("Save")
   tap_name(other, "Ada did Toilet")
   expect to_do(other) == ["Dishes", "Fold"]
+}
+
+test "a chore that has never been done falls due within its new interval" {
+  tab = open_with(new_household(["Ada"], true, monday))
+  lawn = css(".job .about", showing: "Mow the lawn")
+  expect tab.texts(lawn) == ["Mow the lawn Due in 13 days · 7 points"]
+  for step in ["Setup", "Change Mow the lawn"] { tab.click(step) }
+  tab.type("Days between", "3")
+  for step in ["Save", "Today"] { tab.click(step) }
+  expect tab.texts(lawn) == ["Mow the lawn Due in 3 days · 7 points"]
 }
