@@ -39,6 +39,9 @@ pub live noticed_ruts = all_ruts(@house, @today)
 pub live people_home = candidates(@house, @today)
 pub live suggestions: List<Offer> = deal(@jobs, @people_home, @noticed_ruts)
 
+// Every job is growing more pressing. This can't be proved, since a clock can be set back.
+tested claim @jobs.all(job => job.due <= @today + job.chore.interval)
+
 fn example(day: Day) -> Saved {
   Saved { house: example_household(day), is_example: true, edition: "example" }
 }
