@@ -21,13 +21,14 @@ pub view ChoreDialog(original: Chore?, on.close) {
   live triggers = if original is some(chore) { triggers_of(state.house, chore.id) } else { [] }
 
   fn filled_in() -> Chore? {
+    days = try @interval
     Chore {
       id: original?.id else ChoreId(0),
       name: try read_name(@name),
       room: @room,
       effort: try @effort,
-      interval: try @interval,
-      first_due: original?.first_due else state.today,
+      interval: days,
+      first_due: min(original?.first_due else state.today, state.today + days),
       leads_to: @leads_to,
     }
   }
