@@ -19,7 +19,8 @@ test "a backup carries the household to another device" {
 
 test "a file that isn't a backup changes nothing" {
   tab = open_small_house()
-  choose_file(tab, each("milk, eggs", `{}`))
+  used_up = old_backup().replace(`"next_entry": 9`, `"next_entry": 9223372036854775807`)
+  choose_file(tab, each("milk, eggs", `{}`, `{"house": {"address": "1 High St"}}`, used_up[..]))
   expect tab.is_visible("That file isn't a backup of a household.")
   expect tab.count(css(".resident")) == 4
 }
