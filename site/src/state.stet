@@ -130,3 +130,5 @@ pub fn backup_text() -> Text {
   if @is_unreadable and Storage.get(:unsent, storage_key) is some(text) { return text }
   json.encode(Saved { house: @house, is_example: @is_example })
 }
+
+pub fn read_backup(text: Str) -> Saved? { json.try_decode<Saved>(text) }

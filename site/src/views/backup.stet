@@ -1,12 +1,11 @@
 // Takes the household off this device as a file, brings it back, or starts over.
 import browser
 import icons { Icon }
-import json
 import time
 import uploads
 import widgets/toasts
 import ../replacing { replace_household }
-import ../state { Saved }
+import ../state
 import ./start_dialog { StartDialog }
 
 fn download() {
@@ -18,7 +17,7 @@ action restore(file: File) {
   skip if running
 
   text = await Files.read_text(file)
-  if text is some(contents) and json.try_decode<Saved>(contents) is some(saved) {
+  if text is some(contents) and state.read_backup(contents) is some(saved) {
     if await replace_household(saved) { toasts.show("The backup is restored.", kind: :success) }
   } else {
     toasts.show("That file isn't a backup of a household.", kind: :error)

@@ -1,0 +1,41 @@
+import ./kitchen { monday }
+import ./rules/diary { diary_of }
+import ./rules/fixtures { ada, ben, small_house, wash }
+import ./rules/people { Trip }
+
+fn sample_backup() -> Text {
+  var sample = small_house(monday)
+  _ = sample.record(wash, [ada, ben], monday - 1)
+  sample.change_person(ada, :add_trip(Trip { first: monday - 3, last: monday - 2 }))
+  sample.change_person(ben, :move_out(monday))
+  json.encode(Saved { house: sample })
+}
+
+// Each has one field under a wrong name, or one number changed to an extreme.
+fn damaged_copies(text: Str) -> List<Text> {
+  var copies = List<Text>()
+  for at in 2..text.size {
+    if text[at - 1] != ':' { continue }
+    copies.push("{text[..at - 2]}x{text[at - 2..]}")
+
+    var end = at
+    while text[end].is_digit() { end += 1 }
+    for number in [Int.min_value(), -719_528, -1, 0, 2_932_896, Int.max_value()] {
+      if end > at { copies.push("{text[..at]}{number}{text[end..]}") }
+    }
+  }
+
+  copies
+}
+
+test "a damaged backup is either refused, or gives a household that can be used" {
+  restored = damaged_copies(sample_backup()).filter_map(text => read_backup(text))
+  expect not restored.is_empty()
+  for saved in restored {
+    var used = copy saved.house
+    expect not used.people.is_empty()
+    for chore in saved.house.chores { _ = used.record(chore.id, [ada], monday) }
+    _ = deal(all_jobs(used, monday), candidates(used, monday), all_ruts(used, monday))
+    for person in used.people { _ = diary_of(person, used.log, monday) }
+  }
+}
