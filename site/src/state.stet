@@ -131,4 +131,7 @@ pub fn backup_text() -> Text {
   json.encode(Saved { house: @house, is_example: @is_example })
 }
 
-pub fn read_backup(text: Str) -> Saved? { json.try_decode<Saved>(text) }
+pub fn read_backup(text: Str) -> Saved? {
+  saved = try json.try_decode<Saved>(text)
+  if saved.house.is_believable() { saved } else { none }
+}

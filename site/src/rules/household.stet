@@ -84,6 +84,12 @@ pub Household is StandIn {
 
 pub fn Household.new() -> Household { Household {} }
 
+// Every field has a default, so any JSON object reads as a household. But a real one began with
+// someone in it, and is nowhere near running out of ids for its lines.
+pub fn Household.is_believable(self) -> Bool {
+  not @people.is_empty() and Size.of(@next_entry) is not none
+}
+
 pub fn Household.person(self, id: PersonId) -> read Person { @people[Int(id)] }
 pub fn Household.chore(self, id: ChoreId) -> read Chore { @chores[Int(id)] }
 
