@@ -91,3 +91,14 @@ test "two tabs keep one log, and Undo only takes back its own chore" {
   wait(2s)
   expect to_do(first) == ["Toilet"] and to_do(second) == ["Toilet"]
 }
+
+test "Enter logs the chore that was given the focus, though the list has moved on" {
+  tab = open_with(small_house(monday - 1))
+  expect to_do(tab) == ["Dishes", "Toilet", "Wash"]
+  tab.press_in("Ada did Dishes", "enter")
+  tab.focus("Ada did Toilet")
+  wait(2s)
+  tab.press("enter")
+  wait(2s)
+  expect to_do(tab) == ["Wash"]
+}
