@@ -1,6 +1,7 @@
+import json
 import test_tabs { css, open_tab, wait }
 import ../kitchen { monday, open_small_house, open_with, tap_name, to_do }
-import ../rules/fixtures { ada, small_house }
+import ../rules/fixtures { ada, dishes, small_house, wash }
 import ../rules/people { Trip }
 
 with test_tabs
@@ -101,4 +102,15 @@ test "Enter logs the chore that was given the focus, though the list has moved o
   tab.press("enter")
   wait(2s)
   expect to_do(tab) == ["Wash"]
+}
+
+test "the focus stays on its chore when cards go, come or change places" {
+  tab = open_with(small_house(monday - 1))
+  tab.focus("Ben did Toilet")
+  (chore, days_ago) = each((dishes, 0), (wash, 6), (dishes, 1))
+  var house = small_house(monday - 1)
+  for _ in 0..2 { _ = house.record(chore, [ada], monday - days_ago) }
+  tab.store(:unsent, "household", json.encode(state.Saved { house }))
+  expect to_do(tab).find("Toilet") != 1
+  expect tab.is_focused("Ben did Toilet")
 }
