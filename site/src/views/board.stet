@@ -1,5 +1,6 @@
 // The list of jobs, where people tap their names.
 import ../finishing
+import ../rules/chores { ChoreId }
 import ../rules/jobs { Job }
 import ../rules/offers { Offer }
 import ../rules/people { Person }
@@ -79,13 +80,19 @@ pub view Board(edit chosen: Filter) {
   </div>
 }
 
+// A card keeps the focus as the list moves. A follow-on can have several, so those are numbered.
+fn card_key(listed: [Offer], at: Size) -> (ChoreId, Int) {
+  id = listed[at].job.chore.id
+  (id, listed[..at].count(offer => offer.job.chore.id == id))
+}
+
 view Cards(chosen: Filter, are_ready: Bool, if_empty: Str, on.more: Job) {
   fn belongs(offer: Offer) -> Bool {
     offer.job.is_ready(state.today) == are_ready and chosen.shows(offer)
   }
 
   <ul tabindex="-1">
-    for i, offer in @shown if belongs(offer) key i {
+    for i, offer in @shown if belongs(offer) key card_key(@shown, i) {
       <JobCard
         offer={offer}
         thanked={@held?.thanked.get(i)}
