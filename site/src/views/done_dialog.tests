@@ -66,3 +66,11 @@ test "a skipped wash earns nothing, and leaves nothing to fold" {
   expect tab.texts(css(".later strong")) == ["Due in 5 days"]
   expect tab.texts(css(".offered span")) == ["Ada", "Ben"]
 }
+
+test "the day that was chosen still shows once it's over six days ago" {
+  tab = open_small_house()
+  tab.click("More ways to log Toilet")
+  tab.type("When", "Tue, Feb 23")
+  wait(24h)
+  expect tab.value("When") == "{monday - 6}"
+}
