@@ -16,6 +16,10 @@ pub view DoneDialog(job: Job, on.close) {
   var earlier_day: Day? = none
 
   live doers = state.house.residents().map(person => person.id).filter(id => @ticked.has(id))
+  live days = possible_days(state.house, job, state.today)
+
+  // The form shows the day that it would log.
+  tested claim @days.has(@earlier_day else state.today)
 
   fn tick(person: Person, is_ticked: Bool) {
     if is_ticked { @ticked.add(person.id) } else { @ticked.swap_remove(person.id) }
@@ -51,7 +55,7 @@ pub view DoneDialog(job: Job, on.close) {
       <label>
         "When"
         <select value={edit @earlier_day}>
-          for day in possible_days(state.house, job, state.today) {
+          for day in @days {
             <option value={if day == state.today { "" } else { "{day}" }}>
               {words.day(day, state.today)}
             </option>
