@@ -16,9 +16,14 @@ pub view DoneDialog(job: Job, on.close) {
   var earlier_day: Day? = none
 
   live doers = state.house.residents().map(person => person.id).filter(id => @ticked.has(id))
-  live days = possible_days(state.house, job, state.today)
+  live offered = possible_days(state.house, job, state.today)
+  live days = if @earlier_day is some(day) and not @offered.has(day) {
+    @offered + [day]
+  } else {
+    @offered
+  }
 
-  // The form shows the day that it would log.
+  // The form shows the day that it would log, even if that's no longer offered.
   tested claim @days.has(@earlier_day else state.today)
 
   fn tick(person: Person, is_ticked: Bool) {
