@@ -28,6 +28,13 @@ claim before state.change_person(_, change) {
   change is not :move_out(_) or asking.is_sure returned true
 }
 
+// Nor can an edit retire a chore.
+claim before state.change_chore(_, chore) { not chore.is_retired }
+
+claim before state.replace_everything(_) {
+  asking.is_sure returned true or state.has_saved_anything returned false
+}
+
 // No screen erases the household without going through the function that asks.
 claim never uses state.replace_everything except [replacing.replace_household]
 

@@ -5,7 +5,8 @@ import ./state { Saved }
 // may have renamed its housemates and made it their own.
 pub fn replace_household(next: Saved) -> Bool {
   detail = "Its people, its chores and its whole log will be erased from this device."
-  if state.has_saved_anything and not await is_sure("Replace this household?", detail, "Replace") {
+  if state.has_saved_anything()
+      and not await is_sure("Replace this household?", detail, "Replace") {
     return false
   }
 

@@ -29,7 +29,6 @@ live store = storage.slot(storage_key, example(@today), area: :unsent, shows_not
 
 pub live is_example = @store.value.is_example
 pub live edition = @store.value.edition
-pub live has_saved_anything = @store.found is not none or @store.is_unreadable
 pub live is_unreadable = @store.is_unreadable
 pub live has_save_failed = @store.has_failed
 
@@ -113,6 +112,8 @@ pub fn rename(seen: Person, name: Name) {
 }
 
 pub fn retire_chore(id: ChoreId) { change_house(it => it.retire_chore(id)) }
+
+pub fn has_saved_anything() -> Bool { @store.found is not none or @is_unreadable }
 
 // Nobody has agreed to erase what this tab hasn't yet shown.
 pub fn replace_everything(next: Saved) {

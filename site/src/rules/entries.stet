@@ -75,6 +75,7 @@ pub fn mend_log(edit log: List<Entry>, chore_count: Size) {
     is_same_work(log[i], old log[i]) and log[i].id <= max(i, old log[i].id)
   }
 
+  claim every i in 0..log.size { has_same_follow_ons(log[i], old log[i], chore_count) }
   claim if is_log_sound(old log, chore_count) { identical(log, old log) }
 
   var do_ids_rise = true
@@ -99,6 +100,7 @@ pub fn mend_log(edit log: List<Entry>, chore_count: Size) {
 
 fn Entry.mend(edit self, chore_count: Size) {
   claim @is_sound(chore_count) and is_same_work(self, old self) and @id == old @id
+  claim has_same_follow_ons(self, old self, chore_count)
   claim if (old self).is_sound(chore_count) { identical(self, old self) }
 
   if @doers.size > 1 { @doers = each_once(@doers) }
@@ -108,6 +110,12 @@ fn Entry.mend(edit self, chore_count: Size) {
 pub spec fn is_same_work(a: Entry, b: Entry) -> Bool {
   (a.chore, a.day, a.effort) == (b.chore, b.day, b.effort)
     and every doer: PersonId { a.doers.has(doer) == b.doers.has(doer) }
+}
+
+pub spec fn has_same_follow_ons(a: Entry, b: Entry, chore_count: Int) -> Bool {
+  every next: ChoreId {
+    if 0 <= Int(next) < chore_count { a.leads_to.has(next) == b.leads_to.has(next) }
+  }
 }
 
 // Entries can be out of order, since a chore can be logged late. One that's dated after today came

@@ -2,7 +2,9 @@
 import json { Json }
 import ./calendar { Day }
 import ./chores { Chore, ChoreId }
-import ./entries { Entry, each_once, is_log_sound, is_same_work, mend_log, names_nobody_twice }
+import ./entries {
+  Entry, each_once, has_same_follow_ons, is_log_sound, is_same_work, mend_log, names_nobody_twice,
+}
 import ./follow_ons { waiting }
 import ./links { are_links_sound, is_put_in, mend_links, upstream }
 import ./names { Name, is_same_name }
@@ -69,6 +71,19 @@ pub Household is StandIn {
     claim if is_log_sound(stored.log, stored.chores.size) {
       result is some(house) and house.log == stored.log
     }
+
+    // Whatever has to be mended, no chore is lost, and each line still brings up the same ones.
+    claim result is some(house)
+      and house.chores.size == stored.chores.size
+      and every i in 0..stored.chores.size {
+        identical(house.chores[i], Chore { ..stored.chores[i], leads_to: house.chores[i].leads_to })
+      }
+
+    claim result is some(house)
+      and house.log.size == stored.log.size
+      and every i in 0..stored.log.size {
+        has_same_follow_ons(house.log[i], stored.log[i], stored.chores.size)
+      }
 
     claim if are_links_sound(stored.chores) {
       result is some(house) and house.chores == stored.chores
