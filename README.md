@@ -9,6 +9,17 @@ It's written in Stet, whose pages are experimental, and has only been tried in C
     stet prove          # proves the claims
     stet release        # writes the site to site/dist
 
+## Questions for the owner
+
+The spec doesn't settle these, and each can be seen on the page today.
+
+1. **Should someone owe for work that piled up while they were away?** They do. If five washes from Ben's trip are all folded on the day he's back, he owes a quarter of each folding. A follow-on could instead be owed by those who were home for its trigger.
+2. **Should a small job hide a rut?** It does. If Cleo cleans the toilet every time, and Ada changes the towels half as often on other days, nothing is noticed. Ruts could instead go by chore, or by points.
+3. **Should a rut end when its room has no chores left?** It doesn't, so the notice stays until its person moves out.
+4. **Should an old line be correctable?** Any line can be removed, but one that's over six days old, or whose chore is retired, can't be logged again. The Log could let its names be changed instead.
+5. **Should removing a trip ask first?** It takes one tap, and the dates have to be typed again to undo it.
+6. **Should the page say when it has mended what was saved?** It does so silently, as described below.
+
 ## Using it
 
 A first visit shows an example household. **Set up your own** asks for your names.
@@ -25,11 +36,10 @@ Everything stays in this browser. Five years of the usual chores take about a te
 The rules are in site/src/rules, and so are their proofs. That the screens pass them the right values and draw their answers is only tested. A proof covers the calls that return: indexes and sums are checked as the page runs, and nothing proves that a loop ends.
 
 **Nobody builds up a debt for days spent away.** A chore is owed equally by those who were home that day. A person's balance is what they carried less what they owed, over their last 28 days *at home*.
-- Proved: someone is home on just the days from moving in until moving out that no trip covers. Adding a trip adds just its days, and removing one leaves the others. Coming home ends the trips that have begun, and changes no earlier day.
+- Proved: someone is home on just the days from moving in until moving out that no trip covers. Adding a trip adds just its days, and removing one leaves the others as they were given, even those that it touches or overlaps. Coming home ends the trips that have begun, and changes no earlier day. "Away through" is the last day before they're really back.
 - Proved: a chore is owed by just those who were home, in parts that differ by at most a hundredth. If anyone was home, those add up to its value. A person's totals are the sums of their parts over their last 28 days at home, or all of those if they've had fewer.
 - Proved: from the eve of a trip to its last day, the traveler's share doesn't change and they lose none of what they'd carried. A chore from a day away adds nothing to their share, then or later.
-- Only tested: that trips which overlap or touch are shown as one, and the six weeks of daily bars.
-- Only tested: the totals themselves, that a resident who isn't on a trip counts as home, and adding, joining and ending trips.
+- Only tested: that every trip can be reached, and the six weeks of daily bars.
 
 **A shared chore's points add up to exactly its value.** They're divided in hundredths, so 5 points for three is 1.66, 1.67 and 1.67.
 - Proved: the parts go to those who did it, add up to its value, and differ by at most a hundredth. No line in the log names anyone twice.
@@ -48,6 +58,7 @@ The log has no times, so within one day triggers count as coming before their fo
 **Chores grow more pressing.** Pressure is the time since a chore was last done or triggered, divided by its interval. A room is slipping once a job in it is late, and neglected once that's by more than a whole interval.
 - Proved: a calendar chore is due one interval after it was last done or skipped, up to today, or else on its first due day. A job's pressure is as above, in whole thousandths, and rises with each day that it's left once its interval has begun.
 - Proved: a job is ready exactly when it's due or triggered. Those come before the rest, and each group is in order of pressure. A room is slipping or neglected exactly as above, and fresh exactly when none of its jobs is ready.
+- Only tested: that every job's interval has begun, so that none is due further off than that. A clock that's set back can break this for a chore that has never been done.
 
 **The next chore is offered to whoever has carried the least.** That's the lowest balance, with the offers further up the list counted as carried.
 - Proved: the candidates are just those who are home, each with their own balance. If there are any, each job goes to one whose balance and earlier offers add up to the least.
@@ -59,29 +70,31 @@ The log has no times, so within one day triggers count as coming before their fo
 ## Keeping the household
 
 **A change does just what was asked.**
-- Proved: logging a chore, and adding or changing a chore or a person, alters nothing else. Each is refused exactly when a name is taken, a doer is named twice, a link would break the rule above or an id is unknown, or if it edits a retired chore or someone who has moved out. A refusal changes nothing.
-- Proved, on Stet's experimental model of a page: no screen makes the call that retires a chore or moves someone out unless `is_sure` has returned true.
-- Only tested: that `is_sure` asks and returns the answer, the questions before removing a line or replacing the household, and which names count as the same.
+- Proved: logging a chore, and adding or changing a chore or a person, alters nothing else. The rules refuse each exactly when a name is taken, a doer is named twice, a link would break the rule above or an id is unknown, or if it edits a retired chore or someone who has moved out. A refusal changes nothing. The page also refuses the changes that are described below.
+- Proved, on Stet's experimental model of a page: no screen makes the call that retires a chore or moves someone out unless `is_sure` has returned true, and no edit retires a chore. Replacing the household takes that too, unless `has_saved_anything` has returned false.
+- Only tested: that `is_sure` asks and returns the answer, that `has_saved_anything` is right, the question before removing a line, and which names count as the same.
 
 **What was saved is mended rather than lost.** As a household or a backup is read, it loses any link that goes to no chore, or that closes a circle with those of earlier chores. Someone who's named twice in a line counts once, and if the lines' ids repeat or are out of order, they're numbered afresh.
-- Proved: mending keeps every person, chore and line, and changes none of them in a household that has no such fault.
+- Proved: mending keeps every person, chore and line, and each line's follow-ons among the chores that exist. It changes none of them in a household that has no such fault.
 - Checked as it's read: that people and chores are numbered in order, that each line's chore and doers exist, and that each value is in range. A household that fails this can't be read, and the page says so.
 - Only tested: that mending drops no more links than that, and that what's written reads back.
 
-**A form only acts on the household that it was opened on.** When another tab replaces the household, the forms, questions and Undo for the old one go. A tab that missed the change has its next one refused. This is only tested.
+**What can't be read is kept.** The page shows the example and refuses changes to it, until someone agrees to replace the household. Meanwhile a backup is the saved text as it is. A backup that has no people, or an impossible count of lines, isn't restored. This is only tested.
 
-**The page follows the date,** at midnight and when the tablet wakes. This is only tested, and waking only as a hidden tab that's shown again.
+**A form only acts on the household that it was opened on.** When another tab replaces the household, the forms, questions and Undo for the old one go. A tab that missed the change has its next one refused. So is a Save if its chore or name has changed since the form was opened, and a replacement if the tab has missed anything at all. A backup has what its tab missed. This is only tested. The browser has no lock, so of two tabs that save within a few milliseconds, one may lose its change.
+
+**The page follows the date,** within a minute of midnight and when the tablet wakes. This is only tested, and waking only as a hidden tab that's shown again, which sends both `visibilitychange` and `focus`.
 
 ## Where the brief was silent
 
 - A rut doesn't overrule the points. It settles a tie, and otherwise the page suggests a swap.
 - Each person has their own 28 days, so after a trip the balances needn't add up to zero.
 - A chore that's done on a day away still earns its points.
-- Changing a chore's points or follow-ons doesn't change what's already logged.
+- Changing a chore's points or follow-ons doesn't change what's already logged. Changing its room moves its past turns there too.
 - If different chores trigger the same follow-on on one day, the chore that was added first has its follow-on settled first.
 - On any of a follow-on's cards, **more** offers those of the last six days on which doing it would take one off the list.
 - A chore that has stopped being a follow-on keeps what was waiting. Once the last of those is settled, it's listed by the calendar again.
-- If two tabs edit the same chore, the later Save wins.
+- Shortening the interval of a chore that has never been done brings it due within the new one.
 - The six rooms are fixed, since each has a drawing. There can be more or fewer than four housemates.
 
 ## The code
