@@ -9,24 +9,13 @@ It's written in Stet, whose pages are experimental, and has only been tried in C
     stet prove          # proves the claims
     stet release        # writes the site to site/dist
 
-## Questions for the owner
-
-The spec doesn't settle these, and each can be seen on the page today.
-
-1. **Should someone owe for work that piled up while they were away?** They do. If five washes from Ben's trip are all folded on the day he's back, he owes a quarter of each folding. A follow-on could instead be owed by those who were home for its trigger.
-2. **Should a small job hide a rut?** It does. If Cleo cleans the toilet every time, and Ada changes the towels half as often on other days, nothing is noticed. Ruts could instead go by chore, or by points.
-3. **Should a rut end when its room has no chores left?** It doesn't, so the notice stays until its person moves out.
-4. **Should an old line be correctable?** Any line can be removed, but one that's over six days old, or whose chore is retired, can't be logged again. The Log could let its names be changed instead.
-5. **Should removing a trip ask first?** It takes one tap, and the dates have to be typed again to undo it.
-6. **Should the page say when it has mended what was saved?** It does so silently, as described below.
-
 ## Using it
 
 A first visit shows an example household. **Set up your own** asks for your names.
 
-- **Today.** Tap your name on a chore when it's done. **more** logs one that was shared, done up to six days ago, or skipped. **trips** says when you're away. Tap a room or a person to see just their jobs.
+- **Today.** Tap your name on a chore when it's done. **more** logs one that was shared, done up to six days ago, or skipped. **trips** says when you're away, and asks before it removes one. Tap a room or a person to see just their jobs.
 - **Fair share** sets each person's effort against their share, and shows who gets which room.
-- **Log** lists all that was done. Remove a line to correct a mistake.
+- **Log** lists all that was done. Remove a line to correct a mistake. Any line can be removed, but one that's over six days old, or whose chore is retired, can't be logged again.
 - **Setup** changes the housemates and the chores, and downloads or restores a backup.
 
 Everything stays in this browser. Five years of the usual chores take about a tenth of its storage.
@@ -64,7 +53,9 @@ The log has no times, so within one day triggers count as coming before their fo
 - Proved: the candidates are just those who are home, each with their own balance. If there are any, each job goes to one whose balance and earlier offers add up to the least.
 - Proved: someone only gets their rut's room if nobody ties with them. A swap is suggested with another candidate who has the lowest balance, if there is another.
 
-**It notices when one person always gets a room.** That's when they still live here, and worked on all but one of its last six days of work, on at least four, and on over twice as many as anyone else. Days when fewer than two were home don't count.
+**It notices when one person always gets a room.** That's when they still live here, and worked on all but one of its last six days of work, on at least four, and on over twice as many as anyone else. Days when fewer than two were home don't count. A room with no chore in use has no rut, though Fair share still shows its past turns.
+
+It also notices when a resident did one chore that's in use on all of the last six days on which it was done, and on over twice as many as anyone else. Days count as they do for rooms, and fewer than six aren't enough. That notice is left out while they have the one for its whole room, and it changes no offer and no hint to swap. Notices go by room, with the room's own first, and then its chores in the order they were added.
 - Proved: the days that are looked at are those last six, each with just the people who worked there. Every rut that's found meets the rule, and none is missed.
 
 ## Keeping the household
@@ -74,7 +65,7 @@ The log has no times, so within one day triggers count as coming before their fo
 - Proved, on Stet's experimental model of a page: no screen makes the call that retires a chore or moves someone out unless `is_sure` has returned true, and no edit retires a chore. Replacing the household takes that too, unless `has_saved_anything` has returned false.
 - Only tested: that `is_sure` asks and returns the answer, that `has_saved_anything` is right, the question before removing a line, and which names count as the same.
 
-**What was saved is mended rather than lost.** As a household or a backup is read, it loses any link that goes to no chore, or that closes a circle with those of earlier chores. Someone who's named twice in a line counts once, and if the lines' ids repeat or are out of order, they're numbered afresh.
+**What was saved is mended rather than lost.** As a household or a backup is read, it loses any link that goes to no chore, or that closes a circle with those of earlier chores. Someone who's named twice in a line counts once, and if the lines' ids repeat or are out of order, they're numbered afresh. The page doesn't say that it has mended anything.
 - Proved: mending keeps every person, chore and line, and each line's follow-ons among the chores that exist. It changes none of them in a household that has no such fault.
 - Checked as it's read: that people and chores are numbered in order, that each line's chore and doers exist, and that each value is in range. A household that fails this can't be read, and the page says so.
 - Only tested: that mending drops no more links than that, and that what's written reads back.
