@@ -36,3 +36,11 @@ pub fn to_do(tab: BrowserTab) -> List<Text> { tab.texts(css(".now h3")) }
 pub fn column(tab: BrowserTab, number: Int) -> List<Text> {
   tab.texts(css("tbody tr > :nth-child({number})"))
 }
+
+// Each resident's fair share, as its screen gives it.
+pub fn shares(tab: BrowserTab) -> List<Text> {
+  tab.click("Fair share")
+  figures = tab.texts(css(".figures"))
+  tab.click(css("[role=tab]", text: "Today"))
+  figures.map(text => Text(text.cut_last(' ').1 else panic("no share in {text}")))
+}
