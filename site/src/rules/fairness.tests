@@ -81,3 +81,59 @@ test "a standing matches a tally that goes back a day at a time" (works: List<Wo
     expect figures(log, person, now.day()) == (carried, share)
   }
 }
+
+// There are few chores and days, so that lines and trips often meet. A line may lead to any chore.
+type Three = Int where 0 <= it <= 2
+type NearDay = Int where 10 <= it <= 14
+type Line { chore: Three, day: NearDay, leads_to: List<Three>, is_skipped: Bool }
+
+// Each chore has a basket. A day's triggers go in, and then its lines each take out the earliest.
+fn days_in_baskets(log: [Entry]) -> Map<Int, List<Day>> {
+  var baskets = Map<ChoreId, List<Day>>(), days = Map<Int, List<Day>>()
+  for day in 10..=14 {
+    that_day = log.filter(entry => entry.day == day)
+    for entry in that_day {
+      for next in entry.leads_to { baskets.get_or_insert(next, []).push(day) }
+    }
+
+    for entry in that_day {
+      edit basket = baskets.get_or_insert(entry.chore, [])
+      days[entry.id] = if basket.is_empty() { [day] } else { [day, basket.remove(0)] }
+    }
+  }
+
+  days
+}
+
+test "a line is owed by just those who were home for both it and its trigger" (
+  lines: List<Line>,
+  days_away: List<(Three, NearDay)>,
+  near: NearDay,
+) {
+  var housemates = [ada, ben, Person { ..cleo, moved_in: 11, trips: [] }]
+  for (who, day) in days_away { housemates[who].add_trip(Trip { first: day, last: day }) }
+
+  var log = List<Entry>()
+  for id, line in lines {
+    doers = if line.is_skipped { List<PersonId>() } else { [ada.id] }
+    leads_to = Set.of(line.leads_to.map(next => ChoreId(next)))
+    log.push(Entry { id, chore: ChoreId(line.chore), day: line.day, doers, effort: 6, leads_to })
+  }
+
+  days = days_in_baskets(log)
+
+  // Four weeks on, a line can still be recent when its trigger no longer is.
+  for today in [near, near + 27] {
+    for person in housemates {
+      var share = 0
+      for entry in log.filter(entry => not entry.doers.is_empty() and entry.day <= today) {
+        var days_since = 0
+        for day in entry.day..=today { days_since += Int(person.is_home(day)) }
+        owing = housemates.filter(it => days[entry.id].all(day => it.is_home(day)))
+        if days_since <= 28 and owing.has(person) { share += 600 / owing.size }
+      }
+
+      expect standing(housemates, log, person, today).share == share
+    }
+  }
+}
