@@ -24,10 +24,12 @@ Everything stays in this browser. Five years of the usual chores take about a te
 
 The rules are in site/src/rules, and so are their proofs. That the screens pass them the right values and draw their answers is only tested. A proof covers the calls that return: indexes and sums are checked as the page runs, and nothing proves that a loop ends.
 
-**Nobody builds up a debt for days spent away.** A chore is owed equally by those who were home that day. A person's balance is what they carried less what they owed, over their last 28 days *at home*.
+**Nobody builds up a debt for days spent away.** A chore is owed equally by those who were home that day, even a calendar chore that grew late during a trip. A line that settles a trigger is owed only by those who were also home on that trigger's day, and by nobody if there are none. Its doers earn the same, and it counts as recent by its own day. A person's balance is what they carried less what they owed, over their last 28 days *at home*.
+
+That has two limits. A follow-on's lines of one day, skips included, settle triggers in the order they were logged. In a chain, only a line's own trigger counts, and not what led to that. Shares follow the log and the trips as they now stand, so removing a line may change who owes a later follow-on.
 - Proved: someone is home on just the days from moving in until moving out that no trip covers. Adding a trip adds just its days, and removing one leaves the others as they were given, even those that it touches or overlaps. Coming home ends the trips that have begun, and changes no earlier day. "Away through" is the last day before they're really back.
-- Proved: a chore is owed by just those who were home, in parts that differ by at most a hundredth. If anyone was home, those add up to its value. A person's totals are the sums of their parts over their last 28 days at home, or all of those if they've had fewer.
-- Proved: from the eve of a trip to its last day, the traveler's share doesn't change and they lose none of what they'd carried. A chore from a day away adds nothing to their share, then or later.
+- Proved: a line is owed by just those who were home on its day and on its trigger's, in parts that differ by at most a hundredth. If anyone owes it, those add up to its value. Its trigger is the earliest that's left from its day or before, after earlier days and that day's earlier lines, and nothing that's logged for a later day changes that. A person's totals are the sums of their parts over their last 28 days at home, or all of those if they've had fewer.
+- Proved: from the eve of a trip to its last day, the traveler's share doesn't change and they lose none of what they'd carried. A chore that was done or triggered on a day away adds nothing to their share, then or later.
 - Only tested: that every trip can be reached, and the six weeks of daily bars.
 
 **A shared chore's points add up to exactly its value.** They're divided in hundredths, so 5 points for three is 1.66, 1.67 and 1.67.

@@ -25,8 +25,12 @@ fn house_with(trips: [(PersonId, Int, Int)], washes: [Int]) -> Household {
 
 // Several foldings can be listed, with the same labels.
 fn tap_on_folding(tab: BrowserTab, label: Str, card: Int = 0) {
-  first = to_do(tab).find("Fold") else panic("no folding is listed")
-  tab.click(css(".now .job:nth-child({first + card + 1}) [aria-label='{label}']"))
+  var places = List<Int>()
+  for i, name in to_do(tab) {
+    if name == "Fold" { places.push(i + 1) }
+  }
+
+  tab.click(css(".now .job:nth-child({places[card]}) [aria-label='{label}']"))
   wait(2s)
 }
 
@@ -86,4 +90,10 @@ test "nobody owes a folding if nobody was home on both days, unless it settles n
 
   for step in ["Log", "Remove Wash, Ada", "Remove"] { tab.click(step) }
   expect shares(tab) == ["0", "2", "2", "2"]
+}
+
+test "Fair share explains who owes a follow-on" {
+  tab = open_two_washes()
+  tab.click("Fair share")
+  expect tab.screen().contains("is only owed by those who were home on both days")
 }

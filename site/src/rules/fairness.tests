@@ -12,7 +12,7 @@ const cleo = Person {
 }
 
 fn done(day: Day, effort: Effort, doer: Person) -> Entry {
-  Entry { id: 0, chore: ChoreId(0), day, doers: [doer.id], effort }
+  Entry { id: day, chore: ChoreId(0), day, doers: [doer.id], effort }
 }
 
 fn figures(log: [Entry], person: Person, today: Day) -> (Int, Int) {
@@ -44,7 +44,7 @@ test "a chore that's done on a day away still earns its points" {
 }
 
 test "nobody owes a chore that was done while everyone was away" {
-  expect owed([cleo], done(50, 4, cleo)).is_empty()
+  expect owed([cleo], done(50, 4, cleo), none).is_empty()
 }
 
 // The days fall on both sides of Cleo's trip, and 6 points divide evenly among any of the three.

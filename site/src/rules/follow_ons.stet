@@ -1,6 +1,6 @@
 // Follow-on chores aren't stored. They're found by replaying the log in order of day, so removing
 // an entry or logging one late can't leave one behind or lose one.
-import ./calendar { Day, earliest_day }
+import ./calendar { Day, earliest_day, latest_day }
 import ./chores { ChoreId }
 import ./entries { Entry }
 
@@ -56,35 +56,129 @@ pub fn waiting(entries: [Entry], chore: ChoreId, today: Day) -> List<FollowOn> {
   spec all = earliest_first(brought_up(entries, chore, today))
   claim result == last_of(all, result.size)
 
-  history = history_of(entries, chore, today)
-  var queue = List<FollowOn>()
-  for at, entry in history {
-    invariant queue.size == times_owed(history[..at], chore, today)
-    invariant queue == last_of(brought_up(history[..at], chore, today), queue.size)
-
-    proof one_more(history[..at], entry, chore, today)
-    if entry.leads_to.has(chore) {
-      queue.push(FollowOn { trigger: entry.chore, since: entry.day })
-    }
-
-    if entry.chore == chore and not queue.is_empty() { _ = queue.remove(0) }
-  }
-
-  proof same_days(history, entries, chore, today)
-  proof permutation_sorted(brought_up(history, chore, today), all, is_earlier)
-  queue
+  replay(entries, chore, today).open
 }
 
-// The entries that bring a chore up or settle it, in the order in which they count. The log has no
-// times, so a day's triggers come first, in the order of their chores. An entry that's dated after
-// today came from a wrong clock, and waits for its day.
-fn history_of(entries: [Entry], chore: ChoreId, today: Day) -> List<Entry> {
-  claim is_permutation(brought_up(result, chore, today), brought_up(entries, chore, today))
-  claim brought_up(result, chore, today).sorted(is_earlier)
+spec fn triggered_by(log: [Entry], chore: ChoreId, day: Int) -> Int {
+  log.count(entry => entry.day <= day and entry.leads_to.has(chore))
+}
 
-  entries
-    .filter(entry => entry.day <= today and (entry.chore == chore or entry.leads_to.has(chore)))
-    .sorted_by(entry => (entry.day, not entry.leads_to.has(chore), Int(entry.chore)))
+// How many triggers are spoken for when a line's turn comes: those that were settled on earlier
+// days, and one for each of its own day's lines that was logged before it.
+spec fn place_of(log: [Entry], line: Entry) -> Int {
+  eve = line.day - 1
+  settled = triggered_by(log, line.chore, eve) - times_owed(log, line.chore, eve)
+  settled + log.count(it => it.chore == line.chore and it.day == line.day and it.id < line.id)
+}
+
+// A line settles the next trigger in order, if that had come up by its day. This is that trigger's
+// day.
+pub spec fn trigger_day(log: [Entry], line: Entry) -> Day? {
+  trigger = try earliest_first(brought_up(log, line.chore, latest_day)).get(place_of(log, line))
+  if trigger.since <= line.day { trigger.since } else { none }
+}
+
+pub spec fn has_own_ids(log: [Entry]) -> Bool { log.all_distinct(entry => entry.id) }
+
+// For the id of each line that settles a trigger, this has that trigger's day.
+pub fn trigger_days(log: [Entry]) -> Map<Int, Day> {
+  proved require has_own_ids(log)
+  claim every line in log { result.get(line.id) == trigger_day(log, line) }
+
+  var followers = Set<ChoreId>()
+  for at, entry in log {
+    invariant every done in log[..at] {
+      every next in done.leads_to { followers.has(next) }
+    }
+
+    for next in entry.leads_to { followers.add(next) }
+  }
+
+  prove every line in log { followers.has(line.chore) or trigger_day(log, line) is none }
+  var days = Map<Int, Day>()
+  for chore in followers {
+    invariant every line in log {
+      days.get(line.id) == if _rest.has(line.chore) { none } else { trigger_day(log, line) }
+    }
+
+    spec before = days
+    settled = replay(log, chore, latest_day).settled
+    for id, day in settled {
+      invariant every other: Int {
+        days.get(other)
+          == if settled.has(other) and not _rest.has(other) {
+            settled.get(other)
+          } else {
+            before.get(other)
+          }
+      }
+
+      days[id] = day
+    }
+  }
+
+  days
+}
+
+data Replay { open: List<FollowOn>, settled: Map<Int, Day> }
+
+// Each of a chore's lines in turn settles the earliest open trigger from its day or before. An
+// entry that's dated after today came from a wrong clock, and waits for its day.
+fn replay(entries: [Entry], chore: ChoreId, today: Day) -> Replay {
+  spec all = earliest_first(brought_up(entries, chore, today))
+  claim result.open.size == times_owed(entries, chore, today)
+  claim result.open == last_of(all, result.open.size)
+  claim if today == latest_day and has_own_ids(entries) {
+    every line in entries {
+      result.settled.get(line.id)
+        == if line.chore == chore { trigger_day(entries, line) } else { none }
+    }
+  }
+
+  triggers = all_brought_up(entries, chore, today)
+  lines = entries
+    .filter(entry => entry.day <= today and entry.chore == chore)
+    .sorted_by(entry => (entry.day, entry.id))
+
+  var gone = 0, settled = Map<Int, Day>()
+  for at, line in lines {
+    invariant gone == settled_by(entries, lines[..at], chore, today)
+    invariant every id, _ in settled {
+      any done in lines[..at] { done.id == id }
+    }
+
+    invariant if today == latest_day and has_own_ids(entries) {
+      every done in lines[..at] { settled.get(done.id) == trigger_day(entries, done) }
+    }
+
+    proof one_more(entries, lines[..at], line, chore, today)
+    proof earliest_come_first(entries, chore, today, triggers, line.day)
+    proof if today == latest_day and has_own_ids(entries) {
+      next_in_turn(entries, lines, at, chore)
+    }
+
+    if triggers.get(gone) is some(earliest) and earliest.since <= line.day {
+      settled[line.id] = earliest.since
+      gone += 1
+    }
+  }
+
+  proof settled_or_owed(entries, lines, chore, today)
+  proof earliest_come_first(entries, chore, today, triggers, today)
+  Replay { open: triggers[gone..], settled }
+}
+
+// The log has no times, so a day's triggers go in the order of their chores.
+fn all_brought_up(entries: [Entry], chore: ChoreId, today: Day) -> List<FollowOn> {
+  spec all = earliest_first(brought_up(entries, chore, today))
+  claim identical(result, all)
+
+  found = entries
+    .filter(entry => entry.day <= today and entry.leads_to.has(chore))
+    .map(entry => FollowOn { trigger: entry.chore, since: entry.day })
+    .sorted_by(one => (one.since, Int(one.trigger)))
+  proof permutation_sorted(found, all, is_earlier)
+  found
 }
 
 // Removing an entry and logging it again, under any names, leaves the same follow-ons waiting.
@@ -130,23 +224,127 @@ pub proof fn doing_one_settles_one(log: [Entry], done: Entry, after: [Entry], to
   permutation_sorted(earliest_first(brought_up(after, done.chore, today)), all, is_earlier)
 }
 
-// What's owed can be worked out an entry at a time, if they're taken in that order.
-proof fn one_more(earlier: [Entry], last: Entry, chore: ChoreId, day: Int) {
-  decreases max(0, day - earliest_day + 1)
-  require every entry in earlier { entry.day <= last.day }
-  require every entry in earlier {
-    if entry.day == last.day and last.leads_to.has(chore) { entry.leads_to.has(chore) }
+// What's logged for a later day never changes which day's trigger a line settles.
+pub proof fn later_days_change_nothing(log: [Entry], later: Entry, after: [Entry], line: Entry) {
+  require identical(after, log + [later]) and after.size <= Size.max_items()
+  require line.day < later.day
+  claim trigger_day(after, line) == trigger_day(log, line)
+
+  same_days(after, log, line.chore, line.day - 1)
+  prove place_of(after, line) == place_of(log, line)
+  spec was = earliest_first(brought_up(log, line.chore, latest_day))
+  spec now = earliest_first(brought_up(after, line.chore, latest_day))
+  if trigger_day(log, line) is some(day) {
+    earliest_come_first(log, line.chore, latest_day, was, day)
+    earliest_come_first(after, line.chore, latest_day, now, day)
+    prove triggered_by(after, line.chore, day) == triggered_by(log, line.chore, day)
+    prove trigger_day(after, line) is some(other) and other <= day
   }
 
-  spec before = times_owed(earlier, chore, day)
-  claim times_owed(earlier + [last], chore, day)
-    == if day < last.day {
-      before
-    } else {
-      max(0, before + Int(last.leads_to.has(chore)) - Int(last.chore == chore))
-    }
+  if trigger_day(after, line) is some(day) {
+    earliest_come_first(log, line.chore, latest_day, was, day)
+    earliest_come_first(after, line.chore, latest_day, now, day)
+    prove triggered_by(after, line.chore, day) == triggered_by(log, line.chore, day)
+    prove trigger_day(log, line) is some(other) and other <= day
+  }
+}
 
-  if day >= earliest_day { one_more(earlier, last, chore, day - 1) }
+// How many of a chore's triggers these lines have settled by the end of a day.
+spec fn settled_by(log: [Entry], lines: [Entry], chore: ChoreId, day: Int) -> Int {
+  decreases max(0, day - earliest_day + 1)
+  claim 0 <= result <= triggered_by(log, chore, day)
+
+  if day < earliest_day { return 0 }
+  taken = lines.count(line => line.day == day)
+  min(triggered_by(log, chore, day), settled_by(log, lines, chore, day - 1) + taken)
+}
+
+// That can be worked out a line at a time, if they're taken in order of day.
+proof fn one_more(log: [Entry], earlier: [Entry], last: Entry, chore: ChoreId, day: Int) {
+  decreases max(0, day - earliest_day + 1)
+  require every line in earlier { line.day <= last.day }
+
+  spec before = settled_by(log, earlier, chore, day)
+  claim if day >= last.day { before == settled_by(log, earlier, chore, last.day) }
+  claim settled_by(log, earlier + [last], chore, day)
+    == if day < last.day { before } else { min(triggered_by(log, chore, last.day), before + 1) }
+
+  if day >= earliest_day { one_more(log, earlier, last, chore, day - 1) }
+}
+
+// With all of a chore's lines so far, each trigger is either settled or owed.
+proof fn settled_or_owed(log: [Entry], lines: [Entry], chore: ChoreId, today: Int) {
+  decreases max(0, today - earliest_day + 1)
+  require every day in earliest_day..=today {
+    lines.count(line => line.day == day)
+      == log.count(entry => entry.day == day and entry.chore == chore)
+  }
+
+  claim settled_by(log, lines, chore, today) + times_owed(log, chore, today)
+    == triggered_by(log, chore, today)
+
+  if today >= earliest_day { settled_or_owed(log, lines, chore, today - 1) }
+}
+
+proof fn earliest_come_first(log: [Entry], chore: ChoreId, today: Day, all: [FollowOn], day: Day) {
+  require is_permutation(all, brought_up(log, chore, today)) and all.sorted(is_earlier)
+  require day <= today
+  claim all.size == triggered_by(log, chore, today)
+  claim every i in 0..all.size { (all[i].since <= day) == (i < triggered_by(log, chore, day)) }
+
+  prove brought_up(log, chore, today).size == triggered_by(log, chore, today)
+  prove brought_up(log, chore, today).count(one => one.since <= day)
+    == triggered_by(log, chore, day)
+  prove all.count(one => one.since <= day) == triggered_by(log, chore, day)
+
+  counted_first(all, day)
+}
+
+proof fn counted_first(all: [FollowOn], day: Day) {
+  require all.sorted(is_earlier)
+  claim every i in 0..all.size {
+    (all[i].since <= day) == (i < all.count(one => one.since <= day))
+  }
+}
+
+// The lines that come before this one are those of earlier days, and its own day's earlier ones.
+proof fn next_in_turn(log: [Entry], lines: [Entry], at: Int, chore: ChoreId) {
+  require 0 <= at < lines.size and has_own_ids(log)
+  require is_permutation(
+    lines,
+    log.filter(entry => entry.day <= latest_day and entry.chore == chore),
+  )
+  require every j in 0..lines.size {
+    every i in 0..j { (lines[i].day, lines[i].id) <= (lines[j].day, lines[j].id) }
+  }
+
+  spec line = lines[at]
+  spec eve = line.day - 1
+  spec ahead = log.count(it => it.chore == line.chore and it.day == line.day and it.id < line.id)
+  claim every other in lines[..at] { other.id != line.id }
+  claim settled_by(log, lines[..at], chore, line.day)
+    == min(triggered_by(log, chore, line.day), place_of(log, line))
+
+  prove has_own_ids(lines)
+  prove line.chore == chore
+  prove identical(lines, lines[..at] + lines[at..])
+  prove every day in earliest_day..=eve {
+    lines[..at].count(it => it.day == day)
+      == log.count(entry => entry.day == day and entry.chore == chore)
+  } by {
+    prove lines[at..].count(it => it.day == day) == 0
+    prove lines.count(it => it.day == day)
+      == log.count(entry => entry.day == day and entry.chore == chore)
+  }
+
+  settled_or_owed(log, lines[..at], chore, eve)
+  prove lines.count(it => it.day == line.day and it.id < line.id) == ahead
+  prove lines[at..].count(it => it.day == line.day and it.id < line.id) == 0
+  prove every it in lines[..at] {
+    (it.day == line.day) == (it.day == line.day and it.id < line.id)
+  }
+
+  prove lines[..at].count(it => it.day == line.day) == ahead
 }
 
 // What's owed depends only on how many were triggered and done each day.

@@ -59,7 +59,7 @@ fn change_trips(person: Person, change: PersonChange) {
   state.change_person(person.id, change) catch refusal { show_refusal(refusal) }
 }
 
-// A trip from before this person's recent days is tucked away, but may still count in another's
+// A trip from before this person's recent days is tucked away, but may still count in someone's
 // share.
 view Trips(person: Person) {
   var shows_earlier = false
