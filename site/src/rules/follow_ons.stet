@@ -293,9 +293,6 @@ proof fn earliest_come_first(log: [Entry], chore: ChoreId, today: Day, all: [Fol
   claim every i in 0..all.size { (all[i].since <= day) == (i < triggered_by(log, chore, day)) }
 
   prove brought_up(log, chore, today).size == triggered_by(log, chore, today)
-  prove brought_up(log, chore, today).count(one => one.since <= day)
-    == triggered_by(log, chore, day)
-  prove all.count(one => one.since <= day) == triggered_by(log, chore, day)
 
   counted_first(all, day)
 }
