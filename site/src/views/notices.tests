@@ -66,6 +66,26 @@ test "the backup of a save that can't be read is that save, and not the example"
   expect tab.downloads()[0].text() == "damaged"
 }
 
+// This is the small house, as it's saved, with another value for the next line's id.
+fn open_with_counter(counter: Int) -> BrowserTab {
+  tab = open_small_house()
+  text = saved_text(tab).replace(`"next_entry":0`, `"next_entry":` + "{counter}")
+  tab.store(:unsent, "household", text)
+  tab.reload()
+  tab
+}
+
+test "a save whose line counter is at the largest Int is one that can't be read" {
+  tab = open_with_counter(Int.max_value())
+  text = saved_text(tab)
+  expect text.contains("9223372036854775807")
+  tab.click(css(`.now .job:first-child [aria-label^="Ada did"]`))
+  expect tab.has_text(css(".alert"), "couldn't be read")
+  expect tab.is_visible("Nothing can be changed while the saved household can't be read.")
+  for step in ["Setup", "Download a backup"] { tab.click(step) }
+  expect tab.downloads()[0].text() == text and saved_text(tab) == text
+}
+
 test "a save that can't be read is only replaced after a yes, and isn't thrown away" {
   tab = open_damaged()
   for step in ["Setup", "Start a new household"] { tab.click(step) }
