@@ -20,7 +20,16 @@ fn damaged_copies(text: Str) -> List<Text> {
 
     var end = at
     while text[end].is_digit() { end += 1 }
-    for number in [Int.min_value(), -719_528, -1, 0, 2_932_896, Int.max_value()] {
+    for number in [
+      Int.min_value(),
+      -719_528,
+      -1,
+      0,
+      2_932_896,
+      Int.max_value() - 2,
+      Int.max_value() - 1,
+      Int.max_value(),
+    ] {
       if end > at { copies.push("{text[..at]}{number}{text[end..]}") }
     }
   }
@@ -35,6 +44,22 @@ test "a damaged backup is either refused, or gives a household that can be used"
     var used = copy saved.house
     expect not used.people.is_empty()
     for chore in saved.house.chores { _ = used.record(chore.id, [ada], monday) }
+    _ = deal(all_jobs(used, monday), candidates(used, monday), all_ruts(used, monday))
+    for person in used.people { _ = diary_of(person, used.log, monday) }
+  }
+}
+
+// The browser's storage is read without a backup's extra checks.
+test "a damaged save either can't be read, or still reads back after every tap" {
+  opened = damaged_copies(sample_backup()).filter_map(text => json.try_decode<Saved>(text))
+  expect not opened.is_empty()
+  for saved in opened {
+    var used = copy saved.house
+    for chore in saved.house.chores {
+      _ = used.record(chore.id, [ada], monday) catch Refusal(_) { continue }
+      expect json.try_decode<Household>(json.encode(used)) == used
+    }
+
     _ = deal(all_jobs(used, monday), candidates(used, monday), all_ruts(used, monday))
     for person in used.people { _ = diary_of(person, used.log, monday) }
   }
