@@ -63,13 +63,13 @@ It also notices when a resident did one chore that's in use on all of the last s
 ## Keeping the household
 
 **A change does just what was asked.**
-- Proved: logging a chore, and adding or changing a chore or a person, alters nothing else. The rules refuse each exactly when a name is taken, a doer is named twice, a link would break the rule above or an id is unknown, or if it edits a retired chore or someone who has moved out. A refusal changes nothing. The page also refuses the changes that are described below.
+- Proved: logging a chore, and adding or changing a chore or a person, alters nothing else. The rules refuse each exactly when a name is taken, a doer is named twice, a link would break the rule above or an id is unknown, when it edits a retired chore or someone who has moved out, or when a line would take the line counter to the largest Int. A refusal changes nothing. The page also refuses the changes that are described below.
 - Proved, on Stet's experimental model of a page: no screen makes the call that retires a chore or moves someone out unless `is_sure` has returned true, and no edit retires a chore. Replacing the household takes that too, unless `has_saved_anything` has returned false.
 - Only tested: that `is_sure` asks and returns the answer, that `has_saved_anything` is right, the question before removing a line, and which names count as the same.
 
 **What was saved is mended rather than lost.** As a household or a backup is read, it loses any link that goes to no chore, or that closes a circle with those of earlier chores. Someone who's named twice in a line counts once, and if the lines' ids repeat or are out of order, they're numbered afresh. The page doesn't say that it has mended anything.
 - Proved: mending keeps every person, chore and line, and each line's follow-ons among the chores that exist. It changes none of them in a household that has no such fault.
-- Checked as it's read: that people and chores are numbered in order, that each line's chore and doers exist, and that each value is in range. A household that fails this can't be read, and the page says so.
+- Checked as it's read: that people and chores are numbered in order, that each line's chore and doers exist, that the line counter is below the largest Int, and that each value is in range. A household that fails this can't be read, and the page says so.
 - Only tested: that mending drops no more links than that, and that what's written reads back.
 
 **What can't be read is kept.** The page shows the example and refuses changes to it, until someone agrees to replace the household. Meanwhile a backup is the saved text as it is. A backup that has no people, or an impossible count of lines, isn't restored. This is only tested.

@@ -16,6 +16,7 @@ pub table Refusal | message: Str {
   named_twice     | "Someone was named twice."
   out_of_date     | "The household was changed in another tab. Please try again."
   unreadable      | "Nothing can be changed while the saved household can't be read."
+  log_full        | "This household's log can't take any more lines."
 }
 
 pub type Household {
@@ -37,6 +38,8 @@ pub type Household {
     every doer in entry.doers { 0 <= Int(doer) < @people.size }
   }
   claim is_log_sound(@log, @chores.size)
+  // The count of lines can always go up without overflowing.
+  claim @next_entry < Int.max_value()
 
 // A household as it's saved. This allows more than a Household does, since earlier versions of the
 // page did, and one bad link mustn't cost anyone their whole log.
@@ -64,30 +67,35 @@ pub Household is StandIn {
   }
 
   fn from_stand_in(take stored: Stored) -> Household? {
-    claim result is some(house) and house.people == stored.people
-    claim result is some(house)
-      and house.log.size == stored.log.size
-      and every i in 0..stored.log.size { is_same_work(house.log[i], stored.log[i]) }
-    claim if is_log_sound(stored.log, stored.chores.size) {
-      result is some(house) and house.log == stored.log
+    claim (result is none) == (stored.next_entry == Int.max_value())
+    claim if result is some(house) { house.people == stored.people }
+    claim if result is some(house) {
+      house.log.size == stored.log.size
+        and every i in 0..stored.log.size { is_same_work(house.log[i], stored.log[i]) }
+    }
+
+    claim if result is some(house) and is_log_sound(stored.log, stored.chores.size) {
+      house.log == stored.log
     }
 
     // Whatever has to be mended, no chore is lost, and each line still brings up the same ones.
-    claim result is some(house)
-      and house.chores.size == stored.chores.size
-      and every i in 0..stored.chores.size {
+    claim if result is some(house) {
+      house.chores.size == stored.chores.size and every i in 0..stored.chores.size {
         identical(house.chores[i], Chore { ..stored.chores[i], leads_to: house.chores[i].leads_to })
       }
+    }
 
-    claim result is some(house)
-      and house.log.size == stored.log.size
-      and every i in 0..stored.log.size {
+    claim if result is some(house) {
+      house.log.size == stored.log.size and every i in 0..stored.log.size {
         has_same_follow_ons(house.log[i], stored.log[i], stored.chores.size)
       }
-
-    claim if are_links_sound(stored.chores) {
-      result is some(house) and house.chores == stored.chores
     }
+
+    claim if result is some(house) and are_links_sound(stored.chores) {
+      house.chores == stored.chores
+    }
+
+    if stored.next_entry == Int.max_value() { return none }
 
     var log = stored.log
     mend_log(edit log, stored.chores.size)
@@ -121,7 +129,8 @@ fn position(id: Int, size: Size) -> Size {
 pub fn Household.record(edit self, id: ChoreId, doers: [PersonId], day: Day) -> Entry {
   spec are_known = 0 <= Int(id) < old @chores.size
     and every doer in doers { 0 <= Int(doer) < old @people.size }
-  claim succeeds == (are_known and names_nobody_twice(doers))
+  spec has_room = old @next_entry + 1 < Int.max_value()
+  claim succeeds == (are_known and names_nobody_twice(doers) and has_room)
   claim identical(@people, old @people) and identical(@chores, old @chores)
   claim if fails { identical(self, old self) } else { @log == old @log + [result] }
   claim if succeeds {
@@ -137,6 +146,9 @@ pub fn Household.record(edit self, id: ChoreId, doers: [PersonId], day: Day) -> 
   chore = @chores[position(Int(id), @chores.size)]
   if not doers.all(doer => 0 <= Int(doer) < @people.size) { fail Refusal.out_of_date }
   if each_once(doers) != doers { fail Refusal.named_twice }
+
+  // One more line would leave a household that can't be read back.
+  if @next_entry + 1 == Int.max_value() { fail Refusal.log_full }
 
   entry = Entry {
     id: @next_entry,

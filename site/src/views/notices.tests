@@ -79,11 +79,19 @@ test "a save whose line counter is at the largest Int is one that can't be read"
   tab = open_with_counter(Int.max_value())
   text = saved_text(tab)
   expect text.contains("9223372036854775807")
-  tab.click(css(`.now .job:first-child [aria-label^="Ada did"]`))
+  tap_name(tab, "Ada did Wash up")
   expect tab.has_text(css(".alert"), "couldn't be read")
   expect tab.is_visible("Nothing can be changed while the saved household can't be read.")
   for step in ["Setup", "Download a backup"] { tab.click(step) }
   expect tab.downloads()[0].text() == text and saved_text(tab) == text
+}
+
+test "a save just short of that still opens, and a tap never makes it unreadable" {
+  tab = open_with_counter(Int.max_value() - 2)
+  for label in ["Ada did Toilet", "Ben did Dishes"] { tap_name(tab, label) }
+  expect tab.is_visible("This household's log can't take any more lines.")
+  tab.reload()
+  expect to_do(tab) == ["Dishes"] and tab.count(css(".alert")) == 0
 }
 
 test "a save that can't be read is only replaced after a yes, and isn't thrown away" {
