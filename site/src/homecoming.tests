@@ -1,14 +1,12 @@
 // Who owes a folding when people came and went between it and its wash.
 import test_tabs { BrowserTab, css, wait }
-import ./kitchen { monday, open_with, shares, tap_name, to_do }
+import ./kitchen { february, monday, open_with, shares, tap_name, to_do }
 import ./rules/chores { Chore }
 import ./rules/fixtures { ada, ben, cleo, dev, fold, small_house, wash }
 import ./rules/household { Household }
 import ./rules/people { PersonId, Trip }
 
 with test_tabs
-
-fn february(day: Int) -> Int { monday - 29 + day }
 
 // A wash is worth 3 points and a folding 6. Ada washed on each of these days.
 fn house_with(trips: [(PersonId, Int, Int)], washes: [Int]) -> Household {

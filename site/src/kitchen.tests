@@ -8,6 +8,8 @@ import ./state { Saved }
 
 pub const monday: Day = 20_878
 
+pub fn february(day: Int) -> Int { monday - 29 + day }
+
 pub fn open_with(house: Household) -> BrowserTab {
   tab = open_tab("/")
   tab.store(:unsent, "household", json.encode(Saved { house }))

@@ -139,19 +139,28 @@ fn times_taken(turns: [Turn], person: PersonId) -> Int {
   turns.count(turn => turn.takers.has(person))
 }
 
+spec fn is_in_use(house: Household, room: Room) -> Bool {
+  any chore in house.chores { chore.room == room and not chore.is_retired }
+}
+
 pub fn all_ruts(house: Household, today: Day) -> List<Rut> {
   // Every rut that's pointed out is real, and none is missed.
   claim every rut in result {
-    is_true_of(rut, house.people, recent_turns(house, rut.room, today))
+    is_in_use(house, rut.room)
+      and is_true_of(rut, house.people, recent_turns(house, rut.room, today))
   }
 
   claim every room: Room {
     every person in house.people {
-      if is_in_a_rut(person, house.people, recent_turns(house, room, today)) {
+      if is_in_use(house, room)
+          and is_in_a_rut(person, house.people, recent_turns(house, room, today)) {
         any rut in result { rut.room == room and rut.person == person.id }
       }
     }
   }
 
-  Room.all.filter_map(room => rut_in(room, house.people, recent_turns(house, room, today)))
+  Room.all.filter_map(room => {
+    if not house.active_chores().any(chore => chore.room == room) { return none }
+    rut_in(room, house.people, recent_turns(house, room, today))
+  })
 }

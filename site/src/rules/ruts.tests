@@ -50,3 +50,10 @@ test "a rut ends when its person moves out" {
   house.change_person(cleo, :move_out(10))
   expect all_ruts(house, 20).is_empty()
 }
+
+test "a rut ends when its room has no chore in use, and its turns stay" {
+  var house = after_turns("c c c c")
+  house.retire_chore(toilet)
+  expect all_ruts(house, 20).is_empty()
+  expect recent_turns(house, :bathroom, 20).size == 4
+}

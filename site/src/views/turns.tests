@@ -1,5 +1,6 @@
-import test_tabs { css }
-import ../kitchen { monday, open_with, tap_name }
+import test_tabs { BrowserTab, css }
+import ../kitchen { february, monday, open_with, tap_name }
+import ../rules/chores { Chore }
 import ../rules/fixtures { ada, ben, cleo, dev, dishes, small_house, toilet }
 import ../rules/household { Household }
 
@@ -52,4 +53,30 @@ test "each room lists its turns in order" {
     == ["Jan 17", "Jan 18", "Jan 19", "Jan 20", "Mar 1"]
   expect tab.has_text(css(".turns-bathroom .rut"), "4 of the last 5 turns")
   expect tab.has_text(css(".turns-kitchen"), "Nobody has had a turn yet.")
+}
+
+// The bathroom also has Towels, and Cleo did Toilet every fourth day from February 6 to 26.
+fn with_six_toilets() -> Household {
+  var house = small_house(monday)
+  house.add_chore(Chore { ..house.chore(toilet), name: "Towels", effort: 2 })
+  for day in [6, 10, 14, 18, 22, 26] { _ = house.record(toilet, [cleo], february(day)) }
+  house
+}
+
+fn retire(tab: BrowserTab, chore: Str) {
+  for step in ["Setup", "Change {chore}", "Retire it", "Retire", "Today"] { tab.click(step) }
+}
+
+test "a rut lasts until its room's last chore is retired, and the room still shows its turns" {
+  notice = "Cleo keeps getting the bathroom: 6 of the last 6 turns. Ada could take the next."
+  tab = open_with(with_six_toilets())
+  expect tab.texts(css(".rut")) == [notice]
+  retire(tab, "Toilet")
+  expect tab.texts(css(".rut")) == [notice]
+  retire(tab, "Towels")
+  expect tab.count(css(".rut")) == 0
+  tab.click("Fair share")
+  expect tab.count(css(".rut")) == 0
+  expect tab.texts(css(".turns-bathroom small"))
+    == ["Feb 6", "Feb 10", "Feb 14", "Feb 18", "Feb 22", "Feb 26"]
 }
