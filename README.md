@@ -53,12 +53,13 @@ The log has no times, so within one day triggers count as coming before their fo
 
 **The next chore is offered to whoever has carried the least.** That's the lowest balance, with the offers further up the list counted as carried.
 - Proved: the candidates are just those who are home, each with their own balance. If there are any, each job goes to one whose balance and earlier offers add up to the least.
-- Proved: someone only gets their rut's room if nobody ties with them. A swap is suggested with another candidate who has the lowest balance, if there is another.
+- Proved: someone who's in a rut in a whole room only gets that room if nobody ties with them. A swap is suggested with another candidate who has the lowest balance, if there is another.
 
 **It notices when one person always gets a room.** That's when they still live here, and worked on all but one of its last six days of work, on at least four, and on over twice as many as anyone else. Days when fewer than two were home don't count. A room with no chore in use has no rut, though Fair share still shows its past turns.
 
 It also notices when a resident did one chore that's in use on all of the last six days on which it was done, and on over twice as many as anyone else. Days count as they do for rooms, and fewer than six aren't enough. That notice is left out while they have the one for its whole room, and it changes no offer and no hint to swap. Notices go by room, with the room's own first, and then its chores in the order they were added.
-- Proved: the days that are looked at are those last six, each with just the people who worked there. Every rut that's found meets the rule, and none is missed.
+- Proved: the days that are looked at are those last six, each with just the people who worked in that room or did that chore. Every rut that's found meets its rule, none is missed, and they come in that order.
+- Only tested: that a chore's rut changes no offer and no hint.
 
 ## Keeping the household
 

@@ -47,7 +47,7 @@ fn load(candidate: Candidate, offers: [Offer]) -> Hundredths {
 
 // Offers each job in turn to whoever has carried the least. Earlier offers count as carried, so
 // that one person isn't handed the whole list. A tie goes to someone who isn't in a rut in that
-// room.
+// whole room.
 pub fn deal(jobs: [Job], among: [Candidate], ruts: [Rut]) -> List<Offer> {
   claim result.map(offer => offer.job) == jobs
   claim every i in 0..result.size { has_carried_least(result[i].to, among, result[..i]) }
@@ -68,7 +68,7 @@ fn next_in_line(job: Job, among: [Candidate], earlier: [Offer], ruts: [Rut]) -> 
   claim has_carried_least(result, among, earlier)
   claim spares_a_rut(result, job, among, earlier, ruts)
 
-  stuck = ruts.first_where(rut => rut.room == job.chore.room)?.person
+  stuck = ruts.first_where(rut => rut.duty == :room(job.chore.room))?.person
   among.min_by(one => (load(one, earlier), stuck == one.id))?.id
 }
 
@@ -87,7 +87,7 @@ spec fn spares_a_rut(
   earlier: [Offer],
   ruts: [Rut],
 ) -> Bool {
-  rut = ruts.first_where(it => it.room == job.chore.room) else return true
+  rut = ruts.first_where(it => it.duty == :room(job.chore.room)) else return true
   chosen != rut.person or any one in among {
     one.id == rut.person and every other in among {
       other.id == one.id or load(one, earlier) < load(other, earlier)

@@ -16,7 +16,7 @@ test "earlier offers count as carried" {
 test "nothing is offered in an empty house" { expect dealt([]) == [none, none, none] }
 
 test "a rut settles a tie, but doesn't outweigh being behind" {
-  rut = Rut { room: :bathroom, person: ada, taken: 4, out_of: 4 }
+  rut = Rut { duty: :room(:bathroom), room: :bathroom, person: ada, taken: 4, out_of: 4 }
   expect dealt([0, 0], ruts: [rut])[0] == ben
   expect dealt([-1, 0], ruts: [rut])[0] == ada
 }
@@ -27,6 +27,12 @@ test "someone who's away isn't a candidate, however far behind they are" {
   house.change_person(dev, :add_trip(Trip { first: 0, last: 0 }))
   among = candidates(house, 0)
   expect among.map(one => (one.id, one.balance)) == [(ada, 50), (ben, 50), (cleo, -50)]
-  expect relief_for(Rut { room: :hall, person: ada, taken: 4, out_of: 4 }, among) == cleo
-  expect relief_for(Rut { room: :hall, person: cleo, taken: 4, out_of: 4 }, among) == ada
+  expect relief_for(
+    Rut { duty: :room(:hall), room: :hall, person: ada, taken: 4, out_of: 4 },
+    among,
+  ) == cleo
+  expect relief_for(
+    Rut { duty: :room(:hall), room: :hall, person: cleo, taken: 4, out_of: 4 },
+    among,
+  ) == ada
 }

@@ -10,7 +10,7 @@ import ./turns { relief_name }
 // An offer goes by points alone, so it can give someone the very room that they always get.
 fn swap_hint(offer: Offer) -> Text? {
   rut = try state.noticed_ruts.first_where(
-    it => it.room == offer.job.chore.room and offer.to == it.person
+    it => it.duty == :room(offer.job.chore.room) and offer.to == it.person
   )
   "{state.house.person(rut.person).name} again? {try relief_name(rut)} could swap."
 }

@@ -3,7 +3,7 @@ import icons { Icon }
 import locale
 import ../rules/chores { Room }
 import ../rules/offers { relief_for }
-import ../rules/ruts { Rut, Turn, recent_turns, turns_watched }
+import ../rules/ruts { Duty, Rut, Turn, recent_turns, turns_watched }
 import ../state
 import ../words
 import ./marks { Face, RoomIcon, tint }
@@ -13,11 +13,18 @@ pub fn relief_name(rut: Rut) -> Text? {
   state.house.person(try relief_for(rut, state.people_home)).name
 }
 
+fn in_a_sentence(duty: Duty) -> Text {
+  match duty {
+    :room(room) => room.in_a_sentence
+    :chore(id) => "“{state.house.chore(id).name}”"
+  }
+}
+
 pub view RutNotice(rut: Rut) {
   <aside class="rut tint-{tint(rut.person)}">
     <Icon name={icons.repeat}/>
     <p>
-      <b>"{state.house.person(rut.person).name} keeps getting {rut.room.in_a_sentence}:"</b>
+      <b>"{state.house.person(rut.person).name} keeps getting {in_a_sentence(rut.duty)}:"</b>
       " {rut.taken} of the last {rut.out_of} turns."
       if relief_name(rut) is some(name) { " {name} could take the next." }
     </p>
@@ -39,7 +46,7 @@ pub view Turns() {
 }
 
 view RoomTurns(room: Room) {
-  live turns = recent_turns(state.house, room, state.today)
+  live turns = recent_turns(state.house, :room(room), state.today)
 
   <li class="panel turns-{room.name}">
     <h3><RoomIcon room={room}/>{room.label}</h3>

@@ -1,8 +1,9 @@
 import test_tabs { BrowserTab, css }
 import ../kitchen { february, monday, open_with, tap_name }
-import ../rules/chores { Chore }
+import ../rules/chores { Chore, ChoreId }
 import ../rules/fixtures { ada, ben, cleo, dev, dishes, small_house, toilet }
 import ../rules/household { Household }
+import ../rules/people { PersonId }
 
 with test_tabs
 
@@ -55,11 +56,18 @@ test "each room lists its turns in order" {
   expect tab.has_text(css(".turns-kitchen"), "Nobody has had a turn yet.")
 }
 
-// The bathroom also has Towels, and Cleo did Toilet every fourth day from February 6 to 26.
-fn with_six_toilets() -> Household {
+const towels = ChoreId(4)
+
+// The bathroom also has Towels. Cleo did Toilet every fourth day from February 6 to 26, and Ada
+// shared the first few.
+fn with_six_toilets(shared: Int = 0) -> Household {
   var house = small_house(monday)
   house.add_chore(Chore { ..house.chore(toilet), name: "Towels", effort: 2 })
-  for day in [6, 10, 14, 18, 22, 26] { _ = house.record(toilet, [cleo], february(day)) }
+  for i, day in [6, 10, 14, 18, 22, 26] {
+    doers: List<PersonId> = if i < shared { [ada, cleo] } else { [cleo] }
+    _ = house.record(toilet, doers, february(day))
+  }
+
   house
 }
 
@@ -79,4 +87,53 @@ test "a rut lasts until its room's last chore is retired, and the room still sho
   expect tab.count(css(".rut")) == 0
   expect tab.texts(css(".turns-bathroom small"))
     == ["Feb 6", "Feb 10", "Feb 14", "Feb 18", "Feb 22", "Feb 26"]
+}
+
+fn with_towels_too(shared: Int = 0) -> Household {
+  var house = with_six_toilets(shared: shared)
+  for day in [16, 24] { _ = house.record(towels, [ada], february(day)) }
+  house
+}
+
+test "a small job doesn't hide a rut at one chore, and nor does a little help" {
+  notice = "Cleo keeps getting “Toilet”: 6 of the last 6 turns. Ben could take the next."
+  tab = open_with(with_towels_too(shared: each(0, 2)))
+  expect tab.texts(css(".rut")) == [notice]
+  tab.click("Fair share")
+  expect tab.texts(css(".rut")) == [notice] and tab.texts(css(".turns-bathroom .rut")) == [notice]
+}
+
+test "a chore has no rut if three of its turns were shared, or if it has had only five" {
+  expect open_with(with_towels_too(shared: 3)).count(css(".rut")) == 0
+
+  var house = with_towels_too()
+  house.remove_entry(copy house.log[0])
+  expect open_with(house).count(css(".rut")) == 0
+}
+
+test "a chore's rut ends as soon as someone else does it" {
+  tab = open_with(with_towels_too())
+  tap_name(tab, "Ben did Toilet")
+  expect tab.count(css(".rut")) == 0
+}
+
+test "a chore's rut settles no tie and suggests no swap, even beside its room's" {
+  var house = small_house(monday)
+  house.add_chore(Chore { ..house.chore(toilet), name: "Towels", effort: 2, first_due: monday + 1 })
+  for days_ago in 60..66 { _ = house.record(toilet, [ada], monday - days_ago) }
+  for (person, days_ago) in [(ben, 50), (dev, 51)] {
+    _ = house.record(towels, [person], monday - days_ago)
+  }
+
+  tab = open_with(house)
+  expect tab.texts(css(".rut b")) == ["Ada keeps getting “Toilet”:"]
+  expect tab.texts(css(".offered span")) == ["Ada", "Ben", "Cleo"]
+  expect tab.count(css(".swap")) == 0
+
+  for days_ago in 40..46 { _ = house.record(towels, [ben], monday - days_ago) }
+  both = open_with(house)
+  expect both.texts(css(".rut b"))
+    == ["Ben keeps getting the bathroom:", "Ada keeps getting “Toilet”:"]
+  expect both.texts(css(".offered span")) == ["Ada", "Cleo", "Ben"]
+  expect both.count(css(".swap")) == 0
 }
