@@ -65,7 +65,7 @@ It also notices when a resident did one chore that's in use on all of the last s
 
 **A change does just what was asked.**
 - Proved: logging a chore, and adding or changing a chore or a person, alters nothing else. The rules refuse each exactly when a name is taken, a doer is named twice, a link would break the rule above or an id is unknown, when it edits a retired chore or someone who has moved out, or when a line would take the line counter to the largest Int. A refusal changes nothing. The page also refuses the changes that are described below.
-- Proved, on Stet's experimental model of a page: no screen makes the call that retires a chore or moves someone out unless `is_sure` has returned true, and no edit retires a chore. Replacing the household takes that too, unless `has_saved_anything` has returned false.
+- Proved, on Stet's experimental model of a page: no screen makes the call that retires a chore, moves someone out or removes a trip unless `is_sure` has returned true, and no edit retires a chore. Replacing the household takes that too, unless `has_saved_anything` has returned false.
 - Only tested: that `is_sure` asks and returns the answer, that `has_saved_anything` is right, the question before removing a line, and which names count as the same.
 
 **What was saved is mended rather than lost.** As a household or a backup is read, it loses any link that goes to no chore, or that closes a circle with those of earlier chores. Someone who's named twice in a line counts once, and if the lines' ids repeat or are out of order, they're numbered afresh. The page doesn't say that it has mended anything.

@@ -25,7 +25,7 @@ const config = site.Config { base: "./" }
 claim before state.retire_chore(_) { asking.is_sure returned true }
 
 claim before state.change_person(_, change) {
-  change is not :move_out(_) or asking.is_sure returned true
+  change is not :move_out(_) | :cancel_trip(_) or asking.is_sure returned true
 }
 
 // Nor can an edit retire a chore.

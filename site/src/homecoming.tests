@@ -52,6 +52,21 @@ test "Ben owes nothing for the washing from his trip, though it's folded when he
   ]
 }
 
+test "Ben's trip is only removed after a yes, and either answer leaves the form open" {
+  tab = after_bens_week_away()
+  for step in ["Trips for Ben", "Remove Feb 22 to Feb 28"] { tab.click(step) }
+  expect tab.has_text(css("dialog.confirm"), "Remove Ben's trip, Feb 22 to Feb 28?")
+  if each(true, false) { tab.click("Cancel") } else { tab.press("escape") }
+  expect tab.count(css("dialog")) == 1 and tab.texts(css(".trip")) == ["Feb 22 to Feb 28"]
+  tab.click("Close")
+  expect shares(tab) == ["12", "0", "12", "12"]
+
+  for step in ["Trips for Ben", "Remove Feb 22 to Feb 28", "Remove"] { tab.click(step) }
+  expect tab.is_visible("When is Ben away?") and tab.count(css(".trip")) == 0
+  tab.click("Close")
+  expect shares(tab) == ["9", "9", "9", "9"]
+}
+
 // Ben was home for the first wash and not the second, and Dev is away today.
 fn open_two_washes() -> BrowserTab {
   trips = [(ben, february(26), february(27)), (dev, monday, monday)]

@@ -26,6 +26,7 @@ test "a form or a question closes when another tab replaces the household" {
   steps = each(
     "More ways to log Toilet",
     "Trips for Ada",
+    "Trips for Ada/Remove Mar 3",
     "Setup/Add a chore",
     "Setup/Change Toilet",
     "Setup/Change Toilet/Retire it",
@@ -77,7 +78,7 @@ test "a tab that slept through the change can't alter the new household" {
     ("Today", "Ada did Toilet"),
     ("More ways to log Toilet/Ada", "Log it"),
     ("Trips for Ada", "Add trip"),
-    ("Trips for Ada", "Remove Mar 3"),
+    ("Trips for Ada/Remove Mar 3", "Remove"),
     ("Setup/Add a chore", "Save"),
     ("Setup/Change Toilet", "Save"),
     ("Setup/Change Toilet/Retire it", "Retire"),

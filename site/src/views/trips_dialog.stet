@@ -3,7 +3,7 @@ import icons { Icon }
 import time { Date }
 import widgets/dialog
 import widgets/toasts
-import ../asking { show_refusal }
+import ../asking { is_sure, show_refusal }
 import ../rules/household { PersonChange }
 import ../rules/people { Person, Trip }
 import ../state
@@ -70,6 +70,15 @@ view Trips(person: Person) {
   live trips = if @shows_earlier { @all } else { @recent }
   live current = @trips.first_where(trip => trip.covers(state.today))
 
+  action ask_to_remove(trip: Trip) {
+    skip if running
+
+    detail = "Everyone's share will be worked out as if it hadn't been added."
+    if await is_sure("Remove {person.name}'s trip, {dates(trip)}?", detail, "Remove") {
+      change_trips(person, :cancel_trip(trip))
+    }
+  }
+
   if @recent.size < @all.size {
     <button type="button" class="link" on.click={@shows_earlier = not @shows_earlier}>
       if @shows_earlier { "Hide earlier trips" } else { "Show earlier trips" }
@@ -89,7 +98,7 @@ view Trips(person: Person) {
             type="button"
             class="ghost icon"
             aria-label="Remove {dates(trip)}"
-            on.click={change_trips(person, :cancel_trip(trip))}
+            on.click={ask_to_remove(trip)}
           >
             <Icon name={icons.trash_2}/>
           </button>

@@ -19,8 +19,7 @@ test "a trip that's added afterward clears the debt for its days, until it's rem
   expect tab.texts(css(".next"))[1..3] == ["Away through Mar 4", "Next: Dishes"]
 
   tab.click("Trips for Ben")
-  tab.click("Remove Feb 27 to Mar 4")
-  tab.click("Close")
+  for step in ["Remove Feb 27 to Mar 4", "Remove", "Close"] { tab.click(step) }
   expect tab.texts(css(".balance")) == ["6 ahead", "2 behind", "2 behind", "2 behind"]
 }
 
@@ -30,6 +29,7 @@ test "coming back early keeps the days that were spent away" {
   expect tab.texts(css(".next"))[0] == "Away through Mar 4, 2028"
   tab.click("Trips for Ada")
   tab.click("I'm back")
+  expect tab.count(css("dialog.confirm")) == 0
   expect tab.texts(css(".trip")) == ["Feb 27 to Feb 28"]
   tab.click("Close")
   expect tab.texts(css(".next"))[0] == "Next: Toilet"
@@ -63,7 +63,7 @@ test "removing a trip that was added by mistake leaves the real one" {
 
   tab.click("Trips for Ben")
   tab.click(css(`[aria-label^="Remove"][aria-label$="Mar 8"]`))
-  tab.click("Close")
+  for step in ["Remove", "Close"] { tab.click(step) }
   expect tab.texts(css(".balance"))[1] == "Level"
   expect tab.texts(css(".next"))[1] == "Away through Mar 4"
 }
@@ -85,7 +85,10 @@ test "a mistaken trip can be removed while it still adds to someone else's share
   tab = open_with(house)
   expect tab.texts(css(".balance"))[1] == "3 behind"
 
-  for step in ["Trips for Ada", "Show earlier trips", "Remove Jan 20", "Close"] { tab.click(step) }
+  for step in ["Trips for Ada", "Show earlier trips", "Remove Jan 20", "Remove", "Close"] {
+    tab.click(step)
+  }
+
   expect tab.texts(css(".balance"))[1] == "2 behind"
 }
 
