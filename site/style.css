@@ -23,6 +23,7 @@ button { touch-action: manipulation; }
 
 h1, h2, h3 { margin: 0; }
 h2 { font-family: var(--font-heading); font-size: 1.25rem; }
+dialog.confirm h2 { margin-bottom: 1rem; }
 
 section > header { display: flex; flex-wrap: wrap; align-items: center; justify-content: space-between; gap: 0.25rem 0.75rem; margin-bottom: 0.6rem; }
 section > hgroup { max-width: 48rem; margin-block: 0.5rem 0.9rem; }
