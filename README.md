@@ -16,7 +16,7 @@ A first visit shows an example household. **Set up your own** asks for your name
 - **Today.** Tap your name on a chore when it's done. **more** logs one that was shared, done up to six days ago, or skipped. **trips** says when you're away, and asks before it removes one. Tap a room or a person to see just their jobs.
 - **Fair share** sets each person's effort against their share, and shows who gets which room.
 - **Log** lists all that was done. Remove a line to correct a mistake. Any line can be removed, but one that's over six days old, or whose chore is retired, can't be logged again.
-- **Setup** changes the housemates and the chores, and downloads or restores a backup.
+- **Setup** changes the housemates and the chores, gives a chore days between or set days, and downloads or restores a backup.
 
 Everything stays in this browser. Five years of the usual chores take about a tenth of its storage.
 
@@ -50,6 +50,12 @@ The log has no times, so within one day triggers count as coming before their fo
 - Proved: a calendar chore is due one interval after it was last done or skipped, up to today, or else on its first due day. A job's pressure is as above, in whole thousandths, and rises with each day that it's left once its interval has begun.
 - Proved: a job is ready exactly when it's due or triggered. Those come before the rest, and each group is in order of pressure. A room is slipping or neglected exactly as above, and fresh exactly when none of its jobs is ready.
 - Only tested: that every job's interval has begun, so that none is due further off than that. A clock that's set back can break this for a chore that has never been done.
+
+**A chore can have set days,** in place of days between: one or more weekdays, every 1 to 4 weeks, and a start date. The first set day is the first chosen weekday on or after the start, and weeks, Monday to Sunday, are counted from that day's. New or changed set days must start from today to 365 days ahead. Doing the chore early, late or twice never moves them, and nor does a trip.
+
+A line, done or skipped, counts for the next set day if that's at most two days off, and nearer than the latest one up to the line's own day. Otherwise it counts for that latest one. It settles that day and all before it. The chore is listed once, and is due on the earliest set day that isn't settled. Its interval runs from the set day before that. For these rules the pattern runs backward past its start, but the chore is never due there. On any of its set days, if it's due or late, it comes first in To do.
+
+The message after logging it gives the due day, and **more** allows no skip that would leave that as it is. A line earns, is owed, counts as a turn and brings up follow-ons by the day it was done, even if it settles nothing new. While the chore is a follow-on, its set days are kept, but aren't shown or used. It keeps its days between too, and goes by those if it's switched back.
 
 **The next chore is offered to whoever has carried the least.** That's the lowest balance, with the offers further up the list counted as carried.
 - Proved: the candidates are just those who are home, each with their own balance. If there are any, each job goes to one whose balance and earlier offers add up to the least.
@@ -89,6 +95,10 @@ It also notices when a resident did one chore that's in use on all of the last s
 - On any of a follow-on's cards, **more** offers those of the last six days on which doing it would take one off the list.
 - A chore that has stopped being a follow-on keeps what was waiting. Once the last of those is settled, it's listed by the calendar again.
 - Shortening the interval of a chore that has never been done brings it due within the new one.
+- The form's next three set days begin with today, if that's one, whether or not they're settled.
+- Changing the weekdays or the weeks doesn't move the start by itself, so one that has passed has to be chosen again. Lines that are already logged count toward the new set days.
+- Switching to days between forgets the set days. Saving with set days ignores anything that was typed under days between.
+- Once nothing leads to a chore, Setup shows its set days again. Its cards don't until the last that was waiting is settled.
 - The six rooms are fixed, since each has a drawing. There can be more or fewer than four housemates.
 
 ## The code
