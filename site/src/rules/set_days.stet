@@ -1,0 +1,79 @@
+// Days of the week on which a chore falls due, however early or late it was last done.
+import ./calendar { Day }
+
+// From 1 for Monday to 7 for Sunday.
+pub type Weekday = Int where 1 <= it <= 7
+pub type Weekdays = Set<Weekday> where not it.is_empty()
+pub type Weeks = Int where 1 <= it <= 4
+
+pub data SetDays { weekdays: Weekdays, weeks: Weeks, start: Day }
+
+// Day 0 was a Thursday, so its week began three days before.
+fn weekday_of(day: Int) -> Weekday { (day + 3).floor_mod(7) + 1 }
+fn week_of(day: Int) -> Int { (day + 3).floor_div(7) }
+
+// The first chosen weekday on or after the start.
+pub fn SetDays.first(self) -> Int {
+  claim @start <= result < @start + 7 and @weekdays.has(weekday_of(result))
+  claim every day in @start..result { not @weekdays.has(weekday_of(day)) }
+
+  for day in @start..@start + 7 {
+    if @weekdays.has(weekday_of(day)) { return day }
+  }
+
+  panic("a week has every weekday")
+}
+
+// The pattern runs backward too, so this holds for some days before the first set day.
+pub fn SetDays.falls_on(self, day: Int) -> Bool {
+  @weekdays.has(weekday_of(day)) and (week_of(day) - week_of(@first())).floor_mod(@weeks) == 0
+}
+
+pub fn SetDays.has(self, day: Int) -> Bool { day >= @first() and @falls_on(day) }
+
+// The pattern's next day.
+pub fn SetDays.after(self, day: Int) -> Int {
+  claim day < result <= day + 7 * @weeks and @falls_on(result)
+  claim every between in day + 1..result { not @falls_on(between) }
+
+  for next in day + 1..=day + 7 * @weeks {
+    if @falls_on(next) { return next }
+  }
+
+  panic("the pattern repeats within its weeks")
+}
+
+// The pattern's latest day, which may be this one.
+pub fn SetDays.up_to(self, day: Int) -> Int {
+  claim day - 7 * @weeks < result <= day and @falls_on(result)
+  claim every between in result + 1..=day { not @falls_on(between) }
+
+  for ago in 0..7 * @weeks {
+    if @falls_on(day - ago) { return day - ago }
+  }
+
+  panic("the pattern repeats within its weeks")
+}
+
+// The earliest set day from this day on.
+pub fn SetDays.from(self, day: Int) -> Int {
+  claim result >= day and @has(result)
+  claim every earlier in day..result { not @has(earlier) }
+
+  @after(max(day, @first()) - 1)
+}
+
+const most_days_early = 2
+
+// The day of the pattern that a line counts for. It settles that one, and all before it.
+pub fn SetDays.counts_for(self, day: Day) -> Int {
+  claim @falls_on(result) and result <= day + 2
+
+  // It's the latest up to the line's day, unless one is nearer and at most two days off.
+  spec since = day - @up_to(day)
+  spec is_next_nearer = any ahead in 1..=2 { @falls_on(day + ahead) and ahead < since }
+  claim result == if is_next_nearer { @after(day) } else { day - since }
+
+  (latest, next) = (@up_to(day), @after(day))
+  if next - day <= most_days_early and next - day < day - latest { next } else { latest }
+}
