@@ -38,8 +38,9 @@ pub live noticed_ruts = all_ruts(@house, @today)
 pub live people_home = candidates(@house, @today)
 pub live suggestions: List<Offer> = deal(@jobs, @people_home, @noticed_ruts)
 
-// Every job is growing more pressing. This can't be proved, since a clock can be set back.
-tested claim @jobs.all(job => job.due <= @today + job.chore.interval)
+// Every job is growing more pressing, unless it's waiting for a set day's interval to begin. This
+// can't be proved, since a clock can be set back.
+tested claim @jobs.all(job => job.set_days() is not none or job.due <= @today + job.chore.interval)
 
 fn example(day: Day) -> Saved {
   Saved { house: example_household(day), is_example: true, edition: "example" }

@@ -2,9 +2,12 @@ import ./kitchen { monday }
 import ./rules/diary { diary_of }
 import ./rules/fixtures { ada, ben, small_house, wash }
 import ./rules/people { Trip }
+import ./rules/set_days { SetDays }
 
 fn sample_backup() -> Text {
   var sample = small_house(monday)
+  fortnightly = SetDays { weekdays: Set.of([1, 5]), weeks: 2, start: monday - 9 }
+  sample.change_chore(Chore { ..sample.chore(wash), set_days: fortnightly })
   _ = sample.record(wash, [ada, ben], monday - 1)
   sample.change_person(ada, :add_trip(Trip { first: monday - 3, last: monday - 2 }))
   sample.change_person(ben, :move_out(monday))

@@ -29,11 +29,16 @@ fn jobs_for(house: Household, chore: Chore, today: Day) -> List<Job> {
     return queue.map(it => Job { chore, due: it.since + chore.interval, trigger: it.trigger })
   }
 
+  if chore.set_days is some(days) {
+    return [Job { chore, due: days.due(house.log, chore.id, today) }]
+  }
+
   last = last_done(house.log, chore.id, today) else return [Job { chore, due: chore.first_due }]
   [Job { chore, due: last + chore.interval }]
 }
 
-// Every job. Those that are ready come before the rest, and each part has its most pressing first.
+// Every job. Those that are due on one of their set days come first, then the others that are
+// ready, and then the rest. Each part has its most pressing first.
 pub fn all_jobs(house: Household, today: Day) -> List<Job> {
   claim every i in 1..result.size { are_in_order(result[i - 1], result[i], today) }
   claim every chore in house.chores {
@@ -48,6 +53,9 @@ pub fn all_jobs(house: Household, today: Day) -> List<Job> {
     chore.is_retired
       or is_permutation(timings_in(result, chore.id), timings_for(house, chore, today))
   }
+
+  // By the calendar, a chore with set days is only ever due on one of them, and none is lost.
+  claim every job in result { keeps_its_set_days(job, house.log, today) }
 
   var found = List<Job>()
   for at, chore in house.chores {
@@ -71,7 +79,14 @@ pub fn all_jobs(house: Household, today: Day) -> List<Job> {
   spec unsorted = found
 
   // Among equals the heaviest comes first, since the light ones can then even out the offers.
-  found.sort_by(job => (not job.is_ready(today), -job.pressure(today), -job.chore.effort))
+  found.sort_by(
+    job => (
+      not job.comes_first(today),
+      not job.is_ready(today),
+      -job.pressure(today),
+      -job.chore.effort,
+    )
+  )
   prove every chore in house.chores {
     is_permutation(timings_in(found, chore.id), timings_in(unsorted, chore.id))
   } by {
@@ -79,6 +94,16 @@ pub fn all_jobs(house: Household, today: Day) -> List<Job> {
   }
 
   found
+}
+
+// A set day is only behind a job if the chore has a line from two days before it, or later.
+spec fn keeps_its_set_days(job: Job, log: [Entry], today: Day) -> Bool {
+  days = job.chore.set_days else return true
+  job.trigger is not none
+    or (days.has(job.due) and every day in days.start..job.due {
+      not days.has(day)
+        or any line in log { line.chore == job.chore.id and day - 2 <= line.day <= today }
+    })
 }
 
 spec fn is_listed_rightly(house: Household, chore: Chore, today: Day, times: Int) -> Bool {
@@ -99,12 +124,15 @@ spec fn timings_in(listed: [Job], id: ChoreId) -> [(Int, ChoreId?)] {
   listed.filter(job => job.chore.id == id).map(timing)
 }
 
-// A job is due one interval after its trigger, or else after it was last done.
+// A job is due one interval after its trigger, or else on its earliest open set day, or else one
+// interval after it was last done.
 spec fn timings_for(house: Household, chore: Chore, today: Day) -> [(Int, ChoreId?)] {
   if is_a_follow_on(house.chores, chore.id) or times_owed(house.log, chore.id, today) > 0 {
     return waiting(house.log, chore.id, today)
       .map(one => (one.since + chore.interval, some(one.trigger)))
   }
+
+  if chore.set_days is some(days) { return [(days.due(house.log, chore.id, today), none)] }
 
   match last_done(house.log, chore.id, today) {
     some(last) => [(last + chore.interval, none)]
@@ -118,6 +146,7 @@ proof fn sorting_keeps_timings(sorted: [Job], unsorted: [Job], id: ChoreId) {
 }
 
 spec fn are_in_order(a: Job, b: Job, today: Day) -> Bool {
+  if a.comes_first(today) != b.comes_first(today) { return a.comes_first(today) }
   if a.is_ready(today) == b.is_ready(today) {
     a.pressure(today) >= b.pressure(today)
   } else {

@@ -1,5 +1,6 @@
 import ./fixtures { ada, ben, cleo, dishes, fold, small_house, toilet, wash }
 import ./people { PersonId }
+import ./set_days { SetDays, Weekdays, Weeks }
 
 fn listed(house: Household, today: Day) -> List<Text> {
   all_jobs(house, today).map(job => "{job.chore.name} {job.due}")
@@ -135,4 +136,81 @@ test "each card can be logged for just the days that take one off the list" (lin
   }
 
   for card in cards { expect possible_days(house, card, 12) == settling }
+}
+
+// Day 4 was a Monday.
+type DayOfSeason = Int where 32 <= it <= 90
+type SetLine { day: DayOfSeason, is_dishes: Bool, is_skipped: Bool }
+
+// Goes through a wall calendar a week at a time, and rings the pattern's days.
+fn ringed_days(weekdays: Weekdays, weeks: Weeks, first: Int) -> List<Int> {
+  var ringed = List<Int>(), monday = first - (first - 4) % 7 - 7 * weeks * 12
+  while monday < 200 {
+    for weekday in 1..=7 {
+      if weekdays.has(weekday) { ringed.push(monday + weekday - 1) }
+    }
+
+    monday += 7 * weeks
+  }
+
+  ringed
+}
+
+test "a chore with set days matches a wall calendar whose days are crossed off" (
+  weekdays: Weekdays,
+  weeks: Weeks,
+  start: DayOfSeason,
+  lines: List<SetLine>,
+  today: DayOfSeason,
+) {
+  var first: Int = start
+  while not weekdays.has((first - 4) % 7 + 1) { first += 1 }
+  ringed = ringed_days(weekdays, weeks, first)
+  var open = ringed.filter(day => day >= first)
+
+  var house = small_house(today)
+  house.change_chore(Chore { ..house.chore(toilet), set_days: SetDays { weekdays, weeks, start } })
+  for line in lines {
+    doers = if line.is_skipped { List<PersonId>() } else { [ada] }
+    _ = house.record(if line.is_dishes { dishes } else { toilet }, doers, line.day)
+    if line.is_dishes or line.day > today { continue }
+
+    at = ringed.count(day => day <= line.day)
+    (behind, ahead) = (line.day - ringed[at - 1], ringed[at] - line.day)
+    counted = if ahead <= 2 and ahead < behind { ringed[at] } else { ringed[at - 1] }
+    open.retain(day => day > counted)
+  }
+
+  due = open[0]
+  began = ringed[ringed.count(day => day < due) - 1]
+  [job] = jobs_of(house, toilet, today) else panic("it isn't listed once")
+  expect job.due == due
+  expect job.pressure(today) == max(0, today - began) * 1000 / (due - began)
+  expect (job.condition(today) == :neglected) == (today - due > due - began)
+  expect job.comes_first(today) == (due <= today and ringed.has(today))
+  if job.comes_first(today) { expect all_jobs(house, today)[0] == job }
+}
+
+fn set_to_mondays(edit house: Household, id: ChoreId, start: Day) {
+  mondays = SetDays { weekdays: Set.of([1]), weeks: 1, start }
+  house.change_chore(Chore { ..house.chore(id), set_days: mondays })
+}
+
+test "the jobs whose set day it is come first, in the usual order, unless they're settled" {
+  var house = small_house(4)
+  set_to_mondays(edit house, toilet, 18)
+  set_to_mondays(edit house, wash, 11)
+  expect listed(house, 18) == ["Wash 11", "Toilet 18", "Dishes 4"]
+  expect listed(house, 19) == ["Dishes 4", "Wash 11", "Toilet 18"]
+  _ = house.record(wash, [], 18)
+  expect listed(house, 18) == ["Toilet 18", "Dishes 4", "Wash 25"]
+}
+
+test "a follow-on's set days change none of its jobs" (lines: List<Line>, today: NearDay) {
+  plain = house_with(lines)
+  var house = copy plain
+  set_to_mondays(edit house, fold, 4)
+  expect listed(house, today) == listed(plain, today)
+  expect jobs_of(house, fold, today).map(job => (job.pressure(today), job.condition(today)))
+    == jobs_of(plain, fold, today).map(job => (job.pressure(today), job.condition(today)))
 }

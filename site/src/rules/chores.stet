@@ -1,6 +1,7 @@
 // The chores that a household has agreed on.
 import ./calendar { Day }
 import ./names { Name }
+import ./set_days { SetDays }
 
 pub table Room | label: Str    | in_a_sentence: Str {
   kitchen      | "Kitchen"     | "the kitchen"
@@ -26,6 +27,7 @@ pub data Chore {
   effort: Effort,
   interval: Interval,
   first_due: Day,
+  set_days: SetDays? = none,  // By the calendar, these take the place of the two fields above.
   leads_to: Set<ChoreId> = Set(),
   is_retired: Bool = false,  // A chore is never deleted, since the log still names it.
 }

@@ -1,5 +1,3 @@
-import ./chores { Interval }
-
 fn job(room: Room, interval: Interval, due: Day) -> Job {
   Job {
     chore: Chore { id: ChoreId(0), name: "Sweep", room, effort: 1, interval, first_due: 0 },

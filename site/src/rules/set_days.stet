@@ -1,5 +1,7 @@
 // Days of the week on which a chore falls due, however early or late it was last done.
 import ./calendar { Day }
+import ./chores { ChoreId }
+import ./entries { Entry, last_done }
 
 // From 1 for Monday to 7 for Sunday.
 pub type Weekday = Int where 1 <= it <= 7
@@ -76,4 +78,19 @@ pub fn SetDays.counts_for(self, day: Day) -> Int {
 
   (latest, next) = (@up_to(day), @after(day))
   if next - day <= most_days_early and next - day < day - latest { next } else { latest }
+}
+
+// A line that's dated after today waits for its day.
+pub spec fn SetDays.is_settled(self, day: Int, log: [Entry], chore: ChoreId, today: Day) -> Bool {
+  any line in log { line.chore == chore and line.day <= today and @counts_for(line.day) >= day }
+}
+
+// The earliest set day that isn't settled.
+pub fn SetDays.due(self, log: [Entry], chore: ChoreId, today: Day) -> Int {
+  claim @has(result) and not @is_settled(result, log, chore, today)
+  claim every day in @start..result { not @has(day) or @is_settled(day, log, chore, today) }
+
+  // A later line never counts for an earlier day, so only the last one matters.
+  last = last_done(log, chore, today) else return @first()
+  @from(@counts_for(last) + 1)
 }

@@ -29,6 +29,7 @@ pub view ChoreDialog(original: Chore?, on.close) {
       effort: try @effort,
       interval: days,
       first_due: min(original?.first_due else state.today, state.today + days),
+      set_days: original?.set_days,
       leads_to: @leads_to,
     }
   }
