@@ -4,6 +4,7 @@ import time
 import ./rules/calendar { Day }
 import ./rules/jobs { Job }
 import ./rules/points { Hundredths, one_point }
+import ./rules/set_days { SetDays }
 
 // The exact amount, with no more decimals than it needs.
 pub fn amount(hundredths: Hundredths) -> Text {
@@ -36,6 +37,11 @@ pub fn day(number: Day, today: Day) -> Text {
   if number == today { return "Today" }
   if number == today - 1 { return "Yesterday" }
   "{locale.date(time.Date.from_day_number(number), :short_weekday)}, {date(number, today)}"
+}
+
+pub fn pattern(days: SetDays) -> Text {
+  weekdays = locale.list(days.weekdays.keys().sorted().map(weekday => locale.weekday_name(weekday)))
+  if days.weeks == 1 { "Every {weekdays}" } else { "Every {days.weeks} weeks on {weekdays}" }
 }
 
 pub fn when_due(job: Job, today: Day) -> Text { due_in(job.due - today) }

@@ -6,6 +6,7 @@ import extra/data_table
 import ../rules/agenda { triggers_of }
 import ../rules/chores { Chore, ChoreId }
 import ../state
+import ../words
 import ./chore_dialog { ChoreDialog }
 
 data Line { id: Int, name: Text, room: Text, points: Int, timing: Text }
@@ -24,6 +25,7 @@ fn line_for(chore: Chore) -> Line {
 fn timing(chore: Chore) -> Text {
   triggers = triggers_of(state.house, chore.id).map(trigger => "“{trigger.name}”")
   if triggers.is_empty() {
+    if chore.set_days is some(days) { return words.pattern(days) }
     return if chore.interval == 1 { "Every day" } else { "Every {chore.interval} days" }
   }
 

@@ -3,8 +3,8 @@
 h3 { font: 700 1.05rem/1.25 var(--font-sans); overflow-wrap: anywhere; }
 .about p { margin: 0; color: var(--muted-foreground); font-size: 0.875rem; }
 strong { color: var(--condition-text); }
-.trigger, .swap { display: flex; align-items: center; gap: 0.25rem; }
-.about :global(svg) { width: 0.9rem; height: 0.9rem; }
+.pattern, .trigger, .swap { display: flex; align-items: center; gap: 0.25rem; }
+.about :global(svg) { flex: none; width: 0.9rem; height: 0.9rem; }
 
 .dial { display: grid; flex: none; place-items: center; width: 3rem; color: var(--condition-text); }
 .dial :global(svg) { grid-area: 1 / 1; width: 1.35rem; height: 1.35rem; }

@@ -27,6 +27,9 @@ pub view JobCard(offer: Offer, thanked: Person?, on.tap: Person, on.more) {
         <strong>{words.when_due(offer.job, state.today)}</strong>
         " · {@chore.effort.with_noun("point", "points")}"
       </p>
+      if offer.job.set_days() is some(days) {
+        <p class="pattern"><Icon name={icons.calendar_days}/>{words.pattern(days)}</p>
+      }
       if offer.job.trigger is some(id) and state.house.chores.get(Int(id)) is some(trigger) {
         <p class="trigger"><Icon name={icons.corner_down_right}/>"after “{trigger.name}”"</p>
       }

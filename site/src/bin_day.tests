@@ -1,0 +1,197 @@
+// Chores on set days, as the screens show them.
+import json
+import test_tabs { BrowserTab, css, wait }
+import ./kitchen { column, february, monday, open_with, saved_text, shares, tap_name, to_do }
+import ./rules/agenda { all_jobs }
+import ./rules/calendar { Day }
+import ./rules/chores { Chore, ChoreId }
+import ./rules/fixtures { ada, ben }
+import ./rules/household { Household }
+import ./rules/people { Trip }
+import ./rules/set_days { SetDays, Weekday }
+import ./state { Saved }
+
+with test_tabs
+
+const bins_in = ChoreId(0)
+const bins_out = ChoreId(1)
+const plants = ChoreId(0)
+const dishes = ChoreId(1)
+
+const january_4 = monday - 56
+
+fn four_housemates() -> Household {
+  var house = Household()
+  for name in ["Ada", "Ben", "Cleo", "Dev"] { house.move_in(name, monday - 200) }
+  house
+}
+
+fn every_week_on(weekdays: [Weekday]) -> SetDays {
+  SetDays { weekdays: Set.of(weekdays), weeks: 1, start: january_4 }
+}
+
+fn with_bins_in() -> Household {
+  var house = four_housemates()
+  house.add_chore(Chore {
+    id: bins_in,
+    name: "Bins in",
+    room: :outside,
+    effort: 1,
+    interval: 2,
+    first_due: january_4,
+  })
+
+  house
+}
+
+// Ada last put the bins out on this day, and brought them in again.
+fn bins_last_done(day: Day) -> Household {
+  var house = with_bins_in()
+  house.add_chore(Chore {
+    id: bins_out,
+    name: "Bins out",
+    room: :outside,
+    effort: 2,
+    interval: 7,
+    first_due: january_4,
+    set_days: every_week_on([2]),
+    leads_to: Set.of([bins_in]),
+  })
+
+  for chore in [bins_out, bins_in] { _ = house.record(chore, [ada], day) }
+  house
+}
+
+fn plants_and_dishes() -> Household {
+  var house = four_housemates()
+  plain = Chore {
+    id: dishes,
+    name: "Dishes",
+    room: :kitchen,
+    effort: 3,
+    interval: 1,
+    first_due: january_4,
+  }
+
+  house.add_chore(Chore {
+    ..plain,
+    name: "Plants",
+    room: :living,
+    effort: 1,
+    interval: 7,
+    set_days: every_week_on([4, 1]),
+  })
+
+  house.add_chore(plain)
+  _ = house.record(plants, [ada], february(25))
+  _ = house.record(dishes, [ben], february(26))
+  house
+}
+
+// When each of a chore's cards says that it's due.
+fn due(tab: BrowserTab, chore: Str) -> List<Text> {
+  (names, dues) = (tab.texts(css(".job h3")), tab.texts(css(".job strong")))
+  List.filled_by(names.size, i => i).filter(i => names[i] == chore).map(i => dues[i])
+}
+
+// The dial only shows whole hundredths, up to the due day, so this goes by what's saved.
+fn pressure(tab: BrowserTab, id: ChoreId, today: Day) -> List<Int> {
+  saved = json.try_decode<Saved>(saved_text(tab)) else panic("nothing is saved")
+  all_jobs(saved.house, today).filter(job => job.chore.id == id).map(job => job.pressure(today))
+}
+
+fn log_for(tab: BrowserTab, chore: Str, day: Str) {
+  for step in ["More ways to log {chore}", "Ada"] { tab.click(step) }
+  tab.type("When", day)
+  tab.click("Log it")
+}
+
+test "bins that go out early, and twice, earn twice and don't move bin day" {
+  tab = open_with(bins_last_done(february(23)))
+  expect tab.texts(css(".pattern")) == ["Every Tuesday"]
+  tap_name(tab, "Ben did Bins out")
+  expect due(tab, "Bins out") == ["Due in 8 days"] and pressure(tab, bins_out, monday) == [0]
+  tap_name(tab, "Ben did Bins out")
+  expect due(tab, "Bins out") == ["Due in 8 days"] and to_do(tab) == ["Bins in", "Bins in"]
+  tab.click("Fair share")
+  expect tab.texts(css(".figures"))[1].starts_with("4 points of")
+
+  tab.click("Log")
+  for _ in 0..2 {
+    tab.click(css("tbody tr:first-child [aria-label='Remove Bins out, Ben']"))
+    tab.click("Remove")
+  }
+
+  tab.click(css("[role=tab]", text: "Today"))
+  expect due(tab, "Bins out") == ["Due tomorrow"] and to_do(tab) == []
+}
+
+test "Sunday's bins count for Tuesday, and Saturday's don't" {
+  (day, wanted) = each(("Yesterday", "Due in 8 days"), ("Sat, Feb 27", "Due tomorrow"))
+  tab = open_with(bins_last_done(february(23)))
+  log_for(tab, "Bins out", day)
+  expect due(tab, "Bins out") == [wanted] and to_do(tab) == ["Bins in"]
+}
+
+test "bins that were missed twice are listed once, and one line settles both" {
+  house = bins_last_done(february(9))
+  expect all_jobs(house, february(23)).map(job => job.condition(february(23))) == [:slipping]
+  tab = open_with(house)
+  expect due(tab, "Bins out") == ["13 days late"] and tab.is_visible("Outside: Neglected")
+  if each(true, false) {
+    log_for(tab, "Bins out", "Fri, Feb 26")
+    expect due(tab, "Bins out") == ["Due tomorrow"]
+  } else {
+    for step in ["More ways to log Bins out", "Skip it this time"] { tab.click(step) }
+    expect due(tab, "Bins out") == ["Due in 8 days"] and due(tab, "Bins in") == []
+  }
+}
+
+test "the plants come first on their set days, and not in between" {
+  set_time_limit(120s)
+  tab = open_with(plants_and_dishes())
+  expect to_do(tab) == ["Plants", "Dishes"]
+  expect tab.texts(css(".now strong")) == ["Due today", "2 days late"]
+  expect tab.texts(css(".offered span")) == ["Cleo", "Dev"]
+  expect tab.texts(css(".pattern")) == ["Every Monday and Thursday"]
+  wait(24h)
+  expect to_do(tab) == ["Dishes", "Plants"]
+  wait(48h)
+  expect to_do(tab) == ["Plants", "Dishes"] and due(tab, "Plants") == ["3 days late"]
+  expect pressure(tab, plants, monday + 3) == [1750]
+}
+
+test "a line of the plants counts for the nearer set day, once its own day has come" {
+  (ahead, wanted) = each((-2, 0), (-1, 3), (0, 3), (1, 3), (2, 7))
+  var house = plants_and_dishes()
+  _ = house.record(plants, [ada], monday + ahead)
+  for today in monday..=monday + 2 {
+    dues = all_jobs(house, today).filter(job => job.chore.id == plants).map(job => job.due - monday)
+    expect dues == [if today < monday + ahead { 0 } else { wanted }]
+  }
+}
+
+test "late bins are owed by those who are home when they go out" {
+  var house = bins_last_done(january_4 + 22)
+  house.change_person(ben, :add_trip(Trip { first: monday, last: monday }))
+  tab = open_with(house)
+  expect shares(tab) == ["0", "0", "0", "0"]
+  tap_name(tab, "Cleo did Bins out")
+  expect due(tab, "Bins out") == ["Due in 8 days"]
+  expect shares(tab)[1] == "0" and shares(tab).sorted() == ["0", "0.66", "0.67", "0.67"]
+  tab.click("Fair share")
+  expect tab.texts(css(".figures"))[2].starts_with("2 points of")
+}
+
+test "Setup names the set days, unless the chore is a follow-on" {
+  var house = plants_and_dishes()
+  is_linked = each(false, true)
+  if is_linked {
+    house.change_chore(Chore { ..house.chore(dishes), leads_to: Set.of([plants]) })
+  }
+
+  tab = open_with(house)
+  tab.click("Setup")
+  wanted = if is_linked { "Within 7 days of “Dishes”" } else { "Every Monday and Thursday" }
+  expect column(tab, 3) == ["Every day", wanted]
+}
