@@ -1,6 +1,6 @@
 // Chores on set days, as the screens show them.
 import json
-import test_tabs { BrowserTab, css, wait }
+import test_tabs { BrowserTab, css, open_tab, wait }
 import ./kitchen { column, february, monday, open_with, saved_text, shares, tap_name, to_do }
 import ./rules/agenda { all_jobs }
 import ./rules/calendar { Day }
@@ -112,6 +112,7 @@ test "bins that go out early, and twice, earn twice and don't move bin day" {
   tap_name(tab, "Ben did Bins out")
   expect due(tab, "Bins out") == ["Due in 8 days"] and pressure(tab, bins_out, monday) == [0]
   tap_name(tab, "Ben did Bins out")
+  expect tab.is_visible("Bins out: 2 points to Ben. Now due Tue, Mar 9.")
   expect due(tab, "Bins out") == ["Due in 8 days"] and to_do(tab) == ["Bins in", "Bins in"]
   tab.click("Fair share")
   expect tab.texts(css(".figures"))[1].starts_with("4 points of")
@@ -144,6 +145,7 @@ test "bins that were missed twice are listed once, and one line settles both" {
   } else {
     for step in ["More ways to log Bins out", "Skip it this time"] { tab.click(step) }
     expect due(tab, "Bins out") == ["Due in 8 days"] and due(tab, "Bins in") == []
+    expect tab.is_visible("Bins out: skipped. Now due Tue, Mar 9.")
   }
 }
 
@@ -194,4 +196,39 @@ test "Setup names the set days, unless the chore is a follow-on" {
   tab.click("Setup")
   wanted = if is_linked { "Within 7 days of “Dishes”" } else { "Every Monday and Thursday" }
   expect column(tab, 3) == ["Every day", wanted]
+}
+
+test "a skip is only allowed for a day that would move the due day" {
+  tab = open_with(bins_last_done(february(23)))
+  why = "It can't be skipped for that day, since it would be due just the same."
+  tab.click("More ways to log Bins out")
+  tab.type("When", "Sat, Feb 27")
+  expect tab.is_disabled("Skip it this time") and tab.is_visible(why)
+  tab.type("When", "Yesterday")
+  expect not tab.is_visible(why)
+  tab.click("Skip it this time")
+  expect due(tab, "Bins out") == ["Due in 8 days"]
+}
+
+test "a form that's left open allows no skip once another tab has put the bins out" {
+  tab = open_with(bins_last_done(february(23)))
+  tab.click("More ways to log Bins out")
+  expect tab.is_enabled("Skip it this time")
+  tap_name(open_tab("/"), "Ben did Bins out")
+  expect tab.is_disabled("Skip it this time")
+}
+
+test "the message names the due day even if that's today" {
+  tab = open_with(plants_and_dishes())
+  log_for(tab, "Plants", "Sat, Feb 27")
+  expect tab.is_visible("Plants: 1 point to Ada. Now due Mon, Mar 1.")
+}
+
+test "a follow-on's set days stop no skip, and aren't in its message" {
+  var house = plants_and_dishes()
+  house.change_chore(Chore { ..house.chore(dishes), leads_to: Set.of([plants]) })
+  for chore in [plants, dishes, dishes] { _ = house.record(chore, [ada], monday) }
+  tab = open_with(house)
+  for step in ["More ways to log Plants", "Skip it this time"] { tab.click(step) }
+  expect tab.is_visible("Plants: skipped") and due(tab, "Plants") == []
 }

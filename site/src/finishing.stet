@@ -24,7 +24,12 @@ pub fn finish(chore: Chore, doers: List<PersonId>, day: Day) -> ignorable Bool {
 action offer_undo(chore: Chore, entry: Entry) {
   restart if running
 
-  if await toasts.show_with_button("{chore.name}: {who_earned(entry)}", "Undo", kind: :success) {
+  var message = "{chore.name}: {who_earned(entry)}"
+  if state.job_on_set_days(chore.id) is some(job) and Day.of(job.due) is some(due) {
+    message.add(". Now due {words.weekday_and_date(due, state.today)}.")
+  }
+
+  if await toasts.show_with_button(message, "Undo", kind: :success) {
     state.remove_entry(entry) catch refusal { show_refusal(refusal) }
   }
 }

@@ -10,6 +10,7 @@ import ./rules/entries { Entry }
 import ./rules/example { example_household }
 import ./rules/fairness { Standing }
 import ./rules/household { Household, PersonChange, Refusal }
+import ./rules/jobs { Job }
 import ./rules/names { Name }
 import ./rules/offers { Offer, candidates, deal }
 import ./rules/people { Person, PersonId }
@@ -68,6 +69,11 @@ task catch_up_on_waking {
 
 pub fn standing(person: Person) -> Standing {
   fairness.standing(@house.people, @house.log, person, @today)
+}
+
+// This is none unless the chore is now listed by its set days.
+pub fn job_on_set_days(chore: ChoreId) -> Job? {
+  @jobs.first_where(job => job.chore.id == chore and job.set_days() is not none)
 }
 
 // A tab that was asleep may still show a household that has since been replaced.

@@ -36,6 +36,10 @@ pub fn date(number: Day, today: Day) -> Text {
 pub fn day(number: Day, today: Day) -> Text {
   if number == today { return "Today" }
   if number == today - 1 { return "Yesterday" }
+  weekday_and_date(number, today)
+}
+
+pub fn weekday_and_date(number: Day, today: Day) -> Text {
   "{locale.date(time.Date.from_day_number(number), :short_weekday)}, {date(number, today)}"
 }
 

@@ -94,3 +94,22 @@ pub fn SetDays.due(self, log: [Entry], chore: ChoreId, today: Day) -> Int {
   last = last_done(log, chore, today) else return @first()
   @from(@counts_for(last) + 1)
 }
+
+// Whether one more line, on this day, would move the due day on.
+pub fn SetDays.would_settle(self, due: Int, day: Day, today: Day) -> Bool {
+  day <= today and @counts_for(day) >= due
+}
+
+pub proof fn settling_moves_the_due_day(
+  days: SetDays,
+  log: [Entry],
+  line: Entry,
+  after: [Entry],
+  today: Day,
+) {
+  require identical(after, log + [line])
+
+  spec was = days.due(log, line.chore, today)
+  spec now = days.due(after, line.chore, today)
+  claim if days.would_settle(was, line.day, today) { now > was } else { now == was }
+}

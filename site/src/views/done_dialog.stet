@@ -26,6 +26,11 @@ pub view DoneDialog(job: Job, on.close) {
   // The form shows the day that it would log, even if that's no longer offered.
   tested claim @days.has(@earlier_day else state.today)
 
+  // This goes by the list as it is now, since another tab may have logged the chore meanwhile.
+  live is_skip_idle = state.job_on_set_days(job.chore.id) is some(listed)
+    and listed.set_days() is some(set_days)
+    and not set_days.would_settle(listed.due, @earlier_day else state.today, state.today)
+
   fn tick(person: Person, is_ticked: Bool) {
     if is_ticked { @ticked.add(person.id) } else { @ticked.swap_remove(person.id) }
   }
@@ -67,8 +72,15 @@ pub view DoneDialog(job: Job, on.close) {
           }
         </select>
       </label>
+      if @is_skip_idle {
+        <small class="muted">
+          "It can't be skipped for that day, since it would be due just the same."
+        </small>
+      }
       <footer>
-        <button type="button" class="ghost aside" on.click={log([])}>"Skip it this time"</button>
+        <button type="button" class="ghost aside" disabled={@is_skip_idle} on.click={log([])}>
+          "Skip it this time"
+        </button>
         <button type="button" on.click={on.close()}>"Cancel"</button>
         <button class="primary" disabled={@doers.is_empty()}>"Log it"</button>
       </footer>
