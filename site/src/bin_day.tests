@@ -1,7 +1,9 @@
 // Chores on set days, as the screens show them.
 import json
-import test_tabs { BrowserTab, css, open_tab, wait }
-import ./kitchen { column, february, monday, open_with, saved_text, shares, tap_name, to_do }
+import test_tabs { BrowserTab, css, open_tab, role, wait }
+import ./kitchen {
+  choose_file, column, february, monday, open_with, saved_text, shares, tap_name, to_do,
+}
 import ./rules/agenda { all_jobs }
 import ./rules/calendar { Day }
 import ./rules/chores { Chore, ChoreId }
@@ -231,4 +233,168 @@ test "a follow-on's set days stop no skip, and aren't in its message" {
   tab = open_with(house)
   for step in ["More ways to log Plants", "Skip it this time"] { tab.click(step) }
   expect tab.is_visible("Plants: skipped") and due(tab, "Plants") == []
+}
+
+fn click_all(tab: BrowserTab, steps: [Str]) {
+  for step in steps { tab.click(step) }
+}
+
+fn lead_to(tab: BrowserTab, chore: Str) {
+  tab.type("Leads to", chore)
+  tab.click(role(:option, chore))
+}
+
+fn preview(tab: BrowserTab) -> Text { tab.texts(css(".preview"))[0] }
+
+test "new bins are due on Tuesday, and a late day doesn't shift that, even in a backup" {
+  set_time_limit(120s)
+  tab = open_with(with_bins_in())
+  click_all(tab, ["Setup", "Add a chore"])
+  for (field, typed) in [
+    ("Name", "Bins out"), ("Effort in points", "2"), ("How often", "On set days"),
+  ] {
+    tab.type(field, typed)
+  }
+
+  tab.click("Tuesday")
+  expect preview(tab) == "Next: Tue, Mar 2 · Tue, Mar 9 · Tue, Mar 16"
+  lead_to(tab, "Bins in")
+  tab.click("Save")
+  expect column(tab, 3).has("Every Tuesday")
+  tab.click("Today")
+  expect due(tab, "Bins out") == ["Due tomorrow"] and pressure(tab, bins_out, monday) == [857]
+
+  wait(72h)
+  expect due(tab, "Bins out") == ["2 days late"]
+  tap_name(tab, "Ada did Bins out")
+  expect tab.is_visible("Bins out: 2 points to Ada. Now due Tue, Mar 9.")
+  expect due(tab, "Bins out") == ["Due in 5 days"]
+  tab.reload()
+  expect due(tab, "Bins out") == ["Due in 5 days"]
+
+  click_all(tab, ["Setup", "Download a backup"])
+  phone = open_tab("/", browser: "phone")
+  choose_file(phone, tab.downloads()[0].body)
+  phone.click("Today")
+  expect due(phone, "Bins out") == ["Due in 5 days"]
+}
+
+test "recycling every other week is counted from its first set day, and keeps 7 days between" {
+  tab = open_with(four_housemates())
+  click_all(tab, ["Setup", "Add a chore"])
+  for (field, typed) in [
+    ("Name", "Recycling"), ("Days between", ""), ("How often", "On set days"),
+  ] {
+    tab.type(field, typed)
+  }
+
+  click_all(tab, ["Friday", "Monday"])
+  tab.type("Every how many weeks", "2")
+  expect preview(tab) == "Next: Mon, Mar 1 · Fri, Mar 5 · Mon, Mar 15"
+  tab.type("Starting", "2027-03-06")
+  expect preview(tab) == "Next: Mon, Mar 8 · Fri, Mar 12 · Mon, Mar 22"
+  tab.type("Starting", "2027-03-03")
+  expect preview(tab) == "Next: Fri, Mar 5 · Mon, Mar 15 · Fri, Mar 19"
+  tab.click("Save")
+  expect column(tab, 3) == ["Every 2 weeks on Monday and Friday"]
+
+  tab.click("Today")
+  expect due(tab, "Recycling") == ["Due in 4 days"] and pressure(tab, ChoreId(0), monday) == [0]
+  tap_name(tab, "Ada did Recycling")
+  expect tab.is_visible("Recycling: 3 points to Ada. Now due Fri, Mar 5.")
+  click_all(tab, ["Setup", "Change Recycling"])
+  tab.type("How often", "By days between")
+  expect tab.value("Days between") == "7"
+}
+
+test "late bins stay late until their set days change, and can go back to days between" {
+  tab = open_with(bins_last_done(february(9)))
+  click_all(tab, ["Setup", "Change Bins out"])
+  expect preview(tab) == "Next: Tue, Mar 2 · Tue, Mar 9 · Tue, Mar 16"
+  tab.type("Effort in points", "3")
+  click_all(tab, ["Save", "Today"])
+  expect tab.texts(css(".now .about")) == ["Bins out 13 days late · 3 points Every Tuesday"]
+
+  click_all(tab, ["Setup", "Change Bins out", "Tuesday", "Friday"])
+  tab.type("Starting", "2027-03-01")
+  click_all(tab, ["Save", "Today"])
+  expect due(tab, "Bins out") == ["Due in 4 days"]
+
+  click_all(tab, ["Setup", "Change Bins out"])
+  tab.type("How often", "By days between")
+  expect tab.value("Days between") == "7"
+  click_all(tab, ["Save", "Today"])
+  expect tab.texts(css(".now .about")) == ["Bins out 13 days late · 3 points"]
+}
+
+test "set days that are out of range are refused with a reason, and change nothing" {
+  set_time_limit(120s)
+  bad_weeks = "Set days repeat every 1 to 4 weeks."
+  bad_start = "New or changed set days must start from today to 365 days ahead."
+  (has_weekday, weeks, start, reason) = each(
+    (false, "1", "2027-03-01", "Choose at least one weekday."),
+    (true, "0", "2027-03-01", bad_weeks),
+    (true, "5", "2027-03-01", bad_weeks),
+    (true, "", "2027-03-01", bad_weeks),
+    (true, "1", "2027-02-28", bad_start),
+    (true, "1", "2028-03-01", bad_start),
+    (true, "1", "9999-12-31", bad_start),
+    (true, "1", "", bad_start),
+    (true, "2", "2027-01-04", bad_start),
+  )
+  tab = open_with(bins_last_done(february(9)))
+  before = saved_text(tab)
+  click_all(tab, ["Setup", "Change Bins out"])
+  if not has_weekday { tab.click("Tuesday") }
+  tab.type("Every how many weeks", weeks)
+  tab.type("Starting", start)
+  tab.click("Save")
+  expect tab.texts(css("dialog .alert")) == [reason] and saved_text(tab) == before
+}
+
+test "set days can start 365 days ahead" {
+  tab = open_with(bins_last_done(february(9)))
+  click_all(tab, ["Setup", "Change Bins out"])
+  tab.type("Starting", "2028-02-29")
+  click_all(tab, ["Save", "Today"])
+  expect due(tab, "Bins out") == ["Due in 365 days"]
+}
+
+test "a weekday that's unticked and ticked again is no change" {
+  tab = open_with(plants_and_dishes())
+  click_all(tab, ["Setup", "Change Plants", "Thursday", "Thursday", "Save"])
+  expect tab.count(css("dialog")) == 0
+}
+
+test "a follow-on keeps its set days, which apply again once nothing is waiting" {
+  tab = open_with(plants_and_dishes())
+  click_all(tab, ["Setup", "Change Dishes"])
+  lead_to(tab, "Plants")
+  click_all(tab, ["Save", "Change Plants"])
+  expect tab.count(css(".weekdays")) == 0 and not tab.has_text(role(:dialog), "How often")
+  tab.click("Save")
+  expect column(tab, 3) == ["Every day", "Within 7 days of “Dishes”"]
+  tab.click("Today")
+  expect due(tab, "Plants") == []
+  tap_name(tab, "Ada did Dishes")
+  expect due(tab, "Plants") == ["Due in 7 days"]
+
+  click_all(tab, ["Setup", "Change Dishes", css(".chip-remove"), "Save", "Today"])
+  expect due(tab, "Plants") == ["Due in 7 days"] and tab.count(css(".pattern")) == 0
+  tap_name(tab, "Ada did Plants")
+  expect tab.is_visible("Plants: 1 point to Ada. Now due Thu, Mar 4.")
+  expect due(tab, "Plants") == ["Due in 3 days"]
+  tab.click("Setup")
+  expect column(tab, 3) == ["Every day", "Every Monday and Thursday"]
+}
+
+test "a form that's left open doesn't undo another tab's set days" {
+  tab = open_with(plants_and_dishes())
+  other = open_tab("/")
+  for one in [tab, other] { click_all(one, ["Setup", "Change Dishes"]) }
+  other.type("How often", "On set days")
+  click_all(other, ["Sunday", "Save"])
+  tab.click("Save")
+  expect tab.is_visible("The household was changed in another tab. Please try again.")
+  expect column(tab, 3)[0] == "Every Sunday"
 }

@@ -1,4 +1,5 @@
 // Days of the week on which a chore falls due, however early or late it was last done.
+import time { Date }
 import ./calendar { Day }
 import ./chores { ChoreId }
 import ./entries { Entry, last_done }
@@ -9,6 +10,41 @@ pub type Weekdays = Set<Weekday> where not it.is_empty()
 pub type Weeks = Int where 1 <= it <= 4
 
 pub data SetDays { weekdays: Weekdays, weeks: Weeks, start: Day }
+
+pub table Mistake | message: Str {
+  no_weekday      | "Choose at least one weekday."
+  weeks           | "Set days repeat every 1 to 4 weeks."
+  start           | "New or changed set days must start from today to 365 days ahead."
+}
+
+// What a form holds, which may be blank or out of range.
+pub data Draft { weekdays: Set<Weekday>, weeks: Int?, start: Date? }
+
+pub fn Draft.read(self) -> SetDays {
+  claim succeeds
+    == (not @weekdays.is_empty()
+      and @weeks is some(weeks)
+      and 1 <= weeks <= 4
+      and @start is not none)
+  claim if succeeds {
+    result.weekdays == @weekdays and @weeks == result.weeks and @start?.day_number() == result.start
+  }
+
+  SetDays {
+    weekdays: Weekdays.of(@weekdays) else fail Mistake.no_weekday,
+    weeks: Weeks.of(@weeks else fail Mistake.weeks) else fail Mistake.weeks,
+    start: @start?.day_number() else fail Mistake.start,
+  }
+}
+
+const most_days_ahead = 365
+
+// Set days that are left as they were keep their start, however long ago that is.
+pub fn SetDays.check_start(self, original: SetDays?, today: Day) {
+  claim succeeds == (original == self or 0 <= @start - today <= 365)
+
+  if original != self and not (today <= @start <= today + most_days_ahead) { fail Mistake.start }
+}
 
 // Day 0 was a Thursday, so its week began three days before.
 fn weekday_of(day: Int) -> Weekday { (day + 3).floor_mod(7) + 1 }
@@ -65,6 +101,15 @@ pub fn SetDays.from(self, day: Int) -> Int {
   @after(max(day, @first()) - 1)
 }
 
+pub fn SetDays.next_three(self, today: Day) -> List<Int> {
+  claim result.size == 3 and today <= result[0] < result[1] < result[2]
+  claim every day in today..=result[2] { @has(day) == result.has(day) }
+
+  first = @from(today)
+  second = @after(first)
+  [first, second, @after(second)]
+}
+
 const most_days_early = 2
 
 // The day of the pattern that a line counts for. It settles that one, and all before it.
@@ -82,7 +127,9 @@ pub fn SetDays.counts_for(self, day: Day) -> Int {
 
 // A line that's dated after today waits for its day.
 pub spec fn SetDays.is_settled(self, day: Int, log: [Entry], chore: ChoreId, today: Day) -> Bool {
-  any line in log { line.chore == chore and line.day <= today and @counts_for(line.day) >= day }
+  any line in log {
+    line.chore == chore and line.day <= today and @counts_for(line.day) >= day
+  }
 }
 
 // The earliest set day that isn't settled.

@@ -1,5 +1,3 @@
-import time { Date }
-
 fn march(day: Int) -> Int { 20_877 + day }
 
 fn every_week_on(weekdays: [Weekday]) -> SetDays {

@@ -1,27 +1,55 @@
 // Adds a chore, or changes one.
 import locale
 import text_search
+import time { Date }
 import widgets/combobox { MultiSelect, Option }
 import widgets/dialog
 import ../asking { is_sure, show_refusal }
 import ../rules/agenda { triggers_of }
 import ../rules/chores { Chore, ChoreId, Effort, Interval, Room }
 import ../rules/names { read_name }
+import ../rules/set_days { Draft, SetDays }
 import ../state
+import ./set_days_fields { SetDaysFields }
+
+const usual_interval = 7
+
+table Timing | label: Str {
+  days_between | "By days between"
+  set_days | "On set days"
+}
+
+fn draft_of(saved: SetDays?) -> Draft {
+  days = saved else return Draft { weekdays: Set(), weeks: 1, start: Date.from_day_number(state.today) }
+  Draft { weekdays: days.weekdays, weeks: days.weeks, start: Date.from_day_number(days.start) }
+}
 
 // `original` is none for a new chore.
 pub view ChoreDialog(original: Chore?, on.close) {
   var name: Text = original?.name else ""
   var room = original?.room else Room.kitchen
   var effort: Effort? = original?.effort else 3
-  var interval: Interval? = original?.interval else 7
+  var interval: Interval? = original?.interval else usual_interval
+  var timing: Timing = if original?.set_days is none { :days_between } else { :set_days }
+  var draft = draft_of(original?.set_days)
   var leads_to = original?.leads_to else Set<ChoreId>()
   var problem: Text? = none
 
   live triggers = if original is some(chore) { triggers_of(state.house, chore.id) } else { [] }
 
-  fn filled_in() -> Chore? {
-    days = try @interval
+  live shows_set_days = @triggers.is_empty() and @timing == :set_days
+
+  // A follow-on's form doesn't show its set days, so it keeps them.
+  fn chosen_set_days() -> SetDays? {
+    if not @triggers.is_empty() { return original?.set_days }
+    if @timing == :days_between { return none }
+    days = @draft.read()
+    days.check_start(original?.set_days, state.today)
+    days
+  }
+
+  fn filled_in(set_days: SetDays?) -> Chore? {
+    days = if @shows_set_days { original?.interval else usual_interval } else { try @interval }
     Chore {
       id: original?.id else ChoreId(0),
       name: try read_name(@name),
@@ -29,7 +57,7 @@ pub view ChoreDialog(original: Chore?, on.close) {
       effort: try @effort,
       interval: days,
       first_due: min(original?.first_due else state.today, state.today + days),
-      set_days: original?.set_days,
+      set_days,
       leads_to: @leads_to,
     }
   }
@@ -39,7 +67,12 @@ pub view ChoreDialog(original: Chore?, on.close) {
   }
 
   fn save() {
-    chore = filled_in() else {
+    set_days = chosen_set_days() catch mistake {
+      @problem = mistake.message
+      return
+    }
+
+    chore = filled_in(set_days) else {
       @problem = "A chore needs a name, its points and its days."
       return
     }
@@ -84,14 +117,25 @@ pub view ChoreDialog(original: Chore?, on.close) {
           <input inputmode="numeric" aria-label="Effort in points" value={edit @effort}/>
           <small>"A point is about five minutes."</small>
         </label>
-        <label>
-          if @triggers.is_empty() { "Days between" } else { "Days it can wait" }
-          <input inputmode="numeric" value={edit @interval}/>
-          if not @triggers.is_empty() {
-            <small>"It comes up after {locale.list(@triggers.map(it => "“{it.name}”"))}."</small>
-          }
-        </label>
+        if @triggers.is_empty() {
+          <label>
+            "How often"
+            <select value={edit @timing}>
+              for choice in Timing.all { <option value={choice.name}>{choice.label}</option> }
+            </select>
+          </label>
+        }
+        if not @shows_set_days {
+          <label>
+            if @triggers.is_empty() { "Days between" } else { "Days it can wait" }
+            <input inputmode="numeric" value={edit @interval}/>
+            if not @triggers.is_empty() {
+              <small>"It comes up after {locale.list(@triggers.map(it => "“{it.name}”"))}."</small>
+            }
+          </label>
+        }
       </div>
+      if @shows_set_days { <SetDaysFields draft={edit @draft}/> }
       <FollowOnPicker of={original?.id} chosen={edit @leads_to}/>
       if @problem is some(message) { <p class="alert danger" role="alert">{message}</p> }
       <footer>
