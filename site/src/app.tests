@@ -1,6 +1,10 @@
+import json
 import test_tabs { css, open_blank_tab, open_tab, wait }
 import ./kitchen { monday, open_small_house, open_with, tap_name }
 import ./rules/example { example_household }
+import ./rules/fixtures { ada }
+import ./rules/starter { new_household }
+import ./state { Saved }
 
 with test_tabs
 
@@ -37,6 +41,24 @@ test "every screen fits a phone and a tablet, even with a long name" {
       expect not tab.overflows_horizontally(css("html"))
     }
   }
+}
+
+test "on an upright tablet To do starts in the top half, however many notices there are" {
+  set_time_limit(120s)
+  var house = new_household(["Ada", "Ben", "Cleo", "Dev"], true, monday - 30)
+  for day in monday - 20..monday - 14 {
+    for chore in house.active_chores() { _ = house.record(chore.id, [ada], day) }
+  }
+
+  tab = open_tab("/")
+  tab.resize(768, 1024)
+  tab.store(:unsent, "household", json.encode(Saved { house, is_example: true }))
+  tab.reload()
+  tab.set_storage_full(true)
+  tap_name(tab, "Ada did Vacuum")
+  expect [".alert", ".example", ".rut"].map(kind => tab.count(css(kind))) == [1, 1, 6]
+  first = tab.bounding_box(css(".now .job:first-child"))
+  expect first.y - tab.bounding_box(css("html")).y < 512.0
 }
 
 test "tapping at random breaks nothing" {
