@@ -251,7 +251,7 @@ test "new bins are due on Tuesday, and a late day doesn't shift that, even in a 
   tab = open_with(with_bins_in())
   click_all(tab, ["Setup", "Add a chore"])
   for (field, typed) in [
-    ("Name", "Bins out"), ("Effort in points", "2"), ("How often", "On set days"),
+    ("Name", "Bins out"), ("Effort in points", "2"), ("How often", "Set days"),
   ] {
     tab.type(field, typed)
   }
@@ -282,14 +282,12 @@ test "new bins are due on Tuesday, and a late day doesn't shift that, even in a 
 test "recycling every other week is counted from its first set day, and keeps 7 days between" {
   tab = open_with(four_housemates())
   click_all(tab, ["Setup", "Add a chore"])
-  for (field, typed) in [
-    ("Name", "Recycling"), ("Days between", ""), ("How often", "On set days"),
-  ] {
+  for (field, typed) in [("Name", "Recycling"), ("Days between", ""), ("How often", "Set days")] {
     tab.type(field, typed)
   }
 
   click_all(tab, ["Friday", "Monday"])
-  tab.type("Every how many weeks", "2")
+  tab.type("Weeks between", "2")
   expect preview(tab) == "Next: Mon, Mar 1 · Fri, Mar 5 · Mon, Mar 15"
   tab.type("Starting", "2027-03-06")
   expect preview(tab) == "Next: Mon, Mar 8 · Fri, Mar 12 · Mon, Mar 22"
@@ -303,7 +301,7 @@ test "recycling every other week is counted from its first set day, and keeps 7 
   tap_name(tab, "Ada did Recycling")
   expect tab.is_visible("Recycling: 3 points to Ada. Now due Fri, Mar 5.")
   click_all(tab, ["Setup", "Change Recycling"])
-  tab.type("How often", "By days between")
+  tab.type("How often", "Days between")
   expect tab.value("Days between") == "7"
 }
 
@@ -321,7 +319,7 @@ test "late bins stay late until their set days change, and can go back to days b
   expect due(tab, "Bins out") == ["Due in 4 days"]
 
   click_all(tab, ["Setup", "Change Bins out"])
-  tab.type("How often", "By days between")
+  tab.type("How often", "Days between")
   expect tab.value("Days between") == "7"
   click_all(tab, ["Save", "Today"])
   expect tab.texts(css(".now .about")) == ["Bins out 13 days late · 3 points"]
@@ -346,7 +344,7 @@ test "set days that are out of range are refused with a reason, and change nothi
   before = saved_text(tab)
   click_all(tab, ["Setup", "Change Bins out"])
   if not has_weekday { tab.click("Tuesday") }
-  tab.type("Every how many weeks", weeks)
+  tab.type("Weeks between", weeks)
   tab.type("Starting", start)
   tab.click("Save")
   expect tab.texts(css("dialog .alert")) == [reason] and saved_text(tab) == before
@@ -392,7 +390,7 @@ test "a form that's left open doesn't undo another tab's set days" {
   tab = open_with(plants_and_dishes())
   other = open_tab("/")
   for one in [tab, other] { click_all(one, ["Setup", "Change Dishes"]) }
-  other.type("How often", "On set days")
+  other.type("How often", "Set days")
   click_all(other, ["Sunday", "Save"])
   tab.click("Save")
   expect tab.is_visible("The household was changed in another tab. Please try again.")

@@ -15,8 +15,8 @@ import ./set_days_fields { SetDaysFields }
 const usual_interval = 7
 
 table Timing | label: Str {
-  days_between | "By days between"
-  set_days | "On set days"
+  days_between | "Days between"
+  set_days | "Set days"
 }
 
 fn draft_of(saved: SetDays?) -> Draft {

@@ -35,7 +35,7 @@ pub view SetDaysFields(edit draft: Draft) {
     }
   </div>
   <div class="pair">
-    <label>"Every how many weeks" <input inputmode="numeric" value={edit @draft.weeks}/></label>
+    <label>"Weeks between" <input inputmode="numeric" value={edit @draft.weeks}/></label>
     <label>"Starting" <input type="date" value={edit @draft.start}/></label>
   </div>
   <p class="preview" role="status">
