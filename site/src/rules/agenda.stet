@@ -22,6 +22,7 @@ fn jobs_for(house: Household, chore: Chore, today: Day) -> List<Job> {
   claim every job in result { identical(job.chore, chore) }
   claim result.size == times_listed(house, chore, today)
   claim result.map(timing) == timings_for(house, chore, today)
+  claim every job in result { keeps_its_set_days(job, house.log, today) }
 
   // What's already waiting stays, even if the chore has since stopped being a follow-on.
   queue = waiting(house.log, chore.id, today)
@@ -59,7 +60,10 @@ pub fn all_jobs(house: Household, today: Day) -> List<Job> {
 
   var found = List<Job>()
   for at, chore in house.chores {
-    invariant every job in found { Int(job.chore.id) < at }
+    invariant every job in found {
+      Int(job.chore.id) < at and keeps_its_set_days(job, house.log, today)
+    }
+
     invariant every i in 0..at {
       is_listed_rightly(
         house,

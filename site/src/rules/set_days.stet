@@ -1,6 +1,6 @@
 // Days of the week on which a chore falls due, however early or late it was last done.
 import time { Date }
-import ./calendar { Day }
+import ./calendar { Day, earliest_day, latest_day }
 import ./chores { ChoreId }
 import ./entries { Entry, last_done }
 
@@ -46,6 +46,9 @@ pub fn SetDays.check_start(self, original: SetDays?, today: Day) {
   if original != self and not (today <= @start <= today + most_days_ahead) { fail Mistake.start }
 }
 
+// The pattern runs a little past each end of the calendar.
+type NearbyDay = Int where earliest_day - 365 <= it <= latest_day + 365
+
 // Day 0 was a Thursday, so its week began three days before.
 fn weekday_of(day: Int) -> Weekday { (day + 3).floor_mod(7) + 1 }
 fn week_of(day: Int) -> Int { (day + 3).floor_div(7) }
@@ -54,6 +57,7 @@ fn week_of(day: Int) -> Int { (day + 3).floor_div(7) }
 pub fn SetDays.first(self) -> Int {
   claim @start <= result < @start + 7 and @weekdays.has(weekday_of(result))
   claim every day in @start..result { not @weekdays.has(weekday_of(day)) }
+  claim never panics
 
   for day in @start..@start + 7 {
     if @weekdays.has(weekday_of(day)) { return day }
@@ -69,11 +73,21 @@ pub fn SetDays.falls_on(self, day: Int) -> Bool {
 
 pub fn SetDays.has(self, day: Int) -> Bool { day >= @first() and @falls_on(day) }
 
+// The first set day comes round again in any span of the pattern's weeks.
+proof fn repeats(days: SetDays, last: Int) {
+  require earliest_day - 1000 <= last <= latest_day + 1000
+  claim any day in last - 7 * days.weeks + 1..=last { days.falls_on(day) }
+
+  prove days.falls_on(last - (last - days.first()).floor_mod(7 * days.weeks))
+}
+
 // The pattern's next day.
-pub fn SetDays.after(self, day: Int) -> Int {
+pub fn SetDays.after(self, day: NearbyDay) -> Int {
   claim day < result <= day + 7 * @weeks and @falls_on(result)
   claim every between in day + 1..result { not @falls_on(between) }
+  claim never panics
 
+  proof repeats(self, day + 7 * @weeks)
   for next in day + 1..=day + 7 * @weeks {
     if @falls_on(next) { return next }
   }
@@ -82,10 +96,12 @@ pub fn SetDays.after(self, day: Int) -> Int {
 }
 
 // The pattern's latest day, which may be this one.
-pub fn SetDays.up_to(self, day: Int) -> Int {
+pub fn SetDays.up_to(self, day: NearbyDay) -> Int {
   claim day - 7 * @weeks < result <= day and @falls_on(result)
   claim every between in result + 1..=day { not @falls_on(between) }
+  claim never panics
 
+  proof repeats(self, day)
   for ago in 0..7 * @weeks {
     if @falls_on(day - ago) { return day - ago }
   }
@@ -94,7 +110,7 @@ pub fn SetDays.up_to(self, day: Int) -> Int {
 }
 
 // The earliest set day from this day on.
-pub fn SetDays.from(self, day: Int) -> Int {
+pub fn SetDays.from(self, day: NearbyDay) -> Int {
   claim result >= day and @has(result)
   claim every earlier in day..result { not @has(earlier) }
 
@@ -120,6 +136,7 @@ pub fn SetDays.counts_for(self, day: Day) -> Int {
   spec since = day - @up_to(day)
   spec is_next_nearer = any ahead in 1..=2 { @falls_on(day + ahead) and ahead < since }
   claim result == if is_next_nearer { @after(day) } else { day - since }
+  claim never panics
 
   (latest, next) = (@up_to(day), @after(day))
   if next - day <= most_days_early and next - day < day - latest { next } else { latest }
@@ -136,6 +153,7 @@ pub spec fn SetDays.is_settled(self, day: Int, log: [Entry], chore: ChoreId, tod
 pub fn SetDays.due(self, log: [Entry], chore: ChoreId, today: Day) -> Int {
   claim @has(result) and not @is_settled(result, log, chore, today)
   claim every day in @start..result { not @has(day) or @is_settled(day, log, chore, today) }
+  claim never panics
 
   // A later line never counts for an earlier day, so only the last one matters.
   last = last_done(log, chore, today) else return @first()
