@@ -47,15 +47,19 @@ The log has no times, so within one day triggers count as coming before their fo
 - Only tested: the days that **more** offers.
 
 **Chores grow more pressing.** Pressure is the time since a chore was last done or triggered, divided by its interval. A room is slipping once a job in it is late, and neglected once that's by more than a whole interval.
-- Proved: a calendar chore is due one interval after it was last done or skipped, up to today, or else on its first due day. A job's pressure is as above, in whole thousandths, and rises with each day that it's left once its interval has begun.
-- Proved: a job is ready exactly when it's due or triggered. Those come before the rest, and each group is in order of pressure. A room is slipping or neglected exactly as above, and fresh exactly when none of its jobs is ready.
-- Only tested: that every job's interval has begun, so that none is due further off than that. A clock that's set back can break this for a chore that has never been done.
+- Proved: a calendar chore with days between is due one interval after it was last done or skipped, up to today, or else on its first due day. A job's pressure is as above, in whole thousandths, and rises with each day that it's left once its interval has begun.
+- Proved: a job is ready exactly when it's due or triggered. Those whose set day it is come first, then the others that are ready, and then the rest. Each group is in order of pressure. A room is slipping or neglected exactly as above, and fresh exactly when none of its jobs is ready.
+- Only tested: that the interval of every job without set days has begun, so that none is due further off than that. A clock that's set back can break this for a chore that has never been done.
 
 **A chore can have set days,** in place of days between: one or more weekdays, every 1 to 4 weeks, and a start date. The first set day is the first chosen weekday on or after the start, and weeks, Monday to Sunday, are counted from that day's. New or changed set days must start from today to 365 days ahead. Doing the chore early, late or twice never moves them, and nor does a trip.
 
 A line, done or skipped, counts for the next set day if that's at most two days off, and nearer than the latest one up to the line's own day. Otherwise it counts for that latest one. It settles that day and all before it. The chore is listed once, and is due on the earliest set day that isn't settled. Its interval runs from the set day before that. For these rules the pattern runs backward past its start, but the chore is never due there. On any of its set days, if it's due or late, it comes first in To do.
 
 The message after logging it gives the due day, and **more** allows no skip that would leave that as it is. A line earns, is owed, counts as a turn and brings up follow-ons by the day it was done, even if it settles nothing new. While the chore is a follow-on, its set days are kept, but aren't shown or used. It keeps its days between too, and goes by those if it's switched back.
+- Proved: by the calendar, a chore with set days is only ever due on one of them, and that's the earliest that no line up to today has settled. Each earlier one has a line from two days before it or later. Logging or removing a line changes no chore, and so no set day.
+- Proved: the first set day, the day that a line counts for, a job's interval and which jobs come first are as above. The check that **more** makes of a skip passes exactly when one more line would move the due day.
+- Proved: the form's checks pass exactly when there's a weekday, 1 to 4 weeks and a start, and the set days are either unchanged or start in range. Its next three are the earliest three from today on.
+- Only tested: which dates a pattern falls on, since the proofs share the code's sums for weekdays and weeks. So are the wording, that the forms make those checks, and that a chore keeps whichever of its set days and days between isn't shown.
 
 **The next chore is offered to whoever has carried the least.** That's the lowest balance, with the offers further up the list counted as carried.
 - Proved: the candidates are just those who are home, each with their own balance. If there are any, each job goes to one whose balance and earlier offers add up to the least.
@@ -99,10 +103,11 @@ It also notices when a resident did one chore that's in use on all of the last s
 - Changing the weekdays or the weeks doesn't move the start by itself, so one that has passed has to be chosen again. Lines that are already logged count toward the new set days.
 - Switching to days between forgets the set days. Saving with set days ignores anything that was typed under days between.
 - Once nothing leads to a chore, Setup shows its set days again. Its cards don't until the last that was waiting is settled.
+- On a tablet, upright or not, To do is beside the house and its notices, so they don't push it down.
 - The six rooms are fixed, since each has a drawing. There can be more or fewer than four housemates.
 
 ## The code
 
 site/src/state.stet holds the saved household, and site/src/views has the screens, each beside its styles and tests. saved/ records the layout of what's stored, and the code that mends it, so a change to either needs `stet accept`. A new field of `Household` also goes in `Stored`.
 
-The page uses Stet's look, data_table, tabs, dialog, toasts, tooltips, MultiSelect, avatar, icons and uploads. It leaves out sortable, since pressure sets the order; tree_view, since a follow-on can have several triggers; menus and shortcuts, since every action is a button for a finger; and relative_time, since it counts in days. The bars and the house are drawn by hand.
+The page uses Stet's look, data_table, tabs, dialog, toasts, tooltips, MultiSelect, avatar, icons and uploads. It leaves out sortable, since pressure sets the order; tree_view, since a follow-on can have several triggers; menus and shortcuts, since every action is a button for a finger; and relative_time, since it counts in days. The weekdays are seven boxes to tick, since MultiSelect is for picking by typing. The bars and the house are drawn by hand.
