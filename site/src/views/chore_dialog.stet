@@ -14,13 +14,14 @@ import ./set_days_fields { SetDaysFields }
 
 const usual_interval = 7
 
-table Timing | label: Str {
+table Timing   | label: Str {
   days_between | "Days between"
-  set_days | "Set days"
+  set_days     | "Set days"
 }
 
 fn draft_of(saved: SetDays?) -> Draft {
-  days = saved else return Draft { weekdays: Set(), weeks: 1, start: Date.from_day_number(state.today) }
+  days = saved
+    else return Draft { weekdays: Set(), weeks: 1, start: Date.from_day_number(state.today) }
   Draft { weekdays: days.weekdays, weeks: days.weeks, start: Date.from_day_number(days.start) }
 }
 
