@@ -15,7 +15,7 @@ A first visit shows an example household. **Set up your own** asks for your name
 
 - **Today.** Tap your name on a chore when it's done. **more** logs one that was shared, done up to six days ago, or skipped. **trips** says when you're away, and asks before it removes one. Tap a room or a person to see just their jobs.
 - **Fair share** sets each person's effort against their share, and shows who gets which room.
-- **Log** lists all that was done. Remove a line to correct a mistake. Any line can be removed, but one that's over six days old, or whose chore is retired, can't be logged again.
+- **Log** lists all that was done. **Change** corrects who did a line, and the bin removes it. Any line can be changed or removed, but one that's over six days old, or whose chore is retired, can't be logged again.
 - **Setup** changes the housemates and the chores, gives a chore days between or set days, and downloads or restores a backup.
 
 Everything stays in this browser. Five years of the usual chores take about a tenth of its storage.
@@ -26,7 +26,7 @@ The rules are in site/src/rules, and so are their proofs. That the screens pass 
 
 **Nobody builds up a debt for days spent away.** A chore is owed equally by those who were home that day, even a calendar chore that grew late during a trip. A line that settles a trigger is owed only by those who were also home on that trigger's day, and by nobody if there are none. Its doers earn the same, and it counts as recent by its own day. A person's balance is what they carried less what they owed, over their last 28 days *at home*.
 
-That has two limits. A follow-on's lines of one day, skips included, settle triggers in the order they were logged. In a chain, only a line's own trigger counts, and not what led to that. Shares follow the log and the trips as they now stand, so removing a line may change who owes a later follow-on.
+That has two limits. A follow-on's lines of one day, skips included, settle triggers in the order they were logged. In a chain, only a line's own trigger counts, and not what led to that. Shares follow the log and the trips as they now stand, so removing a line, or changing it to or from skipped, may change who owes a later follow-on.
 - Proved: someone is home on just the days from moving in until moving out that no trip covers. Adding a trip adds just its days, and removing one leaves the others as they were given, even those that it touches or overlaps. Coming home ends the trips that have begun, and changes no earlier day. "Away through" is the last day before they're really back.
 - Proved: a line is owed by just those who were home on its day and on its trigger's, in parts that differ by at most a hundredth. If anyone owes it, those add up to its value. Its trigger is the earliest that's left from its day or before, after earlier days and that day's earlier lines, and nothing that's logged for a later day changes that. A person's totals are the sums of their parts over their last 28 days at home, or all of those if they've had fewer.
 - Proved: from the eve of a trip to its last day, the traveler's share doesn't change and they lose none of what they'd carried. A chore that was done or triggered on a day away adds nothing to their share, then or later.
@@ -78,6 +78,10 @@ It also notices when a resident did one chore that's in use on all of the last s
 - Proved, on Stet's experimental model of a page: no screen makes the call that retires a chore, moves someone out or removes a trip unless `is_sure` has returned true, and no edit retires a chore. Replacing the household takes that too, unless `has_saved_anything` has returned false.
 - Only tested: that `is_sure` asks and returns the answer, that `has_saved_anything` is right, the question before removing a line, and which names count as the same.
 
+**Who did a line can be changed,** however old it is, even if it was skipped or its chore is retired. The form lists those who live here now, and anyone else who lived here on its day or is on it. With nobody ticked, it's saved as skipped. The line keeps its chore, its day, its place and the points that its chore had when it was first logged. No other line is added, removed or changed, and a form that's saved as it was opened changes nothing. An Undo removes the line as it now is.
+
+A line that becomes skipped leads to nothing. One that stops being skipped brings up its chore's follow-ons, from its own day. Any other keeps those that it had.
+
 **What was saved is mended rather than lost.** As a household or a backup is read, it loses any link that goes to no chore, or that closes a circle with those of earlier chores. Someone who's named twice in a line counts once, and if the lines' ids repeat or are out of order, they're numbered afresh. The page doesn't say that it has mended anything.
 - Proved: mending keeps every person, chore and line, and each line's follow-ons among the chores that exist. It changes none of them in a household that has no such fault.
 - Checked as it's read: that people and chores are numbered in order, that each line's chore and doers exist, that the line counter is below the largest Int, and that each value is in range. A household that fails this can't be read, and the page says so.
@@ -85,7 +89,7 @@ It also notices when a resident did one chore that's in use on all of the last s
 
 **What can't be read is kept.** The page shows the example and refuses changes to it, until someone agrees to replace the household. Meanwhile a backup is the saved text as it is. A backup that has no people, or an impossible count of lines, isn't restored. This is only tested.
 
-**A form only acts on the household that it was opened on.** When another tab replaces the household, the forms, questions and Undo for the old one go. A tab that missed the change has its next one refused. So is a Save if its chore or name has changed since the form was opened, and a replacement if the tab has missed anything at all. A backup has what its tab missed. This is only tested. The browser has no lock, so of two tabs that save within a few milliseconds, one may lose its change.
+**A form only acts on the household that it was opened on.** When another tab replaces the household, the forms, questions and Undo for the old one go. A tab that missed the change has its next one refused. So is a Save if its chore, name or line has changed or gone since the form was opened, and a replacement if the tab has missed anything at all. A backup has what its tab missed. This is only tested. The browser has no lock, so of two tabs that save within a few milliseconds, one may lose its change.
 
 **The page follows the date,** within a minute of midnight and when the tablet wakes. This is only tested, and waking only as a hidden tab that's shown again, which sends both `visibilitychange` and `focus`.
 
@@ -95,6 +99,8 @@ It also notices when a resident did one chore that's in use on all of the last s
 - Each person has their own 28 days, so after a trip the balances needn't add up to zero.
 - A chore that's done on a day away still earns its points.
 - Changing a chore's points or follow-ons doesn't change what's already logged. Changing its room moves its past turns there too.
+- A skipped line has no follow-ons on record, so when it's changed to done it takes those that its chore has then, even if that's retired.
+- A yes to removing a line removes it even if another tab has since changed its names.
 - If different chores trigger the same follow-on on one day, the chore that was added first has its follow-on settled first.
 - On any of a follow-on's cards, **more** offers those of the last six days on which doing it would take one off the list.
 - A chore that has stopped being a follow-on keeps what was waiting. Once the last of those is settled, it's listed by the calendar again.
@@ -104,6 +110,7 @@ It also notices when a resident did one chore that's in use on all of the last s
 - Switching to days between forgets the set days. Saving with set days ignores anything that was typed under days between.
 - Once nothing leads to a chore, Setup shows its set days again. Its cards don't until the last that was waiting is settled.
 - On a tablet, upright or not, To do is beside the house and its notices, so they don't push it down.
+- Upright at 768 by 1024, at least ten lines of the Log fit without scrolling, and a tile shows any of the usual chores in full.
 - The six rooms are fixed, since each has a drawing. There can be more or fewer than four housemates.
 
 ## The code
