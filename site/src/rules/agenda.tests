@@ -112,6 +112,24 @@ test "logging a line again under other names changes no job" (lines: List<Line>,
   }
 }
 
+test "a changed line leaves the jobs that it would have if it had been logged that way" (
+  lines: List<Line>,
+  today: NearDay,
+) {
+  for at, line in lines {
+    for is_skipped in [true, false] {
+      var house = house_with(lines)
+      house.change_doers(
+        copy house.log[at],
+        if is_skipped { List<PersonId>() } else { [ben, cleo] },
+      )
+      var as_meant = copy lines
+      as_meant[at] = Line { ..line, is_skipped }
+      expect all_jobs(house, today) == all_jobs(house_with(as_meant), today)
+    }
+  }
+}
+
 test "doing or skipping a listed follow-on takes just the earliest off the list" (
   lines: List<Line>,
   day: NearDay,

@@ -125,6 +125,11 @@ fn position(id: Int, size: Size) -> Size {
   id
 }
 
+fn Household.check_doers(self, doers: [PersonId]) {
+  if not doers.all(doer => 0 <= Int(doer) < @people.size) { fail Refusal.out_of_date }
+  if each_once(doers) != doers { fail Refusal.named_twice }
+}
+
 // Logs a chore as done, or as skipped if there are no doers.
 pub fn Household.record(edit self, id: ChoreId, doers: [PersonId], day: Day) -> Entry {
   spec are_known = 0 <= Int(id) < old @chores.size
@@ -144,8 +149,7 @@ pub fn Household.record(edit self, id: ChoreId, doers: [PersonId], day: Day) -> 
   claim if succeeds and doers.is_empty() { result.leads_to.is_empty() }
 
   chore = @chores[position(Int(id), @chores.size)]
-  if not doers.all(doer => 0 <= Int(doer) < @people.size) { fail Refusal.out_of_date }
-  if each_once(doers) != doers { fail Refusal.named_twice }
+  @check_doers(doers)
 
   // One more line would leave a household that can't be read back.
   if @next_entry + 1 == Int.max_value() { fail Refusal.log_full }
@@ -196,6 +200,54 @@ pub fn correction_keeps_follow_ons(
   if again.leads_to != line.leads_to { return true }
   proof follow_ons.correcting_changes_nothing(house.log, at, again, after.log, chore, today)
   waiting(after.log, chore, today) == waiting(house.log, chore, today)
+}
+
+// Gives a line to these doers, or makes it skipped if there are none. `seen` is the line as its
+// form was opened on it. Saving over anything else would undo another tab's correction.
+pub fn Household.change_doers(edit self, seen: Entry, doers: [PersonId]) {
+  spec are_known = every doer in doers { 0 <= Int(doer) < old @people.size }
+  claim succeeds == ((old @log).has(seen) and are_known and names_nobody_twice(doers))
+  claim if fails { identical(self, old self) }
+  claim every at in 0..@log.size {
+    if succeeds and @log[at].id == seen.id {
+      is_given_to(seen, @log[at], doers, @chore(seen.chore))
+    }
+  }
+
+  // No line is added, removed or moved, and no other is changed.
+  claim identical(self, Household { ..old self, log: @log })
+  claim @log.size == old @log.size and every at in 0..@log.size {
+    @log[at].id == old @log[at].id and (@log[at].id == seen.id or identical(@log[at], old @log[at]))
+  }
+
+  // Saving the same names changes nothing, whatever order they come in.
+  claim if are_same_people(doers, seen.doers) { identical(self, old self) }
+
+  at = @log.find(seen) else fail Refusal.out_of_date
+  @check_doers(doers)
+
+  // The order of the doers decides who has the odd hundredths.
+  if doers.all(doer => seen.doers.has(doer)) and seen.doers.all(doer => doers.has(doer)) { return }
+
+  if seen.is_skipped() { @log[at].leads_to = @chores[Int(seen.chore)].leads_to }
+  if doers.is_empty() { @log[at].leads_to = Set() }
+  @log[at].doers = doers
+}
+
+spec fn are_same_people(a: [PersonId], b: [PersonId]) -> Bool {
+  every person: PersonId { a.has(person) == b.has(person) }
+}
+
+// Only a chore that was really done leads to anything, and a skipped line has no follow-ons to
+// keep.
+spec fn is_given_to(was: Entry, now: Entry, doers: [PersonId], chore: Chore) -> Bool {
+  are_same_people(now.doers, doers)
+    and (now.chore, now.day, now.effort) == (was.chore, was.day, was.effort)
+    and match (was.doers.is_empty(), doers.is_empty()) {
+      (false, true) => now.leads_to.is_empty()
+      (true, false) => now.leads_to == chore.leads_to
+      else => now.leads_to == was.leads_to
+    }
 }
 
 // The chore is given a new id, whichever it came with.

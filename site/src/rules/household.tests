@@ -1,4 +1,4 @@
-import ./fixtures { ada, ben, dishes, fold, small_house, wash }
+import ./fixtures { ada, ben, cleo, dishes, fold, small_house, toilet, wash }
 
 test "changing a chore's points leaves what was already earned" {
   var house = small_house(0)
@@ -68,6 +68,43 @@ test "nobody can take two parts of one chore" {
   expect house.record(dishes, [ada, ben, ada], 0) fails Refusal.named_twice
 }
 
+test "a changed line keeps its place, its day and the points that it was logged with" {
+  var house = small_house(9)
+  lines = [3, 2, 1].map(day => house.record(dishes, [ada], day))
+  house.change_chore(Chore { ..house.chore(dishes), effort: 9 })
+  house.retire_chore(dishes)
+  house.change_doers(lines[1], [ben, cleo])
+  expect house.log == [lines[0], Entry { ..lines[1], doers: [ben, cleo] }, lines[2]]
+}
+
+test "the same names in another order don't move the odd hundredths" {
+  var house = small_house(0)
+  line = house.record(toilet, [cleo, ada, ben], 0)
+  house.change_doers(line, [ada, ben, cleo])
+  expect house.log[0].earned() == line.earned()
+}
+
+test "a line keeps its follow-ons until it's skipped, and takes its chore's once it's done again" {
+  var house = small_house(0)
+  line = house.record(wash, [ada], 0)
+  house.change_chore(Chore { ..house.chore(wash), leads_to: Set.of([dishes]) })
+  house.change_doers(line, [ben])
+  expect house.log[0].leads_to == Set.of([fold])
+  house.change_doers(copy house.log[0], [])
+  expect house.log[0].leads_to.is_empty()
+  house.change_doers(copy house.log[0], [ben])
+  expect house.log[0].leads_to == Set.of([dishes])
+}
+
+test "a line can't go to a stranger or to anyone twice, or be changed once it has moved on" {
+  var house = small_house(0)
+  line = house.record(dishes, [ada], 0)
+  expect house.change_doers(line, [PersonId(4)]) fails Refusal.out_of_date
+  expect house.change_doers(line, [ben, ben]) fails Refusal.named_twice
+  house.change_doers(line, [ben])
+  expect house.change_doers(line, [each(ada, ben, cleo)]) fails Refusal.out_of_date
+}
+
 type Few = Int where 0 <= it <= 4
 
 type Step =
@@ -76,6 +113,7 @@ type Step =
   | retire(Few)
   | record(chore: Few, doers: List<Few>)
   | remove(Few)
+  | change_doers(line: Few, doers: List<Few>)
   | change_person(Few, PersonChange)
 
 fn take_step(edit house: Household, step: Step) {
@@ -92,6 +130,9 @@ fn take_step(edit house: Household, step: Step) {
     :retire(id) => house.retire_chore(ChoreId(id))
     :record(id, doers) => _ = house.record(ChoreId(id), doers.map(doer => PersonId(doer)), 0)
     :remove(at) => if house.log.get(at) is some(entry) { house.remove_entry(copy entry) }
+    :change_doers(at, doers) => if house.log.get(at) is some(entry) {
+      house.change_doers(copy entry, doers.map(doer => PersonId(doer)))
+    }
     :change_person(id, change) => house.change_person(PersonId(id), change)
   }
 }
