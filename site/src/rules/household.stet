@@ -168,19 +168,27 @@ pub fn Household.record(edit self, id: ChoreId, doers: [PersonId], day: Day) -> 
   entry
 }
 
+// Removes the line as it now is, since its doers may have been changed while an Undo was showing.
 pub fn Household.remove_entry(edit self, entry: Entry) {
   claim identical(self, Household { ..old self, log: @log })
   claim every at in 0..old @log.size {
-    if old @log[at] == entry { identical(@log, (old @log).without(at)) }
+    if is_same_line(old @log[at], entry) { identical(@log, (old @log).without(at)) }
   }
 
-  claim if not (old @log).has(entry) { identical(@log, old @log) }
+  claim if not (old @log).any(line => is_same_line(line, entry)) { identical(@log, old @log) }
 
-  if @log.find(entry) is some(at) { _ = @log.remove(at) }
+  if @log.find_where(line => is_same_line(line, entry)) is some(at) { _ = @log.remove(at) }
 }
 
-// This is only here to be proved, since a lemma can't change a household. It makes a correction as
-// the screens do, by removing a line and logging it again under any names.
+// An id alone won't do, since another tab can give it out again if this one's save was lost.
+fn is_same_line(a: Entry, b: Entry) -> Bool {
+  claim result == (Entry { ..a, doers: b.doers, leads_to: b.leads_to } == b)
+
+  (a.id, a.chore, a.day, a.effort) == (b.id, b.chore, b.day, b.effort)
+}
+
+// This is only here to be proved, since a lemma can't change a household. It makes a correction by
+// removing a line and logging it again under any names.
 pub fn correction_keeps_follow_ons(
   house: Household,
   at: Size,

@@ -16,6 +16,22 @@ test "removing an entry leaves its twin, however often it's asked for" {
   expect house.log == [second]
 }
 
+test "a line is removed though its doers have been changed" {
+  var house = small_house(0)
+  line = house.record(wash, [ada], 0)
+  house.change_doers(line, if each(true, false) { List<PersonId>() } else { [ben] })
+  house.remove_entry(line)
+  expect house.log.is_empty()
+}
+
+test "removing a line whose save was lost leaves another that has taken its id" {
+  var here = small_house(0), there = small_house(0)
+  lost = here.record(wash, [ada], 0)
+  kept = there.record(dishes, [ada], 0)
+  there.remove_entry(lost)
+  expect lost.id == kept.id and there.log == [kept]
+}
+
 test "follow-ons can't go round in a circle" {
   var house = small_house(0)
   circle = Chore { ..house.chore(fold), leads_to: Set.of([each(wash, fold)]) }
