@@ -4,10 +4,10 @@ import ../finishing
 import ../rules/agenda { possible_days }
 import ../rules/calendar { Day }
 import ../rules/jobs { Job }
-import ../rules/people { Person, PersonId }
+import ../rules/people { PersonId }
 import ../state
 import ../words
-import ./marks { Face, tint }
+import ./doer_picker { DoerPicker }
 
 pub view DoneDialog(job: Job, on.close) {
   var ticked = Set<PersonId>()
@@ -31,10 +31,6 @@ pub view DoneDialog(job: Job, on.close) {
     and listed.set_days() is some(set_days)
     and not set_days.would_settle(listed.due, @earlier_day else state.today, state.today)
 
-  fn tick(person: Person, is_ticked: Bool) {
-    if is_ticked { @ticked.add(person.id) } else { @ticked.swap_remove(person.id) }
-  }
-
   fn log(who: List<PersonId>) {
     finishing.finish(job.chore, who, @earlier_day else state.today)
     on.close()
@@ -48,20 +44,7 @@ pub view DoneDialog(job: Job, on.close) {
           "It's worth {job.chore.effort.with_noun("point", "points")} in all, however many of you did it."
         </p>
       </hgroup>
-      <div class="doers" role="group" aria-label="Who did it?">
-        for person in state.house.residents() {
-          <label class="tint-{tint(person.id)}">
-            <Face person={person}/>
-            <span class="called">{person.name}</span>
-            <input
-              type="checkbox"
-              aria-label={person.name}
-              checked={@ticked.has(person.id)}
-              on.change={tick(person, checked)}
-            />
-          </label>
-        }
-      </div>
+      <DoerPicker listed={state.house.residents()} ticked={edit @ticked}/>
       <label>
         "When"
         <select value={edit @earlier_day}>
