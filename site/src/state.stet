@@ -92,6 +92,10 @@ pub fn record(chore: ChoreId, doers: [PersonId], day: Day) -> Entry {
 
 pub fn remove_entry(entry: Entry) { change_house(it => it.remove_entry(entry)) }
 
+pub fn change_doers(seen: Entry, doers: [PersonId]) {
+  change_house(it => it.change_doers(seen, doers))
+}
+
 pub fn move_in(name: Name) {
   day = @today
   _ = change_house(it => it.move_in(name, day))

@@ -210,6 +210,25 @@ pub fn correction_keeps_follow_ons(
   waiting(after.log, chore, today) == waiting(house.log, chore, today)
 }
 
+// Those whom a line's form lists. A trip leaves nobody out.
+pub fn Household.possible_doers(self, line: Entry) -> List<Person> {
+  claim result == @people.filter(person => match person.moved_out {
+    none => true
+    some(gone) => person.moved_in <= line.day < gone or line.doers.has(person.id)
+  })
+
+  @people.filter(it => it.moved_out is none or it.lives_here(line.day) or line.doers.has(it.id))
+}
+
+// Another tab can take someone off the form's list after they were ticked, by moving them out.
+pub fn Household.ticked_doers(self, line: Entry, ticked: Set<PersonId>) -> List<PersonId> {
+  claim every id: PersonId {
+    result.has(id) == (ticked.has(id) and @possible_doers(line).any(person => person.id == id))
+  }
+
+  @possible_doers(line).map(person => person.id).filter(id => ticked.has(id))
+}
+
 // Gives a line to these doers, or makes it skipped if there are none. `seen` is the line as its
 // form was opened on it. Saving over anything else would undo another tab's correction.
 pub fn Household.change_doers(edit self, seen: Entry, doers: [PersonId]) {

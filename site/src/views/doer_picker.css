@@ -2,3 +2,4 @@
 .doers label { display: flex; align-items: center; gap: 0.6rem; width: auto; padding: 0.6rem 0.75rem; border: 2px solid var(--border); border-radius: var(--radius); cursor: pointer; }
 .doers label:has(:checked) { border-color: var(--tint); background: var(--tint-pale); }
 .called { flex: 1; overflow: hidden; font-weight: 700; text-overflow: ellipsis; }
+.called small { display: block; font-weight: 400; line-height: 1.1; }

@@ -9,12 +9,16 @@ pub view DoerPicker(listed: List<Person>, edit ticked: Set<PersonId>) {
 
   <div class="doers" role="group" aria-label="Who did it?">
     for person in listed {
+      has_left = person.moved_out is not none
       <label class="tint-{tint(person.id)}">
         <Face person={person}/>
-        <span class="called">{person.name}</span>
+        <span class="called">
+          {person.name}
+          if has_left { <small class="muted">"moved out"</small> }
+        </span>
         <input
           type="checkbox"
-          aria-label={person.name}
+          aria-label={if has_left { "{person.name}, moved out" } else { "{person.name}" }}
           checked={@ticked.has(person.id)}
           on.change={tick(person, checked)}
         />

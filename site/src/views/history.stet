@@ -7,6 +7,7 @@ import ../asking { is_sure, show_refusal }
 import ../rules/entries { Entry }
 import ../state
 import ../words
+import ./line_dialog { LineDialog }
 import ./marks { tint }
 
 data Line { id: Int, chore: Text, room: Text, date: time.Date, who: Text, points: Int }
@@ -39,6 +40,8 @@ action ask_to_remove(line: Line) {
 }
 
 pub view History() {
+  var in_dialog: Entry? = none
+
   live lines = state.house.log.reversed().map(entry => line_for(entry))
   live columns = [
     data_table.column("chore", "Chore"),
@@ -46,14 +49,14 @@ pub view History() {
     data_table.column("who", "Who"),
     data_table.column("room", "Room", filter: true),
     data_table.column("points", "Points"),
-    data_table.actions_column("Corrections"),
+    data_table.actions_column("Corrections", width: 96),
   ]
   live table = data_table.table(@lines, line => "{line.id}", @columns, default_sort: "-date")
 
   <section>
     <hgroup>
       <h2>"Who did what"</h2>
-      <p>"If a name was tapped by mistake, remove its line here."</p>
+      <p>"If the wrong name was tapped, or a helper was forgotten, change its line here."</p>
     </hgroup>
     <div class="panel padded">
       <DataTable table={@table} label="Chores done" empty="Nothing has been logged yet.">
@@ -61,18 +64,30 @@ pub view History() {
           match field {
             "date" => "{words.day(line.date.day_number(), state.today)}"
             "who" => if entry_for(line) is some(entry) { <Doers entry={entry}/> }
-            "actions" => <button
-              class="ghost icon"
-              aria-label="Remove {line.chore}, {line.who}"
-              on.click={ask_to_remove(line)}
-            >
-              <Icon name={icons.trash_2}/>
-            </button>
+            "actions" => <div class="corrections">
+              <button
+                class="ghost icon"
+                aria-label="Change {line.chore}, {line.who}"
+                on.click={@in_dialog = entry_for(line)}
+              >
+                <Icon name={icons.pencil}/>
+              </button>
+              <button
+                class="ghost icon"
+                aria-label="Remove {line.chore}, {line.who}"
+                on.click={ask_to_remove(line)}
+              >
+                <Icon name={icons.trash_2}/>
+              </button>
+            </div>
             else => "{@table.cell_text(line, field)}"
           }
         }
       </DataTable>
     </div>
+    if @in_dialog is some(entry) {
+      <LineDialog key={entry.id} original={entry} on.close={@in_dialog = none}/>
+    }
   </section>
 }
 

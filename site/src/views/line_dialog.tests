@@ -1,0 +1,193 @@
+import test_tabs { BrowserTab, css, in_row, open_tab, role, wait }
+import ../kitchen { choose_file, column, february, monday, open_with, saved_text, tap_name, to_do }
+import ../rules/chores { Chore, ChoreId }
+import ../rules/fixtures { ada, ben, cleo, dev }
+import ../rules/household { Household }
+import ../rules/people { Trip }
+
+with test_tabs
+
+const bath = ChoreId(0)
+
+fn with_only_bath() -> Household {
+  var house = Household()
+  for name in ["Ada", "Ben", "Cleo", "Dev"] { house.move_in(name, monday - 200) }
+  house.add_chore(Chore {
+    id: bath,
+    name: "Bath",
+    room: :bathroom,
+    effort: 5,
+    interval: 10,
+    first_due: monday - 200,
+  })
+
+  house
+}
+
+fn after_adas_bath() -> Household {
+  var house = with_only_bath()
+  _ = house.record(bath, [ada], february(19))
+  house
+}
+
+fn click_all(tab: BrowserTab, targets: [Str]) {
+  for target in targets { tab.click(target) }
+}
+
+fn read_on(tab: BrowserTab, screen: Str, selector: Str) -> List<Text> {
+  tab.click(role(:tab, screen))
+  tab.texts(css(selector))
+}
+
+fn figures(tab: BrowserTab) -> List<Text> { read_on(tab, "Fair share", ".figures") }
+
+// When the bath is due, and who is offered it.
+fn bath_card(tab: BrowserTab) -> List<Text> {
+  read_on(tab, "Today", ".about strong, .offered span")
+}
+
+// The day, the doers and the points of each line.
+fn log_lines(tab: BrowserTab) -> List<Text> {
+  tab.click("Log")
+  (days, doers, points) = (column(tab, 2), column(tab, 3), column(tab, 5))
+  List.filled_by(days.size, i => "{days[i]}: {doers[i]}, {points[i]}")
+}
+
+fn ticked_names(tab: BrowserTab) -> List<Text> {
+  ["Ada", "Ben", "Cleo", "Dev"].filter(name => tab.is_checked(name)).map(name => Text(name))
+}
+
+fn make_bath_8_points(tab: BrowserTab) {
+  click_all(tab, ["Setup", "Change Bath"])
+  tab.type("Effort in points", "8")
+  tab.click("Save")
+}
+
+fn expect_bens_bath(tab: BrowserTab) {
+  expect log_lines(tab) == ["Fri, Feb 19: Ben, 5"]
+  expect figures(tab)[..2] == ["0 points of a fair 1.25", "5 points of a fair 1.25"]
+  expect bath_card(tab) == ["Due today", "Ada"]
+}
+
+test "a line goes to someone else, and stays theirs after a reload and in a backup" {
+  tab = open_with(after_adas_bath())
+  expect bath_card(tab) == ["Due today", "Ben"]
+  click_all(tab, ["Log", "Change Bath, Ada"])
+  expect tab.texts(css("dialog hgroup > *")) == ["Bath", "Fri, Feb 19"]
+  expect ticked_names(tab) == ["Ada"]
+  click_all(tab, ["Ada", "Ben", "Save"])
+  expect_bens_bath(tab)
+  tab.reload()
+  expect_bens_bath(tab)
+
+  click_all(tab, ["Setup", "Download a backup"])
+  phone = open_tab("/", browser: "phone")
+  choose_file(phone, tab.downloads()[0].body)
+  expect_bens_bath(phone)
+}
+
+test "helpers are added by Save and not by Cancel, and saving again moves no points" {
+  tab = open_with(after_adas_bath())
+  before = saved_text(tab)
+  click_all(tab, ["Log", "Change Bath, Ada", "Ben", "Cleo", "Cancel"])
+  expect saved_text(tab) == before and log_lines(tab) == ["Fri, Feb 19: Ada, 5"]
+
+  click_all(tab, ["Change Bath, Ada", "Ben", "Cleo", "Save"])
+  shared = figures(tab)
+  expect shared[..3].sorted() == ["1.66", "1.67", "1.67"].map(it => "{it} points of a fair 1.25")
+  expect bath_card(tab) == ["Due today", "Dev"]
+  click_all(tab, ["Log", "Change Bath, Ada, Ben, Cleo", "Save"])
+  expect figures(tab) == shared
+}
+
+test "a retired chore's line is worth what it was when it was logged" {
+  tab = open_with(after_adas_bath())
+  make_bath_8_points(tab)
+  click_all(tab, ["Change Bath", "Retire it", "Retire"])
+  click_all(tab, ["Log", "Change Bath, Ada", "Ada", "Dev", "Save"])
+  expect figures(tab)[3] == "5 points of a fair 1.25"
+}
+
+test "a line is skipped with nobody ticked, and has its first points when it's done again" {
+  tab = open_with(after_adas_bath())
+  click_all(tab, ["Log", "Change Bath, Ada", "Ada", "Save as skipped"])
+  expect log_lines(tab) == ["Fri, Feb 19: Skipped, 0"]
+  expect figures(tab) == List.filled(4, Text("0 points of a fair 0"))
+  expect bath_card(tab)[0] == "Due today"
+
+  make_bath_8_points(tab)
+  click_all(tab, ["Log", "Change Bath, Skipped"])
+  expect ticked_names(tab) == []
+  click_all(tab, ["Cleo", "Save"])
+  expect figures(tab)[2] == "5 points of a fair 1.25"
+}
+
+test "the form lists those who live here now, and those who did on the line's day" {
+  var house = after_adas_bath()
+  house.change_person(ben, :add_trip(Trip { first: february(19), last: february(19) }))
+  house.change_person(dev, :move_out(february(25)))
+  house.move_in("Eve", february(26))
+  tab = open_with(house)
+  click_all(tab, ["Log", "Change Bath, Ada"])
+  expect tab.texts(css(".called")) == ["Ada", "Ben", "Cleo", "Dev moved out", "Eve"]
+  click_all(tab, ["Ada", "Ben", "Save"])
+  expect figures(tab)[1] == "5 points of a fair 0"
+
+  tab.click("Today")
+  tap_name(tab, "Ada did Bath")
+  click_all(tab, ["Log", "Change Bath, Ada"])
+  expect tab.texts(css(".called")) == ["Ada", "Ben", "Cleo", "Eve"]
+}
+
+test "someone who did a chore and moved out that day is on its form, apart from a namesake" {
+  var house = with_only_bath()
+  _ = house.record(bath, [dev], monday)
+  for person in [cleo, dev] { house.change_person(person, :move_out(monday)) }
+  house.move_in("Dev", monday)
+  tab = open_with(house)
+  click_all(tab, ["Log", "Change Bath, Dev"])
+  expect tab.texts(css(".called")) == ["Ada", "Ben", "Dev moved out", "Dev"]
+  expect tab.is_checked("Dev, moved out") and not tab.is_checked("Dev")
+}
+
+test "a notice follows the changed lines, which keep their order" {
+  var house = with_only_bath()
+  for day in 23..=28 { _ = house.record(bath, [cleo], february(day)) }
+  tab = open_with(house)
+  expect tab.has_text(css(".rut"), "Cleo keeps getting the bathroom: 6 of the last 6 turns.")
+  tab.click("Log")
+  days = column(tab, 2)
+  click_all(tab, [in_row("Tue, Feb 23", "Change Bath, Cleo"), "Cleo", "Ada", "Save", "Today"])
+  expect tab.has_text(css(".rut"), "Cleo keeps getting the bathroom: 5 of the last 6 turns.")
+  click_all(tab, ["Log", in_row("Wed, Feb 24", "Change Bath, Cleo"), "Cleo", "Ada", "Save"])
+  expect column(tab, 2) == days
+  expect column(tab, 3) == ["Cleo", "Cleo", "Cleo", "Cleo", "Ada", "Ada"]
+  expect read_on(tab, "Today", ".rut") == []
+}
+
+test "Save is refused once another tab has changed or removed the line" {
+  tab = open_with(after_adas_bath())
+  other = open_tab("/")
+  click_all(tab, ["Log", "Change Bath, Ada"])
+  is_removed = each(false, true)
+  if is_removed {
+    click_all(other, ["Log", "Remove Bath, Ada", "Remove"])
+  } else {
+    click_all(other, ["Log", "Change Bath, Ada", "Ada", "Ben", "Save"])
+  }
+
+  theirs = saved_text(other)
+  click_all(tab, ["Cleo", "Save"])
+  expect tab.is_visible("The household was changed in another tab. Please try again.")
+  expect saved_text(tab) == theirs
+  expect tab.texts(css(".doer")) == if is_removed { List<Text>() } else { ["Ben"] }
+}
+
+test "an Undo that's still showing removes the line as it now is" {
+  tab = open_with(after_adas_bath())
+  tap_name(tab, "Ada did Bath")
+  click_all(tab, ["Log", in_row("Today", "Change Bath, Ada"), "Ada", "Ben", "Save"])
+  expect log_lines(tab) == ["Today: Ben, 5", "Fri, Feb 19: Ada, 5"]
+  tab.click("Undo")
+  expect log_lines(tab) == ["Fri, Feb 19: Ada, 5"]
+}
