@@ -34,6 +34,7 @@ test "a form or a question closes when another tab replaces the household" {
     "Setup/Change Ada",
     "Setup/Change Ada/Move out",
     "Log/Remove Dishes, Ada",
+    "Log/Change Dishes, Ada",
   )
   tablet = open_tablet()
   for step in steps.split('/') { tablet.click(step) }
@@ -86,6 +87,7 @@ test "a tab that slept through the change can't alter the new household" {
     ("Setup/Change Ada", "Save"),
     ("Setup/Change Ada/Move out", "Yes, moved out"),
     ("Log/Remove Dishes, Ada", "Remove"),
+    ("Log/Change Dishes, Ada/Ada", "Save as skipped"),
   )
   tablet = open_tablet()
   before = saved_text(tablet)

@@ -93,6 +93,8 @@ pub fn record(chore: ChoreId, doers: [PersonId], day: Day) -> Entry {
 pub fn remove_entry(entry: Entry) { change_house(it => it.remove_entry(entry)) }
 
 pub fn change_doers(seen: Entry, doers: [PersonId]) {
+  // Even a save that changes nothing would keep the untouched example, as if it were someone's own.
+  if seen.is_done_by(doers) and Storage.get(:unsent, storage_key) is none { return }
   change_house(it => it.change_doers(seen, doers))
 }
 

@@ -18,6 +18,11 @@ pub data Entry {
 // A chore is skipped if it wasn't needed, or if someone from outside the house did it.
 pub fn Entry.is_skipped(self) -> Bool { @doers.is_empty() }
 
+// Whether it was just these people, in any order.
+pub fn Entry.is_done_by(self, doers: [PersonId]) -> Bool {
+  doers.all(doer => @doers.has(doer)) and @doers.all(doer => doers.has(doer))
+}
+
 pub fn Entry.worth(self) -> Hundredths {
   if @is_skipped() { 0 } else { @effort * one_point }
 }

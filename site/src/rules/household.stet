@@ -254,7 +254,7 @@ pub fn Household.change_doers(edit self, seen: Entry, doers: [PersonId]) {
   @check_doers(doers)
 
   // The order of the doers decides who has the odd hundredths.
-  if doers.all(doer => seen.doers.has(doer)) and seen.doers.all(doer => doers.has(doer)) { return }
+  if seen.is_done_by(doers) { return }
 
   if seen.is_skipped() { @log[at].leads_to = @chores[Int(seen.chore)].leads_to }
   if doers.is_empty() { @log[at].leads_to = Set() }

@@ -1,9 +1,11 @@
+import json
 import test_tabs { BrowserTab, css, in_row, open_tab, role, wait }
 import ../kitchen { choose_file, column, february, monday, open_with, saved_text, tap_name, to_do }
 import ../rules/chores { Chore, ChoreId }
-import ../rules/fixtures { ada, ben, cleo, dev }
+import ../rules/fixtures { ada, ben, cleo, dev, small_house, wash }
 import ../rules/household { Household }
-import ../rules/people { Trip }
+import ../rules/people { PersonId, Trip }
+import ../state { Saved }
 
 with test_tabs
 
@@ -190,4 +192,93 @@ test "an Undo that's still showing removes the line as it now is" {
   expect log_lines(tab) == ["Today: Ben, 5", "Fri, Feb 19: Ada, 5"]
   tab.click("Undo")
   expect log_lines(tab) == ["Fri, Feb 19: Ada, 5"]
+}
+
+test "a form that's saved as it was opened changes nothing" {
+  var house = with_only_bath()
+  is_skipped = each(true, false)
+  doers: List<PersonId> = if is_skipped { [] } else { [dev, ada, cleo] }
+  form = if is_skipped { "Change Bath, Skipped" } else { "Change Bath, Dev, Ada, Cleo" }
+  button = if is_skipped { "Save as skipped" } else { "Save" }
+  _ = house.record(bath, doers, monday - 900)
+  house.change_person(dev, :move_out(monday))
+  tab = open_with(house)
+  before = saved_text(tab)
+  click_all(tab, ["Log", form, button])
+  expect saved_text(tab) == before and tab.count(css("dialog")) == 0
+  click_all(tab, [form, "Ada", "Ada", button])
+  expect saved_text(tab) == before
+}
+
+test "the untouched example isn't kept for a form that's saved as it was opened" {
+  tab = open_tab("/")
+  change_first = css("tbody tr:first-child .corrections > :first-child")
+  click_all(tab, ["Log", change_first, "Save"])
+  expect saved_text(tab) == ""
+  click_all(tab, [change_first, "Ada", "Save"])
+  expect saved_text(tab) != ""
+}
+
+test "a wash that's changed to skipped loses its folding, and has it back once it's done" {
+  var house = small_house(monday)
+  _ = house.record(wash, [ada], monday - 3)
+  tab = open_with(house)
+  folding = css(".job:has(.trigger) strong")
+  click_all(tab, ["Log", "Change Wash, Ada", "Ben", "Save", "Today"])
+  expect tab.texts(folding) == ["1 day late"]
+  click_all(tab, ["Log", "Change Wash, Ada, Ben", "Ada", "Ben", "Save as skipped", "Today"])
+  expect to_do(tab) == ["Toilet", "Dishes"]
+  click_all(tab, ["Log", "Change Wash, Skipped", "Cleo", "Save", "Today"])
+  expect tab.texts(folding) == ["1 day late"]
+}
+
+test "an old line is changed where it is, among others of its day" {
+  var house = with_only_bath()
+  for _ in 0..25 { _ = house.record(bath, [dev], monday) }
+  for person in [ada, ben, cleo] { _ = house.record(bath, [person], monday - 100) }
+  tab = open_with(house)
+  click_all(tab, ["Log", "Next page", "Change Bath, Ben", "Ben", "Dev", "Save"])
+  expect column(tab, 3) == ["Cleo", "Dev", "Ada"]
+  expect tab.is_focused("Change Bath, Dev")
+}
+
+test "two tabs can each change a line of their own" {
+  var house = after_adas_bath()
+  _ = house.record(bath, [ben], monday)
+  tab = open_with(house)
+  other = open_tab("/")
+  click_all(tab, ["Log", "Change Bath, Ada", "Ada", "Cleo"])
+  click_all(other, ["Log", "Change Bath, Ben", "Ben", "Dev", "Save"])
+  tab.click("Save")
+  expect log_lines(other) == ["Today: Dev, 5", "Fri, Feb 19: Cleo, 5"]
+}
+
+test "a tab that slept through a line's change can't save over it" {
+  var house = after_adas_bath()
+  tab = open_with(house)
+  click_all(tab, ["Log", "Change Bath, Ada"])
+  if each(true, false) { tab.click("Cleo") }
+  house.change_doers(copy house.log[0], [ben])
+  theirs = json.encode(Saved { house })
+  tab.store(:unsent, "household", theirs, is_heard: false)
+  tab.click("Save")
+  expect tab.is_visible("The household was changed in another tab. Please try again.")
+  expect saved_text(tab) == theirs
+}
+
+test "a yes removes a line that another tab changed while the question was open" {
+  tab = open_with(after_adas_bath())
+  click_all(tab, ["Log", "Remove Bath, Ada"])
+  click_all(open_tab("/"), ["Log", "Change Bath, Ada", "Ben", "Save"])
+  tab.click("Remove")
+  expect tab.is_visible("Nothing has been logged yet.")
+}
+
+test "a form closes when another tab brings in a household without its chore" {
+  var house = small_house(monday)
+  _ = house.record(wash, [dev], monday)
+  tab = open_with(house)
+  click_all(tab, ["Log", "Change Wash, Dev"])
+  tab.store(:unsent, "household", json.encode(Saved { house: after_adas_bath(), edition: "new" }))
+  expect tab.count(css("dialog")) == 0 and column(tab, 1) == ["Bath"]
 }
