@@ -2,6 +2,7 @@
 import fields
 import icons { Icon }
 import time
+import viewport
 import extra/data_table { DataTable }
 import ../asking { is_sure, show_refusal }
 import ../rules/entries { Entry }
@@ -9,6 +10,9 @@ import ../state
 import ../words
 import ./line_dialog { LineDialog }
 import ./marks { tint }
+
+// In pixels. The table would stack each line as a card on an upright tablet, as it does on a phone.
+const narrowest_tablet = 720
 
 data Line { id: Int, chore: Text, room: Text, date: time.Date, who: Text, points: Int }
 Line is fields.Fields
@@ -44,12 +48,12 @@ pub view History() {
 
   live lines = state.house.log.reversed().map(entry => line_for(entry))
   live columns = [
-    data_table.column("chore", "Chore"),
-    data_table.column("date", "When"),
-    data_table.column("who", "Who"),
+    data_table.column("chore", "Chore", cell_class: "log-chore"),
+    data_table.column("date", "When", cell_class: "log-date"),
+    data_table.column("who", "Who", cell_class: "log-who"),
     data_table.column("room", "Room", filter: true),
     data_table.column("points", "Points"),
-    data_table.actions_column("Corrections", width: 96),
+    data_table.actions_column("Corrections", width: 88),
   ]
   live table = data_table.table(@lines, line => "{line.id}", @columns, default_sort: "-date")
 
@@ -59,7 +63,12 @@ pub view History() {
       <p>"If the wrong name was tapped, or a helper was forgotten, change its line here."</p>
     </hgroup>
     <div class="panel padded">
-      <DataTable table={@table} label="Chores done" empty="Nothing has been logged yet.">
+      <DataTable
+        table={@table}
+        label="Chores done"
+        empty="Nothing has been logged yet."
+        cards={viewport.width < narrowest_tablet}
+      >
         view cell(line, field) {
           match field {
             "date" => "{words.day(line.date.day_number(), state.today)}"

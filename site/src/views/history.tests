@@ -1,6 +1,10 @@
-import test_tabs { BrowserTab, css, wait }
+import json
+import test_tabs { BrowserTab, css, open_tab, wait }
 import ../kitchen { column, monday, open_small_house, open_with, to_do }
 import ../rules/fixtures { ada, ben, cleo, dev, dishes, fold, small_house, toilet, wash }
+import ../rules/people { PersonId }
+import ../rules/starter { new_household }
+import ../state { Saved }
 
 with test_tabs
 
@@ -53,4 +57,30 @@ test "an empty log says so" {
   tab = open_small_house()
   tab.click("Log")
   expect tab.is_visible("Nothing has been logged yet.")
+}
+
+test "an upright tablet shows at least ten lines, with their buttons, without scrolling" {
+  set_time_limit(120s)
+  var house = new_household(["Ada", "Ben", "Cleo", "Dev"], true, monday - 200)
+  doers: List<PersonId> = match each(1, 2, 4) {
+    1 => [cleo]
+    2 => [ben, cleo]
+    else => [ada, ben, cleo, dev]
+  }
+
+  // Last year's dates are the longest, and the example has a notice above the table.
+  for chore in house.active_chores() { _ = house.record(chore.id, doers, monday - 68) }
+  long = house.move_in("Wolfeschlegelsteinhausenbergerdorff", monday)
+  _ = house.record(house.chores[0].id, [long], monday - 69)
+  tab = open_tab("/")
+  tab.resize(768, 1024)
+  tab.store(:unsent, "household", json.encode(Saved { house, is_example: true }))
+  tab.reload()
+  tab.click("Log")
+  tenth = tab.bounding_boxes(css("tbody tr"))[9]
+  expect tenth.y + tenth.height - tab.bounding_box(css("html")).y <= 1024.0
+
+  panel = tab.bounding_box(css(".panel"))
+  buttons = tab.bounding_boxes(css(".corrections button"))
+  expect buttons.size == 30 and buttons.all(it => it.x + it.width <= panel.x + panel.width)
 }
