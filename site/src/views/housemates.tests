@@ -1,5 +1,10 @@
+import json
 import test_tabs { css, wait }
-import ../kitchen { open_small_house, tap_name, to_do }
+import ../kitchen { monday, open_small_house, open_with, tap_name, to_do }
+import ../rules/chores { Chore }
+import ../rules/names { Name }
+import ../rules/starter { new_household }
+import ../state { Saved }
 
 with test_tabs
 
@@ -20,4 +25,20 @@ test "tapping a tile shows that person's jobs, until they've walked away" {
   expect tab.is_visible("To do: Ben") and to_do(tab) == ["Dishes"]
   wait(2m)
   expect to_do(tab) == ["Toilet", "Dishes"]
+}
+
+test "on an upright tablet a tile has each of the usual chores in full, and To do stays put" {
+  set_time_limit(120s)
+  names: List<Name> = ["Ada", "Ben", "Cleo", "Dev"]
+  tab = open_with(new_household(names, false, monday))
+  tab.resize(768, 1024)
+  to_do_starts = tab.bounding_box(css(".now")).y
+
+  for chore in new_household(names, true, monday).chores {
+    var house = new_household(names, false, monday)
+    house.add_chore(Chore { ..chore, first_due: monday, leads_to: Set() })
+    tab.store(:unsent, "household", json.encode(Saved { house }))
+    expect not tab.overflows_horizontally(css(".next", text: "Next: {chore.name}"))
+    expect tab.bounding_box(css(".now")).y == to_do_starts
+  }
 }
