@@ -282,3 +282,15 @@ test "a form closes when another tab brings in a household without its chore" {
   tab.store(:unsent, "household", json.encode(Saved { house: after_adas_bath(), edition: "new" }))
   expect tab.count(css("dialog")) == 0 and column(tab, 1) == ["Bath"]
 }
+
+test "a phone has room for each name in the form" {
+  set_time_limit(120s)
+  var house = after_adas_bath()
+  house.change_person(dev, :move_out(monday))
+  tab = open_with(house)
+  tab.resize(360, 740)
+  click_all(tab, ["Log", "Change Bath, Ada"])
+  for number in 0..4 {
+    expect not tab.overflows_horizontally(css(".tint-{number} .called"))
+  }
+}
