@@ -202,6 +202,26 @@ pub proof fn correcting_changes_nothing(
   permutation_sorted(earliest_first(brought_up(corrected, chore, today)), all, is_earlier)
 }
 
+// So does changing an entry's names where it stands.
+pub proof fn new_names_change_nothing(
+  log: [Entry],
+  at: Int,
+  changed: [Entry],
+  chore: ChoreId,
+  today: Day,
+) {
+  require 0 <= at < log.size == changed.size
+  require identical(changed, log.with_item_at(at, Entry { ..log[at], doers: changed[at].doers }))
+  claim waiting(changed, chore, today) == waiting(log, chore, today)
+
+  prove identical(log, log[..at] + [log[at]] + log[at + 1..])
+  prove identical(changed, log[..at] + [changed[at]] + log[at + 1..])
+
+  same_days(changed, log, chore, today)
+  spec all = earliest_first(brought_up(log, chore, today))
+  permutation_sorted(earliest_first(brought_up(changed, chore, today)), all, is_earlier)
+}
+
 // Doing or skipping a follow-on that's waiting, on any day since it came up, takes away the
 // earliest and no other.
 pub proof fn doing_one_settles_one(log: [Entry], done: Entry, after: [Entry], today: Day) {

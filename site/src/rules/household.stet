@@ -247,6 +247,15 @@ pub fn Household.change_doers(edit self, seen: Entry, doers: [PersonId]) {
     @log[at].id == old @log[at].id and (@log[at].id == seen.id or identical(@log[at], old @log[at]))
   }
 
+  // Unless it goes to or from being skipped, no follow-on is lost, and none is brought up again.
+  claim if doers.is_empty() == seen.doers.is_empty() {
+    every chore: ChoreId {
+      every today: Day {
+        waiting(@log, chore, today) == waiting(old @log, chore, today)
+      }
+    }
+  }
+
   // Saving the same names changes nothing, whatever order they come in.
   claim if are_same_people(doers, seen.doers) { identical(self, old self) }
 
@@ -259,6 +268,28 @@ pub fn Household.change_doers(edit self, seen: Entry, doers: [PersonId]) {
   if seen.is_skipped() { @log[at].leads_to = @chores[Int(seen.chore)].leads_to }
   if doers.is_empty() { @log[at].leads_to = Set() }
   @log[at].doers = doers
+
+  prove every chore: ChoreId {
+    every today: Day {
+      seen.is_skipped()
+        or doers.is_empty()
+        or waiting(@log, chore, today) == waiting(old @log, chore, today)
+    }
+  } by {
+    if not seen.is_skipped() and not doers.is_empty() {
+      follow_ons.new_names_change_nothing(old @log, at, @log, chore, today)
+    }
+  }
+}
+
+// This too is only here to be proved. It saves a line's form as it was opened.
+pub fn save_as_opened(house: Household, line: Entry) -> Household {
+  require house.log.has(line)
+  claim succeeds and identical(result, house)
+
+  var after = copy house
+  after.change_doers(line, house.ticked_doers(line, Set.of(line.doers)))
+  after
 }
 
 spec fn are_same_people(a: [PersonId], b: [PersonId]) -> Bool {
