@@ -214,9 +214,6 @@ pub proof fn new_names_change_nothing(
   require identical(changed, log.with_item_at(at, Entry { ..log[at], doers: changed[at].doers }))
   claim waiting(changed, chore, today) == waiting(log, chore, today)
 
-  prove identical(log, log[..at] + [log[at]] + log[at + 1..])
-  prove identical(changed, log[..at] + [changed[at]] + log[at + 1..])
-
   same_days(changed, log, chore, today)
   spec all = earliest_first(brought_up(log, chore, today))
   permutation_sorted(earliest_first(brought_up(changed, chore, today)), all, is_earlier)
