@@ -15,7 +15,7 @@ A first visit shows an example household. **Set up your own** asks for your name
 
 - **Today.** Tap your name on a chore when it's done. **more** logs one that was shared, done up to six days ago, or skipped. **trips** says when you're away, and asks before it removes one. Tap a room or a person to see just their jobs.
 - **Fair share** sets each person's effort against their share, and shows who gets which room.
-- **Log** lists all that was done. **Change** corrects who did a line, and the bin removes it. Any line can be changed or removed, but one that's over six days old, or whose chore is retired, can't be logged again.
+- **Log** lists all that was done. A line's pencil, **Change**, corrects who did it, and its bin, **Remove**, takes it out. Any line can be changed or removed, but one that's over six days old, or whose chore is retired, can't be logged again.
 - **Setup** changes the housemates and the chores, gives a chore days between or set days, and downloads or restores a backup.
 
 Everything stays in this browser. Five years of the usual chores take about a tenth of its storage.
@@ -81,6 +81,9 @@ It also notices when a resident did one chore that's in use on all of the last s
 **Who did a line can be changed,** however old it is, even if it was skipped or its chore is retired. The form lists those who live here now, and anyone else who lived here on its day or is on it. With nobody ticked, it's saved as skipped. The line keeps its chore, its day, its place and the points that its chore had when it was first logged. No other line is added, removed or changed, and a form that's saved as it was opened changes nothing. An Undo removes the line as it now is.
 
 A line that becomes skipped leads to nothing. One that stops being skipped brings up its chore's follow-ons, from its own day. Any other keeps those that it had.
+- Proved: the form lists just those people, and saves just the ones among them who are ticked. The line goes to them, keeps all of the above, and has its follow-ons as above. Nothing else in the household changes. The rules refuse it exactly when the line has changed or gone, or a doer is unknown or named twice, and then nothing changes.
+- Proved: saving a line with its own doers ticked is accepted and changes nothing, not even who has the odd hundredths. Unless a line goes to or from being skipped, the same follow-ons are left waiting. Removing a line takes it out whatever its doers have become.
+- Only tested: that the form opens with the doers ticked, its wording, that Cancel changes nothing, and that the screens follow at once. So is that saving it unchanged doesn't store the untouched example.
 
 **What was saved is mended rather than lost.** As a household or a backup is read, it loses any link that goes to no chore, or that closes a circle with those of earlier chores. Someone who's named twice in a line counts once, and if the lines' ids repeat or are out of order, they're numbered afresh. The page doesn't say that it has mended anything.
 - Proved: mending keeps every person, chore and line, and each line's follow-ons among the chores that exist. It changes none of them in a household that has no such fault.
@@ -110,7 +113,8 @@ A line that becomes skipped leads to nothing. One that stops being skipped bring
 - Switching to days between forgets the set days. Saving with set days ignores anything that was typed under days between.
 - Once nothing leads to a chore, Setup shows its set days again. Its cards don't until the last that was waiting is settled.
 - On a tablet, upright or not, To do is beside the house and its notices, so they don't push it down.
-- Upright at 768 by 1024, at least ten lines of the Log fit without scrolling, and a tile shows any of the usual chores in full.
+- A line that another tab has changed and then changed back counts as unchanged, as in the other forms.
+- Upright at 768 by 1024, at least ten lines of the Log fit without scrolling, and a tile shows any of the usual chores in full. Under 720 pixels wide, the Log's lines are cards.
 - The six rooms are fixed, since each has a drawing. There can be more or fewer than four housemates.
 
 ## The code
