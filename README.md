@@ -22,14 +22,17 @@ Everything stays in this browser. Five years of the usual chores take about a te
 
 ## The rules
 
-The rules are in site/src/rules, and so are their proofs. That the screens pass them the right values and draw their answers is only tested. A proof covers the calls that return: indexes and sums are checked as the page runs, and nothing proves that a loop ends.
+The rules are in site/src/rules, and so are their proofs. That the screens pass them the right values and draw their answers is only tested, and so is saving in the browser. A proof says that an answer is right, and not that there always is one: indexes and sums are checked as the page runs, and nothing proves that a loop ends.
+
+A *line* is one entry in the log, and a *job* is one card on Today. When washing leads to folding, each wash is a *trigger*, folding is its *follow-on*, and the line that does or skips that folding *settles* the trigger.
 
 **Nobody builds up a debt for days spent away.** A chore is owed equally by those who were home that day, even a calendar chore that grew late during a trip. A line that settles a trigger is owed only by those who were also home on that trigger's day, and by nobody if there are none. Its doers earn the same, and it counts as recent by its own day. A person's balance is what they carried less what they owed, over their last 28 days *at home*.
 
 That has two limits. A follow-on's lines of one day, skips included, settle triggers in the order they were logged. In a chain, only a line's own trigger counts, and not what led to that. Shares follow the log and the trips as they now stand, so removing a line, or changing it to or from skipped, may change who owes a later follow-on.
 - Proved: someone is home on just the days from moving in until moving out that no trip covers. Adding a trip adds just its days, and removing one leaves the others as they were given, even those that it touches or overlaps. Coming home ends the trips that have begun, and changes no earlier day. "Away through" is the last day before they're really back.
-- Proved: a line is owed by just those who were home on its day and on its trigger's, in parts that differ by at most a hundredth. If anyone owes it, those add up to its value. Its trigger is the earliest that's left from its day or before, after earlier days and that day's earlier lines, and nothing that's logged for a later day changes that. A person's totals are the sums of their parts over their last 28 days at home, or all of those if they've had fewer.
-- Proved: from the eve of a trip to its last day, the traveler's share doesn't change and they lose none of what they'd carried. A chore that was done or triggered on a day away adds nothing to their share, then or later.
+- Proved: a line is owed by just those who were home on its day and on its trigger's, in parts that differ by at most a hundredth. If anyone owes it, those add up to its value. Its trigger is the earliest one, from its day or before, that no earlier line has settled. Nothing that's logged for a later day changes that.
+- Proved: a person's totals add up their parts of every line from the first of their last 28 days at home until today. For someone who has had fewer than 28, they take in the whole log up to today. So it isn't proved that only recent work counts for a newcomer, and a line of any age does if it's given to them (REVIEWS.md).
+- Proved: the days of a trip leave the traveler's share as it was on its eve, and take away none of what they'd carried. A chore that was done or triggered on a day away adds nothing to their share, then or later. Their totals can still move during the trip, if a line from before it is logged late, changed or removed.
 - Only tested: that every trip can be reached, and the six weeks of daily bars.
 
 **A shared chore's points add up to exactly its value.** They're divided in hundredths, so 5 points for three is 1.66, 1.67 and 1.67.
@@ -40,8 +43,8 @@ That has two limits. A follow-on's lines of one day, skips included, settle trig
 What's waiting goes by the days on which things were done, whatever order they were logged in. Doing or skipping a follow-on settles the earliest open trigger that's dated that day or before, whichever card was tapped. If there's none it settles nothing, and never a later day's. A line that's dated after today, by a wrong clock, neither brings one up nor settles one until its day comes.
 
 The log has no times, so within one day triggers count as coming before their follow-ons. A fold in the morning, with nothing else waiting, settles a wash from that evening.
-- Proved: logging a chore records its follow-ons, and skipping it records none. The list has a follow-on once for each of those up to today, less one for each time that it was done or skipped while one from that day or before was open. It's the earliest that are settled. Each card has its own trigger, and is due one interval after that.
-- Proved: a chore that no chore in use leads to is listed once for each that's still waiting, or else exactly once. A retired chore isn't listed.
+- Proved: logging a chore records its follow-ons, and skipping it records none. A follow-on is listed once for each trigger up to today that isn't settled, and the earliest are settled first, as above. Each card has its own trigger, and is due one interval after that.
+- Proved: a chore that isn't a follow-on is listed exactly once, unless several are still waiting from when it was one. Then each of those is listed. A retired chore isn't listed.
 - Proved: removing a line takes out just that line. Logging it again, with the same chore, day and follow-ons, leaves the same ones waiting since the same days. Doing or skipping one that's waiting, on any day since it came up, takes away the earliest of that chore and no other.
 - Proved: the chores in use never lead round in a circle, and no chore or line leads to one that doesn't exist. A link is refused for no other reason.
 - Only tested: the days that **more** offers.
@@ -56,16 +59,16 @@ The log has no times, so within one day triggers count as coming before their fo
 A line, done or skipped, counts for the next set day if that's at most two days off, and nearer than the latest one up to the line's own day. Otherwise it counts for that latest one. It settles that day and all before it. The chore is listed once, and is due on the earliest set day that isn't settled. Its interval runs from the set day before that. For these rules the pattern runs backward past its start, but the chore is never due there. On any of its set days, if it's due or late, it comes first in To do.
 
 The message after logging it gives the due day, and **more** allows no skip that would leave that as it is. A line earns, is owed, counts as a turn and brings up follow-ons by the day it was done, even if it settles nothing new. While the chore is a follow-on, its set days are kept, but aren't shown or used. It keeps its days between too, and goes by those if it's switched back.
-- Proved: by the calendar, a chore with set days is only ever due on one of them, and that's the earliest that no line up to today has settled. Each earlier one has a line from two days before it or later. Logging or removing a line changes no chore, and so no set day.
-- Proved: the first set day, the day that a line counts for, a job's interval and which jobs come first are as above. The check that **more** makes of a skip passes exactly when one more line would move the due day.
+- Proved: by the calendar, a chore with set days is only ever due on one of them, and that's the earliest that no line up to today has settled. No set day is passed over unless the chore has a line from two days before it, or later. Logging or removing a line changes no chore, and so no set day.
+- Proved: the first set day, the day that a line counts for, a job's interval and which jobs come first are as above. The check that **more** makes allows a skip exactly when that would move the due day.
 - Proved: the form's checks pass exactly when there's a weekday, 1 to 4 weeks and a start, and the set days are either unchanged or start in range. Its next three are the earliest three from today on.
 - Only tested: which dates a pattern falls on, since the proofs share the code's sums for weekdays and weeks. So are the wording, that the forms make those checks, and that a chore keeps whichever of its set days and days between isn't shown.
 
 **The next chore is offered to whoever has carried the least.** That's the lowest balance, with the offers further up the list counted as carried.
-- Proved: the candidates are just those who are home, each with their own balance. If there are any, each job goes to one whose balance and earlier offers add up to the least.
-- Proved: someone who's in a rut in a whole room only gets that room if nobody ties with them. A swap is suggested with another candidate who has the lowest balance, if there is another.
+- Proved: jobs are only offered to those who are home. If anyone is, each job goes to someone whose balance and earlier offers add up to the least.
+- Proved: someone who always gets a room, as below, is only offered its jobs if nobody ties with them. The swap that's suggested is with whoever has the lowest balance of the others at home, if there are any.
 
-**It notices when one person always gets a room.** That's when they still live here, and worked on all but one of its last six days of work, on at least four, and on over twice as many as anyone else. Days when fewer than two were home don't count. A room with no chore in use has no rut, though Fair share still shows its past turns.
+**It notices when one person always gets a room.** That's a *rut*: they still live here, and worked on all but one of its last six days of work, on at least four, and on over twice as many as anyone else. Days when fewer than two were home don't count. A room with no chore in use has no rut, though Fair share still shows its past turns.
 
 It also notices when a resident did one chore that's in use on all of the last six days on which it was done, and on over twice as many as anyone else. Days count as they do for rooms, and fewer than six aren't enough. That notice is left out while they have the one for its whole room, and it changes no offer and no hint to swap. Notices go by room, with the room's own first, and then its chores in the order they were added.
 - Proved: the days that are looked at are those last six, each with just the people who worked in that room or did that chore. Every rut that's found meets its rule, none is missed, and they come in that order.
@@ -75,13 +78,13 @@ It also notices when a resident did one chore that's in use on all of the last s
 
 **A change does just what was asked.**
 - Proved: logging a chore, and adding or changing a chore or a person, alters nothing else. The rules refuse each exactly when a name is taken, a doer is named twice, a link would break the rule above or an id is unknown, when it edits a retired chore or someone who has moved out, or when a line would take the line counter to the largest Int. A refusal changes nothing. The page also refuses the changes that are described below.
-- Proved, on Stet's experimental model of a page: no screen makes the call that retires a chore, moves someone out or removes a trip unless `is_sure` has returned true, and no edit retires a chore. Replacing the household takes that too, unless `has_saved_anything` has returned false.
-- Only tested: that `is_sure` asks and returns the answer, that `has_saved_anything` is right, the question before removing a line, and which names count as the same.
+- Proved, on Stet's experimental model of a page: it takes a yes to retire a chore, move someone out or remove a trip by its bin, and no edit retires a chore. Replacing the household takes a yes too, unless the page finds nothing saved. **I'm back** doesn't ask, though on a trip's first day it removes the whole trip.
+- Only tested: that the right question is shown and its answer passed on, that the page finds what's saved, the question before removing a line, and which names count as the same.
 
-**Who did a line can be changed,** however old it is, even if it was skipped or its chore is retired. The form lists those who live here now, and anyone else who lived here on its day or is on it. With nobody ticked, it's saved as skipped. The line keeps its chore, its day, its place and the points that its chore had when it was first logged. No other line is added, removed or changed, and a form that's saved as it was opened changes nothing. An Undo removes the line as it now is.
+**Who did a line can be changed,** however old it is, even if it was skipped or its chore is retired. The form lists those who live here now, and anyone else who lived here on its day or is on it. The day that someone moved out doesn't count as one when they lived here. With nobody ticked, it's saved as skipped. The line keeps its chore, its day, its place and the points that its chore had when it was first logged. No other line is added, removed or changed, and a form that's saved as it was opened changes nothing. An Undo removes the line as it now is.
 
 A line that becomes skipped leads to nothing. One that stops being skipped brings up its chore's follow-ons, from its own day. Any other keeps those that it had.
-- Proved: the form lists just those people, and saves just the ones among them who are ticked. The line goes to them, keeps all of the above, and has its follow-ons as above. Nothing else in the household changes. The rules refuse it exactly when the line has changed or gone, or a doer is unknown or named twice, and then nothing changes.
+- Proved: the form lists just those people, and saves just the ones among them who are ticked. The line goes to them, keeps its chore, day, place and points, and has its follow-ons as above. Nothing else in the household changes. The rules refuse it exactly when the line has changed or gone since the form was opened, or a doer is unknown or named twice, and then nothing changes.
 - Proved: saving a line with its own doers ticked is accepted and changes nothing, not even who has the odd hundredths. Unless a line goes to or from being skipped, the same follow-ons are left waiting. Removing a line takes it out whatever its doers have become.
 - Only tested: that the form opens with the doers ticked, its wording, that Cancel changes nothing, and that the screens follow at once. So is that saving it unchanged doesn't store the untouched example.
 
