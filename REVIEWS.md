@@ -39,3 +39,42 @@ README.md allows these, but each could hurt someone.
 - Restoring a backup twice, and ones that were empty, cut short, doubled or began with a byte order mark.
 - Odd names, points that are out of range or not whole, and a two-digit year.
 - 51,000 lines, or forty years of the usual chores. A tap took 0.6 s, and a Change's Save 0.3 s.
+
+## January 8, 2027, again, at 898b3fd
+
+This looked where the review above didn't. The code hasn't changed, so its three bugs still stand. Two more were seen, on the built page in Chromium, with touch. Ada, Ben, Cleo and Dev have lived here for over a year.
+
+### Bugs, worst first
+
+**1. A tap on one chore can log another, when two are logged in a row.** It happens if the finger is down 1.2 seconds after the tap before, which is when the list moves on.
+- Input: at 768 by 1024, Bath (5 points), Mop (4), Vacuum (3) and Plants (1) are all due today, and the log is empty. Tap Ada on Bath. After 1.13 seconds, touch Ada on Mop, and lift the finger 0.12 seconds later.
+- Right: Mop is logged, since that's the button that was pressed. At worst nothing is.
+- Seen: the browser reports the touch on "Ada did Mop", but the page saves Vacuum, and says "Vacuum: 3 points to Ada". Mop stays on the list, and Vacuum leaves it undone. It did so in all four tries that spanned that moment. A second tap at 0.7 seconds logs Mop.
+
+**2. On a small tablet, tapping the same spot twice can log a second chore.** It takes a tap that brings up a notice, which pushes the list down while it should be holding still.
+- Input: at 600 by 960, Mop (hall) is 5 days late, and Bath (bathroom) is due today, just below it. Cleo did Bath 30, 20 and 10 days ago. Scroll just far enough to show Bath, tap Cleo on it, and tap the same spot 0.8 seconds later.
+- Right: one line, for Bath, as at 768 by 1024. There the second tap lands on "Thanks, Cleo!" and does nothing.
+- Seen: "Cleo keeps getting the bathroom" appears, Bath is pushed off the screen, and Mop is under the finger. Cleo gets lines for both, and the one Undo is for Mop. It's the same at 712 by 1138. It didn't happen with a gap of 0.45 seconds or less, or at 390 by 844.
+
+**More on bug 3 above:** the Log's search also finds the wrong days. With one Bath (5 points) on each day from January 1 to 8, "Jan 6" finds its one line, but "Jan 1", "Jan 2" and "Jan 5" each find all eight.
+
+### For the owner to decide
+
+README.md allows these, but each could hurt someone.
+
+- **Should a tap that wasn't saved say so where it's made?** With full storage and the usual chores, scroll down to "Mow the lawn" and tap Ada. The page says "Thanks, Ada!" and "7 points to Ada". The only warning is 765 pixels above the top of the screen, and the line is gone after a reload.
+- **Should retiring a trigger make its follow-on late at once?** Wash leads to Fold (3 days), and the last wash was folded 59 days ago. Retire Wash, and Fold appears, "56 days late", with the laundry "Neglected", though there's nothing to fold. The question before retiring doesn't mention Fold.
+- **Should "I'm back" end a trip that was extended?** A trip can't be edited, so Ben adds January 11 to 20 after January 3 to 10, and his tile says "Away through Jan 20". He taps "I'm back" on the 8th. On the 11th he's away again, unless he has also removed the second trip, which the form still lists.
+- **Should the "more" form be refused if its chore has changed, as the other forms are?** Open it on Bath. In another tab, make Bath 8 points and retire it. The form still says "It's worth 5 points", and Log it gives Ada 8, for a retired chore.
+- **Should a name that's typed under "Leads to" count?** Type "Fold" in full and tap Save, without picking it from the list. The form closes with no message and no link, so washing brings up nothing.
+- **Should the page open from a file?** README.md says that it needs "no server to run". Opened from site/dist as a file, it only says "This page doesn't run from a file. Put it on a web server."
+- **Should a finger be able to read Fair share's daily bars?** A mouse gets "Tue, Jan 5: 1 point", but a tap or a long press gets nothing.
+- **Should an example that's been made someone's own stop saying that it's an example?** With all four renamed, the banner is still there 100 days later. Its one button leads to replacing the household.
+
+### Tried, with nothing found
+
+- 4,800 random taps, entries and changes of date, over all four screens at four sizes. Nothing panicked. At 80 points along the way, every screen matched a fresh tab, and the cards and each person's points matched a separate model.
+- Six time zones, each with another browser language, and a midnight when the clocks change. Forms, the untouched example and an unsaved household left open overnight.
+- A tab that was frozen, or left and come back to, while another saved. Killing the browser just after a first setup or a restore. Blocked storage, and a restore into full storage.
+- Dates typed key by key, trips and starts in the years 1 to 275760, a held Enter key, and removing the only line on the Log's last page.
+- A pile of follow-ons that were never done. A tap took 0.3 s with 1,000 cards, and 1.4 s with 3,000.
