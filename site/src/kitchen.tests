@@ -1,6 +1,6 @@
 // What the page tests share. Their clock starts on Monday, March 1, 2027.
 import json
-import test_tabs { BrowserTab, css, open_tab, wait }
+import test_tabs { BoundingBox, BrowserTab, css, open_blank_tab, open_tab, wait }
 import ./rules/calendar { Day }
 import ./rules/fixtures { small_house }
 import ./rules/household { Household }
@@ -19,6 +19,28 @@ pub fn open_with(house: Household) -> BrowserTab {
 
 pub fn open_small_house() -> BrowserTab { open_with(small_house(monday)) }
 
+pub fn open_touch_screen(house: Household, width: Int, height: Int) -> BrowserTab {
+  tab = open_blank_tab()
+  tab.add_touch_screen()
+  tab.resize(width, height)
+  tab.visit("/")
+  tab.store(:unsent, "household", json.encode(Saved { house }))
+  tab.reload()
+  tab
+}
+
+// Puts a finger on the middle of a spot on the screen, whatever is there by now.
+pub fn touch_spot(tab: BrowserTab, spot: BoundingBox) {
+  whole = tab.bounding_box(css("html"))
+  (x, y) = (spot.x + spot.width / 2.0, spot.y + spot.height / 2.0)
+  tab.finger_down(css("html"), x - whole.x, y - whole.y)
+}
+
+pub fn tap_spot(tab: BrowserTab, spot: BoundingBox) {
+  touch_spot(tab, spot)
+  tab.finger_up()
+}
+
 // Taps a name, and waits for the list to move on.
 pub fn tap_name(tab: BrowserTab, label: Str) {
   tab.click(label)
@@ -32,6 +54,17 @@ pub fn choose_file(tab: BrowserTab, contents: [u8]) {
 }
 
 pub fn saved_text(tab: BrowserTab) -> Text { tab.stored(:unsent, "household") else "" }
+
+// The log in a save or a backup, with each line worded as its button is.
+pub fn lines_in(text: Str) -> List<Text> {
+  house = json.decode<Saved>(text).house
+  house.log.map(line => {
+    names = line.doers.map(id => "{house.person(id).name}")
+    "{names.join(" and ")} did {house.chore(line.chore).name}"
+  })
+}
+
+pub fn saved_lines(tab: BrowserTab) -> List<Text> { lines_in(saved_text(tab)) }
 
 pub fn to_do(tab: BrowserTab) -> List<Text> { tab.texts(css(".now h3")) }
 

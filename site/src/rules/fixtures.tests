@@ -59,3 +59,22 @@ pub fn small_house(today: Day) -> Household {
 
   house
 }
+
+pub const bath = ChoreId(0)
+
+// Everyone has lived here for over a year. The only chore is Bath, which is due today.
+pub fn bath_house(today: Day) -> Household {
+  var house = Household()
+  for name in ["Ada", "Ben", "Cleo", "Dev"] { house.move_in(name, today - 400) }
+
+  house.add_chore(Chore {
+    id: bath,
+    name: "Bath",
+    room: :bathroom,
+    effort: 5,
+    interval: 10,
+    first_due: today,
+  })
+
+  house
+}
