@@ -74,6 +74,10 @@ It also notices when a resident did one chore that's in use on all of the last s
 - Proved: the days that are looked at are those last six, each with just the people who worked in that room or did that chore. Every rut that's found meets its rule, none is missed, and they come in that order.
 - Only tested: that a chore's rut changes no offer and no hint.
 
+## Tapping a name
+
+**A touch logs the chore and the name that it landed on, or nothing,** whatever moves the list while the finger is down. So does a mouse, and **more** opens in the same way. After a tap the list holds still for 1.2 seconds, and then for as long as a finger is on a card's button. For 0.3 seconds after it moves on, a new touch does nothing on a card that has moved on the screen, or was just tapped. This is only tested.
+
 ## Keeping the household
 
 **A change does just what was asked.**

@@ -1,6 +1,5 @@
 // The list of jobs, where people tap their names.
 import ../finishing
-import ../rules/chores { ChoreId }
 import ../rules/jobs { Job }
 import ../rules/offers { Offer }
 import ../rules/people { Person }
@@ -8,10 +7,11 @@ import ../state
 import ./done_dialog { DoneDialog }
 import ./filter { Filter }
 import ./job_card { JobCard }
+import ./touches
 
 // After a tap the list holds still for a moment. Otherwise the next job would slide under the
 // finger, and a double tap would log that too.
-data Held { offers: List<Offer>, thanked: Map<Int, Person> = Map() }
+data Held { offers: List<Offer>, thanked: Map<HtmlName, Person> = Map() }
 
 var held: Held? = none
 
@@ -19,18 +19,23 @@ var held: Held? = none
 pub var ignores_taps = false
 
 live shown = @held?.offers else state.suggestions
+live card_ids = List.filled_by(@shown.size, at => card_id(@shown, at))
 
-action tap(position: Int, offer: Offer, person: Person) {
+action tap(card: HtmlName, offer: Offer, person: Person) {
   restart if running
 
   var still = @held else Held { offers: state.suggestions }
   is_logged = finishing.finish(offer.job.chore, [person.id], state.today)
-  if is_logged { still.thanked[position] = person }
+  if is_logged { still.thanked[card] = person }
   @held = still
   @ignores_taps = true
   await sleep(350ms)
   @ignores_taps = false
   await sleep(850ms)
+  await until not touches.is_finger_down
+
+  // The next card of a chore that was tapped takes over its id, though that card has moved.
+  touches.note_places(@card_ids.filter(id => not still.thanked.has(id)))
   @held = none
 }
 
@@ -81,9 +86,9 @@ pub view Board(edit chosen: Filter) {
 }
 
 // A card keeps the focus as the list moves. A follow-on can have several, so those are numbered.
-fn card_key(listed: [Offer], at: Size) -> (ChoreId, Int) {
+fn card_id(listed: [Offer], at: Size) -> HtmlName {
   id = listed[at].job.chore.id
-  (id, listed[..at].count(offer => offer.job.chore.id == id))
+  "job-{Int(id)}-{listed[..at].count(offer => offer.job.chore.id == id)}"
 }
 
 view Cards(chosen: Filter, are_ready: Bool, if_empty: Str, on.more: Job) {
@@ -92,11 +97,13 @@ view Cards(chosen: Filter, are_ready: Bool, if_empty: Str, on.more: Job) {
   }
 
   <ul tabindex="-1">
-    for i, offer in @shown if belongs(offer) key card_key(@shown, i) {
+    for i, offer in @shown if belongs(offer) key @card_ids[i] {
+      card = @card_ids[i]
       <JobCard
+        card={card}
         offer={offer}
-        thanked={@held?.thanked.get(i)}
-        on.tap={tap(i, offer, value)}
+        thanked={@held?.thanked.get(card)}
+        on.tap={tap(card, offer, value)}
         on.more={on.more(offer.job)}
       />
     }

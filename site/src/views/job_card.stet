@@ -1,10 +1,11 @@
 import icons { Icon }
 import ../rules/jobs { Job, due_pressure }
 import ../rules/offers { Offer }
-import ../rules/people { Person }
+import ../rules/people { Person, PersonId }
 import ../state
 import ../words
 import ./marks { RoomIcon, tint }
+import ./touches { Aim }
 import ./turns { relief_name }
 
 // An offer goes by points alone, so it can give someone the very room that they always get.
@@ -16,10 +17,12 @@ fn swap_hint(offer: Offer) -> Text? {
 }
 
 // `thanked` is whoever has just tapped their name here.
-pub view JobCard(offer: Offer, thanked: Person?, on.tap: Person, on.more) {
+pub view JobCard(card: HtmlName, offer: Offer, thanked: Person?, on.tap: Person, on.more) {
   live chore = offer.job.chore
 
-  <li class="job panel is-{offer.job.condition(state.today).name}">
+  fn aim(person: PersonId?) -> Aim { Aim { edition: state.edition, chore: @chore.id, person } }
+
+  <li id={card} class="job panel is-{offer.job.condition(state.today).name}">
     <Dial job={offer.job}/>
     <div class="about">
       <h3>{@chore.name}</h3>
@@ -40,9 +43,19 @@ pub view JobCard(offer: Offer, thanked: Person?, on.tap: Person, on.more) {
     <div class="answer">
       <div class="names" class.covered={thanked is not none}>
         for person in state.house.residents() {
-          <NameButton offer={offer} person={person} on.click={on.tap(person)}/>
+          <NameButton
+            offer={offer}
+            person={person}
+            on.pointerdown={touches.land(card, aim(person.id))}
+            on.click={if touches.was_aimed_at(event, aim(person.id)) { on.tap(person) }}
+          />
         }
-        <button class="ghost more" aria-label="More ways to log {@chore.name}" on.click={on.more()}>
+        <button
+          class="ghost more"
+          aria-label="More ways to log {@chore.name}"
+          on.pointerdown={touches.land(card, aim(none))}
+          on.click={if touches.was_aimed_at(event, aim(none)) { on.more() }}
+        >
           <Icon name={icons.users}/>
           <small>"more"</small>
         </button>
