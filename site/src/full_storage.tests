@@ -1,7 +1,10 @@
 // What becomes of a tab's changes once one of its saves has failed.
+import json
 import test_tabs { BrowserTab, css, open_tab, role, wait }
-import ./kitchen { column, lines_in, monday, open_with, saved_lines, tap_name }
-import ./rules/fixtures { bath_house }
+import ./kitchen { column, lines_in, monday, open_with, saved_lines, saved_text, tap_name }
+import ./rules/chores { Chore }
+import ./rules/fixtures { bath, bath_house, dev }
+import ./state { Saved }
 
 with test_tabs
 
@@ -67,4 +70,120 @@ test "a tab whose save failed shows the household that another has started" {
   expect not is_warning(first) and first.is_visible(lost)
   first.reload()
   expect first.texts(css(".tile b")) == ["Fay", "Gus"] and saved_lines(first).is_empty()
+}
+
+type Tab = Int where 0 <= it <= 1
+type Step { tab: Tab, has_room: Bool }
+type Steps = List<Step> where it.size <= 7
+
+// What a tab has been thanked for and hasn't saved, and how often it has had to give that up.
+type Unsaved { lines: List<Text> = [], losses: Int = 0 }
+
+test "however two tabs' saves fail, each tap is saved, warned of or said to be lost" (
+  steps: Steps,
+  last: Tab,
+) {
+  set_time_limit(120s)
+  tabs = [open_with(bath_house(monday)), open_tab("/")]
+  var saved = List<Text>(), unsaved = [Unsaved {}, Unsaved {}]
+  opening = Step { tab: 0, has_room: false }
+  for at, step in [opening] + steps + [Step { tab: last, has_room: true }] {
+    line = "{["Ada", "Ben", "Cleo", "Dev"][at % 4]} did Bath"
+    for tab in tabs { tab.set_storage_full(not step.has_room) }
+    tabs[step.tab].press_in(line, "enter")  // A notice may be in a finger's way.
+    expect tabs[step.tab].count(css(".thanks")) == 1
+    wait(2s)
+
+    unsaved[step.tab].lines.push(line)
+    if step.has_room {
+      saved += unsaved[step.tab].lines
+      unsaved[1 - step.tab].losses += Int(not unsaved[1 - step.tab].lines.is_empty())
+      for edit one in unsaved { one.lines.clear() }
+    }
+
+    expect saved_lines(tabs[0]) == saved
+    for i, tab in tabs {
+      expect is_warning(tab) == not unsaved[i].lines.is_empty()
+      expect tab.count(css(".toast"), showing: lost) == unsaved[i].losses
+    }
+  }
+
+  for tab in tabs { expect backup_lines(tab) == saved }
+}
+
+// The other tab has added a line, a chore and a housemate, each with the next id.
+fn their_save(edition: Str = "") -> Text {
+  var house = bath_house(monday)
+  _ = house.record(bath, [dev], monday)
+  house.add_chore(Chore { ..house.chore(bath), name: "Dust" })
+  house.move_in("Gus", monday)
+  json.encode(Saved { house, edition })
+}
+
+test "a tab that slept through the other's save takes that before its next change" {
+  tab = open_with(bath_house(monday))
+  fail_to_save(tab)
+  tab.store(:unsent, "household", their_save(), is_heard: false)
+  if each(true, false) { expect backup_lines(tab) == ["Dev did Bath"] }
+  go_to(tab, "Today")
+  tap_name(tab, "Ada did Bath")
+  expect saved_lines(tab) == ["Dev did Bath", "Ada did Bath"]
+  expect not is_warning(tab) and tab.is_visible(lost)
+  tab.click("Undo")
+  expect saved_lines(tab) == ["Dev did Bath"]
+}
+
+test "a tab that slept through a replacement takes no tap for the old household" {
+  tab = open_with(bath_house(monday))
+  fail_to_save(tab)
+  tab.store(:unsent, "household", their_save(edition: "new"), is_heard: false)
+  tab.click("Ada did Bath")
+  expect tab.count(css(".thanks")) == 0 and tab.texts(css(".tile b")).has("Gus")
+  expect saved_text(tab) == their_save(edition: "new")
+}
+
+test "nothing that was meant for a lost line, chore or person acts on the one that has its id" {
+  set_time_limit(120s)
+  (opening, last) = each(
+    ("Cleo did Bath", "Undo"),
+    ("Cleo did Bath/Log/Remove Bath, Cleo", "Remove"),
+    ("Cleo did Bath/Log/Change Bath, Cleo/Cleo", "Save as skipped"),
+    ("Setup/Add a chore/Save/Today", "Ada did Kit"),
+    ("Setup/Add a chore/Save/Today/More ways to log Kit/Ada", "Log it"),
+    ("Setup/Add a chore/Save/Change Kit/Retire it", "Retire"),
+    ("Setup/Add a housemate/Save/Today", "Kit did Bath"),
+    ("Setup/Add a housemate/Save/Change Kit/Move out", "Yes, moved out"),
+  )
+  tab = open_with(bath_house(monday))
+  tab.set_storage_full(true)
+  for step in opening.split('/') {
+    if step == "Save" { tab.type("Name", "Kit") }
+    tab.click(step)
+    wait(2s)
+  }
+
+  tab.set_storage_full(false)
+  is_heard = each(true, false)
+  tab.store(:unsent, "household", their_save(), is_heard: is_heard)
+  if not is_heard or tab.is_visible(last) { tab.click(last) }
+  expect saved_text(tab) == their_save() and tab.is_visible(lost)
+}
+
+test "if room is made by clearing the storage, the tab saves its household there" {
+  tab = open_with(bath_house(monday))
+  fail_to_save(tab)
+  tab.set_storage_full(each(true, false))
+  tab.store(:unsent, "household", none, is_heard: each(true, false))
+  tab.set_storage_full(false)
+  tap_name(tab, "Ada did Bath")
+  expect saved_lines(tab) == ["Cleo did Bath", "Ada did Bath"] and not is_warning(tab)
+}
+
+test "a tab whose save failed thanks nobody while what's been saved since can't be read" {
+  tab = open_with(bath_house(monday))
+  fail_to_save(tab)
+  tab.store(:unsent, "household", "damaged")
+  tab.click("Ada did Bath")
+  expect tab.is_visible("Nothing can be changed while the saved household can't be read.")
+  expect tab.count(css(".thanks")) == 0 and saved_text(tab) == "damaged"
 }
