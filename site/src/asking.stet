@@ -4,15 +4,22 @@ import widgets/toasts
 import ./rules/household { Refusal }
 import ./state
 
-// The question is about this household, so it's withdrawn if another tab replaces that.
-pub fn is_sure(question: Str, detail: Str, accept: Str) -> Bool {
-  asked_of = state.edition
+// A question is about this household and its lines, so it's withdrawn if another tab's take their
+// place.
+pub fn while_it_stands(ask: fn() -> Bool) -> Bool {
+  asked_of = state.log_edition
   await race(
-    () => await dialog.confirm(question, detail: detail, accept: accept, is_destructive: true),
+    () => await ask(),
     () => {
-      await until state.edition != asked_of
+      await until state.log_edition != asked_of
       false
     },
+  )
+}
+
+pub fn is_sure(question: Str, detail: Str, accept: Str) -> Bool {
+  await while_it_stands(
+    () => await dialog.confirm(question, detail: detail, accept: accept, is_destructive: true)
   )
 }
 

@@ -1,7 +1,7 @@
 // Logs a chore, and offers to undo it.
 import locale
 import widgets/toasts
-import ./asking { show_refusal }
+import ./asking { show_refusal, while_it_stands }
 import ./rules/calendar { Day }
 import ./rules/chores { Chore }
 import ./rules/entries { Entry }
@@ -29,16 +29,9 @@ action offer_undo(chore: Chore, entry: Entry) {
     message.add(". Now due {words.weekday_and_date(due, state.today)}.")
   }
 
-  if await toasts.show_with_button(message, "Undo", kind: :success) {
+  if await while_it_stands(() => await toasts.show_with_button(message, "Undo", kind: :success)) {
     state.remove_entry(entry) catch refusal { show_refusal(refusal) }
   }
-}
-
-// An Undo belongs to the household that it was offered in.
-task withdraw_undo {
-  restart on state.edition
-
-  offer_undo.stop()
 }
 
 fn who_earned(entry: Entry) -> Text {

@@ -72,22 +72,24 @@ test "a tab whose save failed shows the household that another has started" {
   expect first.texts(css(".tile b")) == ["Fay", "Gus"] and saved_lines(first).is_empty()
 }
 
-type Tab = Int where 0 <= it <= 1
-type Step { tab: Tab, has_room: Bool }
-type Steps = List<Step> where it.size <= 7
+type Step { tab: Size, has_room: Bool }
+
+const kinds =
+  [(0, false), (1, false), (0, true), (1, true)].map(((tab, has_room)) => Step { tab, has_room })
+
+// Every run of three taps that begins with this one, end to end. The last of them has room.
+fn runs_from(first: Step) -> List<Step> {
+  kinds.flat_map(second => kinds.flat_map(third => [first, second, third]))
+}
 
 // What a tab has been thanked for and hasn't saved, and how often it has had to give that up.
 type Unsaved { lines: List<Text> = [], losses: Int = 0 }
 
-test "however two tabs' saves fail, each tap is saved, warned of or said to be lost" (
-  steps: Steps,
-  last: Tab,
-) {
+test "however two tabs' saves fail, each tap is saved, warned of or said to be lost" {
   set_time_limit(120s)
   tabs = [open_with(bath_house(monday)), open_tab("/")]
   var saved = List<Text>(), unsaved = [Unsaved {}, Unsaved {}]
-  opening = Step { tab: 0, has_room: false }
-  for at, step in [opening] + steps + [Step { tab: last, has_room: true }] {
+  for at, step in runs_from(kinds[each(0..kinds.size)]) {
     line = "{["Ada", "Ben", "Cleo", "Dev"][at % 4]} did Bath"
     for tab in tabs { tab.set_storage_full(not step.has_room) }
     tabs[step.tab].press_in(line, "enter")  // A notice may be in a finger's way.

@@ -28,8 +28,23 @@ pub var today = read_today()
 // The area is the one that outlasts a crash, since a kitchen tablet's battery will run out.
 live store = storage.slot(storage_key, example(@today), area: :unsent, shows_notice: false)
 
+// While it has a change that it couldn't save, the slot neither takes another tab's save nor saves
+// over one. So that's left to `give_way`.
+live other_tabs = storage.watch(storage_key, on.outside_change: give_way())
+
+// What was in storage when the latest save failed.
+var failed_over: Text? = none
+
+// How often this tab has given up its unsaved changes, and how often that took a person or a chore
+// from its id. The other tab may have used the same ids for something else.
+pub var losses = 0
+var renumberings = 0
+
+// When the first of these changes, no id means what it did. When the second does, no line's does.
+pub live edition = "{@store.value.edition}/{@renumberings}"
+pub live log_edition = "{@edition}/{@losses}"
+
 pub live is_example = @store.value.is_example
-pub live edition = @store.value.edition
 pub live is_unreadable = @store.is_unreadable
 pub live has_save_failed = @store.has_failed
 
@@ -76,11 +91,44 @@ pub fn job_on_set_days(chore: ChoreId) -> Job? {
   @jobs.first_where(job => job.chore.id == chore and job.set_days() is not none)
 }
 
+fn stored_text() -> Text? { Storage.get(:unsent, storage_key) }
+
+fn is_overtaken() -> Bool { @store.has_failed and stored_text() != @failed_over }
+
+fn keeps_ids(mine: Household, theirs: Household) -> Bool {
+  mine.people.all(person => theirs.people.get(Int(person.id))?.name == person.name)
+    and mine.chores.all(chore => theirs.chores.get(Int(chore.id))?.name == chore.name)
+}
+
+// Takes what another tab has saved since a save failed here, in place of what wasn't saved. If the
+// storage has been cleared instead, this tab has the only copy.
+fn give_way() {
+  if not is_overtaken() { return }
+  var next = @store.value
+  if stored_text() is some(text) { next = json.try_decode<Saved>(text) else return }
+
+  if next != @store.value { @losses += 1 }
+  if not keeps_ids(@house, next.house) { @renumberings += 1 }
+  @store.set(next)
+  @failed_over = stored_text()
+}
+
+fn save<R: Owned>(make_change: pure fn(edit Saved) -> R fails Refusal) -> R {
+  shown = @edition
+  give_way()  // This tab may have slept through the other's save.
+  if is_overtaken() { fail Refusal.unreadable }
+  if @edition != shown { fail Refusal.out_of_date }
+
+  outcome = @store.change(make_change)
+  if @store.has_failed { @failed_over = stored_text() }
+  outcome
+}
+
 // A tab that was asleep may still show a household that has since been replaced.
 fn change_house<R: Owned>(make_change: pure fn(edit Household) -> R fails Refusal) -> R {
   if @is_unreadable { fail Refusal.unreadable }
-  shown = @edition
-  @store.change(saved => {
+  shown = @store.value.edition
+  save(saved => {
     if saved.edition != shown { fail Refusal.out_of_date }
     make_change(edit saved.house)
   })
@@ -90,11 +138,16 @@ pub fn record(chore: ChoreId, doers: [PersonId], day: Day) -> Entry {
   change_house(it => it.record(chore, doers, day))
 }
 
-pub fn remove_entry(entry: Entry) { change_house(it => it.remove_entry(entry)) }
+pub fn remove_entry(entry: Entry) {
+  shown = @log_edition
+  give_way()
+  if @log_edition != shown { fail Refusal.out_of_date }
+  change_house(it => it.remove_entry(entry))
+}
 
 pub fn change_doers(seen: Entry, doers: [PersonId]) {
   // Even a save that changes nothing would keep the untouched example, as if it were someone's own.
-  if seen.is_done_by(doers) and Storage.get(:unsent, storage_key) is none { return }
+  if seen.is_done_by(doers) and stored_text() is none { return }
   change_house(it => it.change_doers(seen, doers))
 }
 
@@ -132,7 +185,7 @@ pub fn has_saved_anything() -> Bool { @store.found is not none or @is_unreadable
 pub fn replace_everything(next: Saved) {
   shown = @store.value
   replacement = Saved { ..next, edition: page.uuid() }
-  @store.change(saved => {
+  save(saved => {
     if saved != shown { fail Refusal.out_of_date }
     saved = replacement
   })
@@ -140,8 +193,10 @@ pub fn replace_everything(next: Saved) {
 
 // What can't be read is given as it is, since someone may be able to mend it by hand.
 pub fn backup_text() -> Text {
-  @store.read_again()  // This tab may have slept through a change.
-  if @is_unreadable and Storage.get(:unsent, storage_key) is some(text) { return text }
+  // This tab may have slept through a change.
+  give_way()
+  @store.read_again()
+  if @is_unreadable and stored_text() is some(text) { return text }
   json.encode(Saved { house: @house, is_example: @is_example })
 }
 

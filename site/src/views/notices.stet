@@ -1,6 +1,15 @@
 // What has to be said above every screen.
+import widgets/toasts
 import ../state
 import ./start_dialog { StartDialog }
+
+// This stays until it's dismissed, since the tab may be out of sight when it happens.
+task tell_of_a_loss {
+  restart on state.losses
+
+  message = "Another tab saved first, so the changes that this tab hadn't saved are lost."
+  if state.losses > 0 { toasts.show(message, kind: :warning, duration: 0s) }
+}
 
 pub view Notices() {
   var is_starting = false
