@@ -1,9 +1,11 @@
 // No card moves on the screen for the 1.2 seconds that the list holds still after a tap.
+import json
 import test_tabs { BoundingBox, BrowserTab, css, wait }
-import ../kitchen { monday, open_touch_screen, saved_lines, tap_spot, to_do }
-import ../rules/chores { Chore }
-import ../rules/fixtures { bath, bath_house, cleo }
+import ../kitchen { monday, open_touch_screen, saved_lines, tap_name, tap_spot, to_do }
+import ../rules/chores { Chore, ChoreId }
+import ../rules/fixtures { bath, bath_house, ben, cleo }
 import ../rules/household { Household }
+import ../state { Saved }
 
 with test_tabs
 
@@ -38,4 +40,92 @@ test "a notice waits for the list to move on, so tapping one spot twice logs one
   wait(2s)
   expect saved_lines(tab) == List.filled(4, Text("Cleo did Bath"))
   expect tab.has_text(css(".rut"), "Cleo keeps getting the bathroom")
+}
+
+// Cleo's Bath here also changes the caption under the house, the tiles, and the hint on Toilet.
+fn slipping_house() -> Household {
+  var house = nearly_a_rut()
+  late = Chore { ..house.chore(bath), first_due: monday - 3 }
+  house.change_chore(Chore { ..late, interval: 8 })
+  house.add_chore(Chore { ..late, name: "Toilet", first_due: monday })
+  house.add_chore(Chore { ..late, name: "Wipe down the cupboards and the fridge", room: :kitchen })
+  house.add_chore(Chore { ..late, name: "Weeds", room: :outside, first_due: monday + 1 })
+  for _ in 0..9 {
+    for doer in house.people.map(it => it.id).filter(id => id != cleo) {
+      _ = house.record(ChoreId(1), [doer], monday - 15)
+    }
+  }
+
+  house
+}
+
+// What else can happen to the screen while the list holds still.
+type Meanwhile =
+  | nothing
+  | save_fails
+  | warning_goes
+  | all_done_elsewhere
+  | people_move_in
+  | midnight
+  | filter_forgotten
+  | filter_chosen
+
+fn prepare(tab: BrowserTab, meanwhile: Meanwhile) {
+  match meanwhile {
+    :save_fails => tab.set_storage_full(true)
+    :warning_goes => {
+      tab.set_storage_full(true)
+      tap_name(tab, "Ada did Mop")
+      tab.set_storage_full(false)
+    }
+    :midnight => {
+      // This stops between midnight and the page's next look at the clock.
+      wait(30s)
+      tab.reload()
+      wait(15h - 20s)
+    }
+    :filter_forgotten => {
+      tab.tap("Bathroom: Slipping")
+      wait(2m - 600ms)
+    }
+    else => {}
+  }
+}
+
+fn cause(tab: BrowserTab, meanwhile: Meanwhile) {
+  var house = slipping_house()
+  match meanwhile {
+    :all_done_elsewhere => {
+      for chore in house.active_chores() { _ = house.record(chore.id, [ben], monday) }
+      tab.store(:unsent, "household", json.encode(Saved { house }))
+    }
+    :people_move_in => {
+      for name in ["Alexandra", "Mohammed", "Charlotte"] { house.move_in(name, monday) }
+      tab.store(:unsent, "household", json.encode(Saved { house }))
+    }
+    :midnight => {
+      tab.hide()
+      tab.show()
+    }
+    :filter_chosen => tab.fire_event(css(".at-hall"), "click")
+    else => {}
+  }
+}
+
+test "whatever changes while the list holds still, no card moves at any size" {
+  set_time_limit(120s)
+  meanwhile = Meanwhile.all[each(0..Meanwhile.all.size)]
+  (width, height) = each((390, 844), (600, 960), (712, 1138), (1024, 768))
+  tab = open_touch_screen(slipping_house(), width, height)
+  prepare(tab, meanwhile)
+  scroll_to_show(tab, css(".job", showing: "Bath"), height)
+  before = cards(tab)
+  tap_spot(tab, tab.bounding_box("Cleo did Bath"))
+  expect tab.texts(css(".thanks")) == ["Thanks, Cleo!"] and cards(tab) == before
+  wait(400ms)
+  cause(tab, meanwhile)
+  wait(750ms)
+  expect cards(tab) == before
+  wait(100ms)
+  expect cards(tab) != before
 }
