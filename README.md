@@ -78,6 +78,8 @@ It also notices when a resident did one chore that's in use on all of the last s
 
 **A touch logs the chore and the name that it landed on, or nothing,** whatever moves the list while the finger is down. So does a mouse, and **more** opens in the same way. After a tap the list holds still for 1.2 seconds, and then for as long as a finger is on a card's button. For 0.3 seconds after it moves on, a new touch does nothing on a card that has moved on the screen, or was just tapped. This is only tested.
 
+**While the list holds still, no card moves on the screen.** The notices, the caption under the house, the tiles' jobs, the date and the filter all wait for it to move on, and so does what another tab has changed. Balances and the drawings of the rooms don't wait, and a warning that a save failed lies over the top of the page until then. The list lets go at once if the household is replaced. This is only tested, at four sizes.
+
 ## Keeping the household
 
 **A change does just what was asked.**

@@ -9,9 +9,9 @@ import ./asking
 import ./replacing
 import ./state
 import ./views/backup { Backup }
-import ./views/board
 import ./views/chore_list { ChoreList }
 import ./views/history { History }
+import ./views/hold
 import ./views/notices { Notices }
 import ./views/residents { Residents }
 import ./views/shares { Shares }
@@ -51,12 +51,12 @@ table Screen | label: Str {
 view Page() {
   var screen = Screen.today
 
-  <div class="page" class.ignores-taps={board.ignores_taps}>
+  <div class="page" class.ignores-taps={hold.ignores_taps}>
     <header>
       <span class="logo"><Icon name={icons.house_heart}/></span>
       <div class="titles">
         <h1>"Who Did the Chores"</h1>
-        <p>{locale.date(time.Date.from_day_number(state.today), :full)}</p>
+        <p>{locale.date(time.Date.from_day_number(hold.today), :full)}</p>
       </div>
       <tabs.Tabs
         id="screens"

@@ -3,6 +3,7 @@ import test_tabs { css, open_tab, wait }
 import ../kitchen { monday, open_small_house, open_with, tap_name, to_do }
 import ../rules/fixtures { ada, dishes, small_house, wash }
 import ../rules/people { Trip }
+import ../state
 
 with test_tabs
 

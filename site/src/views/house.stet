@@ -4,12 +4,16 @@ import ../rules/chores { Room }
 import ../rules/jobs { Condition, room_condition }
 import ../state
 import ./filter { Filter }
+import ./hold
 import ./scenes { Scene }
 
 fn condition_of(room: Room) -> Condition { room_condition(state.jobs, room, state.today) }
 
 pub view House(edit chosen: Filter) {
-  live slipping = Room.all.filter(room => condition_of(room) is :slipping | :neglected)
+  // The rooms can change at once, but the caption's height depends on its words.
+  live listed = hold.suggestions.map(offer => offer.job)
+  live slipping =
+    Room.all.filter(room => room_condition(@listed, room, hold.today) is :slipping | :neglected)
 
   <figure class="panel">
     <div class="house">

@@ -8,7 +8,7 @@ ul { display: grid; grid-template-columns: repeat(auto-fit, minmax(var(--tile-wi
 .title { display: grid; line-height: 1.25; }
 b { margin-inline-end: 1.75rem; font-size: 1.1rem; }
 b, .next { overflow: hidden; text-overflow: ellipsis; white-space: nowrap; }
-.balance { color: var(--muted-foreground); font-size: 0.875rem; }
+.balance { color: var(--muted-foreground); font-size: 0.875rem; white-space: nowrap; }
 .next { grid-column: 1 / -1; color: var(--tint-text); font-size: 0.925rem; font-weight: 700; }
 .away .next { color: var(--muted-foreground); font-weight: 400; }
 

@@ -4,16 +4,17 @@ import ../rules/people { Person, PersonId }
 import ../state
 import ../words
 import ./filter { Filter }
+import ./hold
 import ./marks { Face, tint }
 import ./trips_dialog { TripsDialog }
 
 fn next_for(person: Person) -> Text {
-  if person.away_through(state.today) is some(last) {
-    return "Away through {words.date(last, state.today)}"
+  if person.away_through(hold.today) is some(last) {
+    return "Away through {words.date(last, hold.today)}"
   }
 
-  for offer in state.suggestions {
-    if offer.to == person.id and offer.job.is_ready(state.today) {
+  for offer in hold.suggestions {
+    if offer.to == person.id and offer.job.is_ready(hold.today) {
       return "Next: {offer.job.chore.name}"
     }
   }
@@ -25,9 +26,9 @@ pub view Housemates(edit chosen: Filter) {
   var traveler: PersonId? = none
 
   <ul aria-label="Housemates">
-    for person in state.house.residents() {
+    for person in hold.house.residents() {
       own = Filter.person(person.id, person.name)
-      <li class="tile panel tint-{tint(person.id)}" class.away={not person.is_home(state.today)}>
+      <li class="tile panel tint-{tint(person.id)}" class.away={not person.is_home(hold.today)}>
         <button
           class="plain who"
           aria-pressed={@chosen == own}

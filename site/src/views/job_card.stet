@@ -4,16 +4,18 @@ import ../rules/offers { Offer }
 import ../rules/people { Person, PersonId }
 import ../state
 import ../words
+import ./hold
 import ./marks { RoomIcon, tint }
 import ./touches { Aim }
 import ./turns { relief_name }
 
 // An offer goes by points alone, so it can give someone the very room that they always get.
 fn swap_hint(offer: Offer) -> Text? {
-  rut = try state.noticed_ruts.first_where(
+  rut = try hold.noticed_ruts.first_where(
     it => it.duty == :room(offer.job.chore.room) and offer.to == it.person
   )
-  "{state.house.person(rut.person).name} again? {try relief_name(rut)} could swap."
+  relief = try relief_name(rut, hold.house, hold.people_home)
+  "{hold.house.person(rut.person).name} again? {relief} could swap."
 }
 
 // `thanked` is whoever has just tapped their name here.
@@ -22,27 +24,27 @@ pub view JobCard(card: HtmlName, offer: Offer, thanked: Person?, on.tap: Person,
 
   fn aim(person: PersonId?) -> Aim { Aim { edition: state.edition, chore: @chore.id, person } }
 
-  <li id={card} class="job panel is-{offer.job.condition(state.today).name}">
+  <li id={card} class="job panel is-{offer.job.condition(hold.today).name}">
     <Dial job={offer.job}/>
     <div class="about">
       <h3>{@chore.name}</h3>
       <p>
-        <strong>{words.when_due(offer.job, state.today)}</strong>
+        <strong>{words.when_due(offer.job, hold.today)}</strong>
         " · {@chore.effort.with_noun("point", "points")}"
       </p>
       if offer.job.set_days() is some(days) {
         <p class="pattern"><Icon name={icons.calendar_days}/>{words.pattern(days)}</p>
       }
-      if offer.job.trigger is some(id) and state.house.chores.get(Int(id)) is some(trigger) {
+      if offer.job.trigger is some(id) and hold.house.chores.get(Int(id)) is some(trigger) {
         <p class="trigger"><Icon name={icons.corner_down_right}/>"after “{trigger.name}”"</p>
       }
-      if swap_hint(offer) is some(hint) and offer.job.is_ready(state.today) {
+      if swap_hint(offer) is some(hint) and offer.job.is_ready(hold.today) {
         <p class="swap"><Icon name={icons.repeat}/>{hint}</p>
       }
     </div>
     <div class="answer">
       <div class="names" class.covered={thanked is not none}>
-        for person in state.house.residents() {
+        for person in hold.house.residents() {
           <NameButton
             offer={offer}
             person={person}
@@ -71,7 +73,7 @@ pub view JobCard(card: HtmlName, offer: Offer, thanked: Person?, on.tap: Person,
 
 // The ring fills as the job grows more pressing, and closes on the day that it's due.
 view Dial(job: Job) {
-  live percent = min(job.pressure(state.today), due_pressure) * 100 / due_pressure
+  live percent = min(job.pressure(hold.today), due_pressure) * 100 / due_pressure
 
   <div class="dial" role="img" aria-label={job.chore.room.label}>
     <svg viewBox="0 0 48 48">
@@ -90,12 +92,12 @@ view Dial(job: Job) {
 }
 
 view NameButton(offer: Offer, person: Person, ...button) {
-  live is_offered = offer.to == person.id and offer.job.is_ready(state.today)
+  live is_offered = offer.to == person.id and offer.job.is_ready(hold.today)
 
   <button
     class="name tint-{tint(person.id)}"
     class.offered={@is_offered}
-    class.away={not person.is_home(state.today)}
+    class.away={not person.is_home(hold.today)}
     aria-label="{person.name} did {offer.job.chore.name}"
     aria-description={if @is_offered { "Your turn" }}
     ...

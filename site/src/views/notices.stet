@@ -1,6 +1,7 @@
 // What has to be said above every screen.
 import widgets/toasts
 import ../state
+import ./hold
 import ./start_dialog { StartDialog }
 
 // This stays until it's dismissed, since the tab may be out of sight when it happens.
@@ -14,8 +15,14 @@ task tell_of_a_loss {
 pub view Notices() {
   var is_starting = false
 
-  if state.has_save_failed {
-    <p class="alert danger" role="alert">
+  // This comes and goes at once, but only takes or gives up its room when the list moves on.
+  if state.has_save_failed or hold.has_save_failed {
+    <p
+      class="alert danger"
+      class.floating={not hold.has_save_failed}
+      class.over={not state.has_save_failed}
+      role="alert"
+    >
       "This browser couldn't save your last change. Its storage may be full."
     </p>
   }

@@ -1,7 +1,7 @@
 // The screen that the tablet shows all day.
-import ../state
 import ./board { Board }
 import ./filter { Filter }
+import ./hold
 import ./house { House }
 import ./housemates { Housemates }
 import ./turns { RutNotice }
@@ -22,7 +22,9 @@ pub view Today() {
     <div class="people"><Housemates chosen={edit @chosen}/></div>
     <div class="picture">
       <House chosen={edit @chosen}/>
-      for rut in state.noticed_ruts { <RutNotice rut={rut}/> }
+      for rut in hold.noticed_ruts {
+        <RutNotice rut={rut} house={hold.house} people_home={hold.people_home}/>
+      }
     </div>
     <div class="jobs"><Board chosen={edit @chosen}/></div>
   </div>

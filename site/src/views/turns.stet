@@ -2,31 +2,32 @@
 import icons { Icon }
 import locale
 import ../rules/chores { Room }
-import ../rules/offers { relief_for }
+import ../rules/household { Household }
+import ../rules/offers { Candidate, relief_for }
 import ../rules/ruts { Duty, Rut, Turn, recent_turns, turns_watched }
 import ../state
 import ../words
 import ./marks { Face, RoomIcon, tint }
 
 // This is none if nobody else is home.
-pub fn relief_name(rut: Rut) -> Text? {
-  state.house.person(try relief_for(rut, state.people_home)).name
+pub fn relief_name(rut: Rut, house: Household, people_home: [Candidate]) -> Text? {
+  house.person(try relief_for(rut, people_home)).name
 }
 
-fn in_a_sentence(duty: Duty) -> Text {
+fn in_a_sentence(duty: Duty, house: Household) -> Text {
   match duty {
     :room(room) => room.in_a_sentence
-    :chore(id) => "“{state.house.chore(id).name}”"
+    :chore(id) => "“{house.chore(id).name}”"
   }
 }
 
-pub view RutNotice(rut: Rut) {
+pub view RutNotice(rut: Rut, house: Household, people_home: [Candidate]) {
   <aside class="rut tint-{tint(rut.person)}">
     <Icon name={icons.repeat}/>
     <p>
-      <b>"{state.house.person(rut.person).name} keeps getting {in_a_sentence(rut.duty)}:"</b>
+      <b>"{house.person(rut.person).name} keeps getting {in_a_sentence(rut.duty, house)}:"</b>
       " {rut.taken} of the last {rut.out_of} turns."
-      if relief_name(rut) is some(name) { " {name} could take the next." }
+      if relief_name(rut, house, people_home) is some(name) { " {name} could take the next." }
     </p>
   </aside>
 }
@@ -57,7 +58,9 @@ view RoomTurns(room: Room) {
         for turn in @turns { <Takers turn={turn}/> }
       </ol>
     }
-    for rut in state.noticed_ruts if rut.room == room { <RutNotice rut={rut}/> }
+    for rut in state.noticed_ruts if rut.room == room {
+      <RutNotice rut={rut} house={state.house} people_home={state.people_home}/>
+    }
   </li>
 }
 

@@ -77,6 +77,7 @@ fn prepare(tab: BrowserTab, meanwhile: Meanwhile) {
       tab.set_storage_full(true)
       tap_name(tab, "Ada did Mop")
       tab.set_storage_full(false)
+      tab.click("Dismiss")  // Its Undo would be in the way.
     }
     :midnight => {
       // This stops between midnight and the page's next look at the clock.
@@ -128,4 +129,19 @@ test "whatever changes while the list holds still, no card moves at any size" {
   expect cards(tab) == before
   wait(100ms)
   expect cards(tab) != before
+}
+
+test "a card that a notice has just pushed down can't be tapped until it's been seen" {
+  set_time_limit(120s)
+  tab = open_touch_screen(nearly_a_rut(), 600, 1600)
+  was_at = tab.bounding_box("Ben did Mop")
+  tab.tap("Cleo did Bath")
+  wait(1300ms)
+  is_at = tab.bounding_box("Ben did Mop")
+  expect is_at.y > was_at.y
+  for is_logged in [false, true] {
+    tap_spot(tab, is_at)
+    expect saved_lines(tab).has("Ben did Mop") == is_logged
+    wait(500ms)
+  }
 }
