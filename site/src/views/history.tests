@@ -1,7 +1,9 @@
 import json
 import test_tabs { BrowserTab, css, open_tab, wait }
 import ../kitchen { column, monday, open_small_house, open_with, to_do }
-import ../rules/fixtures { ada, ben, cleo, dev, dishes, fold, small_house, toilet, wash }
+import ../rules/fixtures {
+  ada, bath, bath_house, ben, cleo, dev, dishes, fold, small_house, toilet, wash,
+}
 import ../rules/people { PersonId }
 import ../rules/starter { new_household }
 import ../state { Saved }
@@ -35,6 +37,49 @@ test "a search for a name finds shared chores too" {
   tab.type("Search", "ben")
   wait(1s)
   expect column(tab, 1) == ["Wash", "Toilet"]
+}
+
+// Ada did Bath on each day from January 20 to March 1.
+fn open_daily_baths() -> BrowserTab {
+  var house = bath_house(monday)
+  for day in monday - 40..=monday { _ = house.record(bath, [ada], day) }
+  tab = open_with(house)
+  tab.click("Log")
+  tab
+}
+
+// The When of each line that's found, from every page.
+fn search(tab: BrowserTab, typed: Str) -> List<Text> {
+  tab.type("Search", typed)
+  wait(1s)
+  var found = tab.texts(css("td.log-date"))
+  while tab.is_visible("Next page") and tab.is_enabled("Next page") {
+    tab.click("Next page")
+    found += tab.texts(css("td.log-date"))
+  }
+
+  found
+}
+
+test "a search finds a line by the words of its When, and by its date alone" {
+  set_time_limit(120s)
+  tab = open_daily_baths()
+  for typed in ["Today", "Mar 1"] { expect search(tab, typed) == ["Today"] }
+  for typed in ["yesterday", "Feb 28"] { expect search(tab, typed) == ["Yesterday"] }
+  expect search(tab, "Wed")
+    == ["Feb 24", "Feb 17", "Feb 10", "Feb 3", "Jan 27", "Jan 20"].map(date => "Wed, {date}")
+  for typed in ["Feb 2", "Ada Feb 2"] { expect search(tab, typed) == ["Tue, Feb 2"] }
+  expect search(tab, "feb 5") == ["Fri, Feb 5"]
+  expect search(tab, "Ben Feb 2").is_empty()
+  expect search(tab, "Feb").size == 28 and search(tab, "Bath").size == 41
+}
+
+test "a search follows the date past midnight" {
+  tab = open_daily_baths()
+  expect search(tab, "Today") == ["Today"]
+  wait(24h)
+  expect tab.count(css("td.log-date")) == 0
+  expect search(tab, "Yesterday") == ["Yesterday"] and search(tab, "Mar 1") == ["Yesterday"]
 }
 
 test "removing either copy of a wash that was logged twice leaves nothing to fold" {
