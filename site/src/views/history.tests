@@ -1,5 +1,6 @@
 import json
-import test_tabs { BrowserTab, css, open_tab, wait }
+import test_tabs { BrowserTab, css, open_blank_tab, open_tab, wait }
+import time
 import ../kitchen { column, monday, open_small_house, open_with, to_do }
 import ../rules/fixtures {
   ada, bath, bath_house, ben, cleo, dev, dishes, fold, small_house, toilet, wash,
@@ -80,6 +81,62 @@ test "a search follows the date past midnight" {
   wait(24h)
   expect tab.count(css("td.log-date")) == 0
   expect search(tab, "Yesterday") == ["Yesterday"] and search(tab, "Mar 1") == ["Yesterday"]
+}
+
+// Ada did Bath this many days ago. The test's browser is in the language that's given.
+fn open_baths(language: Str, days_ago: [Int]) -> BrowserTab {
+  var house = bath_house(monday)
+  for ago in days_ago { _ = house.record(bath, [ada], monday - ago) }
+  tab = open_blank_tab()
+  tab.set_language(language)
+  tab.visit("/")
+  tab.store(:unsent, "household", json.encode(Saved { house }))
+  tab.click("Log")
+  tab
+}
+
+test "any word that a When shows finds its line, and so does the whole of it" {
+  set_time_limit(120s)
+  tab = open_baths(each("en-US", "en-GB"), [-1, 0, 1, 2, 3, 4, 5, 6, 26, 60, 170, 365])
+  for when in search(tab, "") {
+    expect search(tab, when) == [when]
+    for word in when.words() { expect search(tab, word.upper_ascii()).has(when) }
+  }
+}
+
+const months =
+  "January February March April May June July August September October November December"
+
+test "a month and a day find just that date's lines, in every year, and other words narrow that" {
+  set_time_limit(120s)
+  (language, is_month_first) = each(("en-US", true), ("en-GB", false))
+  days_ago = List.filled_by(400, ago => Int(ago))
+  tab = open_baths(language, days_ago)
+  whens = search(tab, "")
+  dates = days_ago.map(ago => time.Date.from_day_number(monday - ago))
+
+  // Each month comes up, and so do the numbers that are also in a year or in the points.
+  for at in [0, 1, 2, 9, 24, 27, 31, 58, 60, 95, 130, 160, 200, 230, 250, 290, 320, 345] {
+    date = dates[at]
+    name = months.words().list()[date.month - 1]
+    month = if at % 3 == 0 { name } else { name[..3] }
+    typed = if is_month_first { "{month} {date.day}" } else { "{date.day} {month}" }
+    same = days_ago.filter(ago => dates[ago].month == date.month and dates[ago].day == date.day)
+    for more in [typed, "bath {typed} ADA"] {
+      expect search(tab, more) == same.map(ago => whens[ago])
+    }
+
+    expect search(tab, "{typed}, {date.year}") == [whens[at]]
+    expect search(tab, "{typed} Ben").is_empty()
+  }
+}
+
+test "a date with no line finds none, and doesn't say that the log is empty" {
+  tab = open_daily_baths()
+  expect search(tab, each("Jan 2", "Feb 30", "Feb 2 Feb 5")).is_empty()
+  expect tab.is_visible("Clear filters") and not tab.is_visible("Nothing has been logged yet.")
+  tab.click("Clear filters")
+  expect tab.value("Search") == "" and column(tab, 2)[..2] == ["Today", "Yesterday"]
 }
 
 test "removing either copy of a wash that was logged twice leaves nothing to fold" {
