@@ -80,6 +80,10 @@ It also notices when a resident did one chore that's in use on all of the last s
 
 **While the list holds still, no card moves on the screen.** The notices, the caption under the house, the tiles' jobs, the date and the filter all wait for it to move on, and so does what another tab has changed. Balances and the drawings of the rooms don't wait, and a warning that a save failed lies over the top of the page until then. The list lets go at once if the household is replaced. This is only tested, at four sizes.
 
+## Searching the Log
+
+**A line is found by any word that its When shows,** such as Today or Wed, and that follows the date past midnight. A month and a day, side by side in the order that When writes them, find just the lines of that date, in any year, even those shown as Today or Yesterday. The month may be spelled out. Other words narrow that further, and capitals don't matter. This is only tested, in American and British English.
+
 ## Keeping the household
 
 **A change does just what was asked.**
