@@ -116,6 +116,16 @@ pub proof fn recent_is_28_days_at_home(person: Person, today: Day) {
   counts_back(person, today, recent_days)
 }
 
+// Nobody's recent days go back further than their 28, or less far. Each of those is a day at home,
+// or one from just before they moved in.
+pub proof fn nothing_older_is_recent(person: Person, today: Day) {
+  spec first = person.recent_from(today)
+  claim days_at_home(person, first, today) + max(0, person.moved_in - first) == 28
+  claim first < person.moved_in or person.is_home(first)
+
+  counts_back(person, today, recent_days)
+}
+
 spec fn days_at_home(person: Person, first: Int, last: Int) -> Int {
   decreases max(0, last - earliest_day + 1)
   claim result >= 0
