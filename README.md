@@ -26,12 +26,12 @@ The rules are in site/src/rules, and so are their proofs. That the screens pass 
 
 A *line* is one entry in the log, and a *job* is one card on Today. When washing leads to folding, each wash is a *trigger*, folding is its *follow-on*, and the line that does or skips that folding *settles* the trigger.
 
-**Nobody builds up a debt for days spent away.** A chore is owed equally by those who were home that day, even a calendar chore that grew late during a trip. A line that settles a trigger is owed only by those who were also home on that trigger's day, and by nobody if there are none. Its doers earn the same, and it counts as recent by its own day. A person's balance is what they carried less what they owed, over their last 28 days *at home*.
+**Nobody builds up a debt for days spent away.** A chore is owed equally by those who were home that day, even a calendar chore that grew late during a trip. A line that settles a trigger is owed only by those who were also home on that trigger's day, and by nobody if there are none. Its doers earn the same, and it counts as recent by its own day. A person's balance is what they carried less what they owed, over their last 28 days *at home*. For someone who has had fewer, the days just before they moved in make up the 28. Work on those days earns its points, they owe nothing for them, and anything earlier doesn't count.
 
 That has two limits. A follow-on's lines of one day, skips included, settle triggers in the order they were logged. In a chain, only a line's own trigger counts, and not what led to that. Shares follow the log and the trips as they now stand, so removing a line, or changing it to or from skipped, may change who owes a later follow-on.
 - Proved: someone is home on just the days from moving in until moving out that no trip covers. Adding a trip adds just its days, and removing one leaves the others as they were given, even those that it touches or overlaps. Coming home ends the trips that have begun, and changes no earlier day. "Away through" is the last day before they're really back.
 - Proved: a line is owed by just those who were home on its day and on its trigger's, in parts that differ by at most a hundredth. If anyone owes it, those add up to its value. Its trigger is the earliest one, from its day or before, that no earlier line has settled. Nothing that's logged for a later day changes that.
-- Proved: a person's totals add up their parts of every line from the first of their last 28 days at home until today. For someone who has had fewer than 28, they take in the whole log up to today. So it isn't proved that only recent work counts for a newcomer, and a line of any age does if it's given to them (REVIEWS.md).
+- Proved: a person's totals add up their parts of every line from the first of their 28 days until today, and of no other. Those are exactly 28, as above, for a newcomer too.
 - Proved: the days of a trip leave the traveler's share as it was on its eve, and take away none of what they'd carried. A chore that was done or triggered on a day away adds nothing to their share, then or later. Their totals can still move during the trip, if a line from before it is logged late, changed or removed.
 - Only tested: that every trip can be reached, and the six weeks of daily bars.
 

@@ -79,11 +79,12 @@ pub spec fn is_still_away(trips: [Trip], came_home: Day, day: Int) -> Bool {
   any trip in trips { came_home < trip.first <= day <= trip.last }
 }
 
-// The day that's reached by going back over `count` days at home, beginning with `day`.
+// The day that's reached by going back over `count` days at home, beginning with `day`. If
+// there aren't enough, the days just before they moved in make up the rest.
 pub spec fn back_over(person: Person, day: Int, count: Int) -> Int {
   decreases max(0, day - person.moved_in + 1)
 
-  if day < person.moved_in { return earliest_day }
+  if day < person.moved_in { return person.moved_in - count }
   if not person.is_home(day) { return back_over(person, day - 1, count) }
   if count <= 1 { day } else { back_over(person, day - 1, count - 1) }
 }
@@ -105,7 +106,7 @@ pub fn Person.recent_from(self, today: Day) -> Int {
     day -= 1
   }
 
-  earliest_day
+  @moved_in - left
 }
 
 // The recent days hold exactly 28 days at home, or all of them for someone who has had fewer.
@@ -140,7 +141,8 @@ proof fn counts_back(person: Person, day: Int, count: Int) {
   require count >= 1
 
   spec first = back_over(person, day, count)
-  claim first <= max(day, earliest_day)
+  claim first < person.moved_in or (first <= day and person.is_home(first))
+  claim days_at_home(person, first, day) + max(0, person.moved_in - first) == count
   claim days_at_home(person, first, day) == min(count, days_at_home(person, earliest_day, day))
 
   if day >= person.moved_in {

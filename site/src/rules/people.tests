@@ -39,7 +39,8 @@ test "the recent days stretch back over a trip" {
   expect person.recent_from(100) == 63
 }
 
-test "everything is recent for a newcomer" {
-  expect ada().recent_from(26) == earliest_day
+test "the days just before a newcomer moved in make up their 28" {
+  expect ada().recent_from(0) == -27
+  expect ada().recent_from(26) == -1
   expect ada().recent_from(27) == 0
 }

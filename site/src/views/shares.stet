@@ -29,7 +29,7 @@ pub view Shares() {
     <hgroup>
       <h2>"Who has carried what"</h2>
       <p>
-        "This covers each person's last {recent_days} days at home. A chore is owed equally by those who were home that day. One that follows another, as folding follows a wash, is only owed by those who were home on both days. So nobody owes anything for time away."
+        "This covers each person's last {recent_days} days at home. For a newcomer, the days just before they moved in make up the number. A chore is owed equally by those who were home that day. One that follows another, as folding follows a wash, is only owed by those who were home on both days. So nobody owes anything for time away."
       </p>
     </hgroup>
     <div class="panel">
