@@ -2,7 +2,7 @@
 
 A chore log for the tablet in a shared kitchen. Chores grow more pressing as they're left, a drawing of the house gathers dust where they are, and the next one is offered to whoever has carried the least.
 
-It's written in Stet, whose pages are experimental, and has only been tried in Chromium. It needs Node 22.15 or later to build, and no server to run.
+It's written in Stet, whose pages are experimental, and has only been tried in Chromium. It needs Node 22.15 or later to build. It has no server of its own, but its files need a host, since it doesn't open from a file. Any static host will do.
 
     stet run --watch    # serves the page, and prints its address
     stet test           # runs the tests, some of them in Chromium
@@ -52,7 +52,7 @@ The log has no times, so within one day triggers count as coming before their fo
 **Chores grow more pressing.** Pressure is the time since a chore was last done or triggered, divided by its interval. A room is slipping once a job in it is late, and neglected once that's by more than a whole interval.
 - Proved: a calendar chore with days between is due one interval after it was last done or skipped, up to today, or else on its first due day. A job's pressure is as above, in whole thousandths, and rises with each day that it's left once its interval has begun.
 - Proved: a job is ready exactly when it's due or triggered. Those whose set day it is come first, then the others that are ready, and then the rest. Each group is in order of pressure. A room is slipping or neglected exactly as above, and fresh exactly when none of its jobs is ready.
-- Only tested: that the interval of every job without set days has begun, so that none is due further off than that. A clock that's set back can break this for a chore that has never been done.
+- Only tested: that the interval of every job without set days has begun, so that none is due further off than that. A wrong clock or a restored backup can break this for a chore that has never been done.
 
 **A chore can have set days,** in place of days between: one or more weekdays, every 1 to 4 weeks, and a start date. The first set day is the first chosen weekday on or after the start, and weeks, Monday to Sunday, are counted from that day's. New or changed set days must start from today to 365 days ahead. Doing the chore early, late or twice never moves them, and nor does a trip.
 
@@ -105,9 +105,9 @@ A line that becomes skipped leads to nothing. One that stops being skipped bring
 
 **What can't be read is kept.** The page shows the example and refuses changes to it, until someone agrees to replace the household. Meanwhile a backup is the saved text as it is. A backup that has no people, or an impossible count of lines, isn't restored. This is only tested.
 
-**A form only acts on the household that it was opened on.** When another tab replaces the household, the forms, questions and Undo for the old one go. A tab that missed the change has its next one refused. So is a Save if its chore, name or line has changed or gone since the form was opened, and a replacement if the tab has missed anything at all. A backup has what its tab missed. This is only tested. The browser has no lock, so of two tabs that save within a few milliseconds, one may lose its change.
+**A form only acts on the household that it was opened on.** When another tab replaces the household, the forms, questions and Undo for the old one go. A tab that missed the change has its next one refused. So is a Save if its chore, name or line has changed or gone since the form was opened, and a replacement if the tab has missed anything at all. A backup has what its tab missed. **more** isn't refused if its chore has been changed or retired, and logs it as it now is. This is only tested. The browser has no lock, so of two tabs that save within a few milliseconds, one may lose its change.
 
-**While storage has room, a tap that's thanked is saved,** within that limit. A change that can't be saved stays in its tab, under a warning, and is saved with that tab's next one. But if another tab saves first, all that the first hadn't saved is lost. It then shows what the other saved, drops its warning, and has a message about the loss until that's dismissed. Its Undo and its questions go, and so do its forms if a chore or a person was lost or renamed. If the storage has been cleared instead, it saves its own household there. If what's there can't be read, it refuses changes until it's reloaded. This is only tested.
+**While storage has room, a tap that's thanked is saved,** within that limit. A change that can't be saved is still thanked, stays in its tab, and is saved with that tab's next one. Meanwhile there's a warning at the top of the page, which may be scrolled out of sight. But if another tab saves first, all that the first hadn't saved is lost. It then shows what the other saved, drops its warning, and has a message about the loss until that's dismissed. Its Undo and its questions go, and so do its forms if a chore or a person was lost or renamed. If the storage has been cleared instead, it saves its own household there. If what's there can't be read, it refuses changes until it's reloaded. This is only tested.
 
 **The page follows the date,** within a minute of midnight and when the tablet wakes. This is only tested, and waking only as a hidden tab that's shown again, which sends both `visibilitychange` and `focus`.
 
@@ -129,11 +129,11 @@ A line that becomes skipped leads to nothing. One that stops being skipped bring
 - Once nothing leads to a chore, Setup shows its set days again. Its cards don't until the last that was waiting is settled.
 - On a tablet, upright or not, To do is beside the house and its notices, so they don't push it down.
 - A line that another tab has changed and then changed back counts as unchanged, as in the other forms.
-- Upright at 768 by 1024, at least ten lines of the Log fit without scrolling, and a tile shows any of the usual chores in full. Under 720 pixels wide, the Log's lines are cards.
+- Upright at 768 by 1024, at least ten lines of the Log fit without scrolling, and a tile shows any of the usual chores in full. But a long name can be cut off, and several on each line can leave the Log with under ten. Under 720 pixels wide, the Log's lines are cards.
 - The six rooms are fixed, since each has a drawing. There can be more or fewer than four housemates.
 
 ## The code
 
-site/src/state.stet holds the saved household, and site/src/views has the screens, each beside its styles and tests. saved/ records the layout of what's stored, and the code that mends it, so a change to either needs `stet accept`. A new field of `Household` also goes in `Stored`.
+site/src/state.stet holds the saved household, and site/src/views has the screens, each beside its styles and tests. What's in or above Today's list draws from views/hold.stet, which holds it still. saved/ records the layout of what's stored, and the code that mends it, so a change to either needs `stet accept`. A new field of `Household` also goes in `Stored`.
 
 The page uses Stet's look, data_table, tabs, dialog, toasts, tooltips, MultiSelect, avatar, icons and uploads. It leaves out sortable, since pressure sets the order; tree_view, since a follow-on can have several triggers; menus and shortcuts, since every action is a button for a finger; and relative_time, since it counts in days. The weekdays are seven boxes to tick, since MultiSelect is for picking by typing. The bars and the house are drawn by hand.

@@ -1,5 +1,7 @@
 # Reviews
 
+The five bugs below have been fixed. The owner has decided that all twelve questions stand as built.
+
 ## January 8, 2027, at d1ea91d
 
 Three bugs were seen, all on the built page in Chromium, with touch, at 768 by 1024. In each, Ada, Ben, Cleo and Dev have lived here for over a year, and the only chore is Bath (5 points).

@@ -55,7 +55,7 @@ pub live people_home = candidates(@house, @today)
 pub live suggestions: List<Offer> = deal(@jobs, @people_home, @noticed_ruts)
 
 // Every job is growing more pressing, unless it's waiting for a set day's interval to begin. This
-// can't be proved, since a clock can be set back.
+// can't be proved, since a clock can be set back, and a backup can come from one that was ahead.
 tested claim @jobs.all(job => job.set_days() is not none or job.due <= @today + job.chore.interval)
 
 fn example(day: Day) -> Saved {
