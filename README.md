@@ -107,7 +107,7 @@ A line that becomes skipped leads to nothing. One that stops being skipped bring
 
 **A form only acts on the household that it was opened on.** When another tab replaces the household, the forms, questions and Undo for the old one go. A tab that missed the change has its next one refused. So is a Save if its chore, name or line has changed or gone since the form was opened, and a replacement if the tab has missed anything at all. A backup has what its tab missed. **more** isn't refused if its chore has been changed or retired, and logs it as it now is. This is only tested. The browser has no lock, so of two tabs that save within a few milliseconds, one may lose its change.
 
-**While storage has room, a tap that's thanked is saved,** within that limit. A change that can't be saved is still thanked, stays in its tab, and is saved with that tab's next one. Meanwhile there's a warning at the top of the page, which may be scrolled out of sight. But if another tab saves first, all that the first hadn't saved is lost. It then shows what the other saved, drops its warning, and has a message about the loss until that's dismissed. Its Undo and its questions go, and so do its forms if a chore or a person was lost or renamed. If the storage has been cleared instead, it saves its own household there. If what's there can't be read, it refuses changes until it's reloaded. This is only tested.
+**While storage has room, a tap that's thanked is saved,** within that limit. A change that can't be saved is still thanked, stays in its tab, and is saved with that tab's next one. Meanwhile there's a warning at the top of the page, which may be scrolled out of sight. But if another tab saves first, all that the first hadn't saved is lost. It then shows what the other saved, drops its warning, and has a message about the loss until that's dismissed. Its Undo and its questions go, and so do its forms if a chore or a person was lost or renamed. If the storage has been cleared instead, it saves its own household there. If what's there can't be read, it refuses changes, and has to be reloaded to replace that. This is only tested.
 
 **The page follows the date,** within a minute of midnight and when the tablet wakes. This is only tested, and waking only as a hidden tab that's shown again, which sends both `visibilitychange` and `focus`.
 
