@@ -1,6 +1,6 @@
 import json
 import test_tabs { css, open_blank_tab, open_tab, wait }
-import ./kitchen { monday, open_small_house, open_with, tap_name }
+import ./kitchen { go_to, monday, open_small_house, open_with, tap_name }
 import ./rules/example { example_household }
 import ./rules/fixtures { ada }
 import ./rules/starter { new_household }
@@ -37,7 +37,7 @@ test "every screen fits a phone and a tablet, even with a long name" {
   for (width, height) in [(360, 740), (768, 1024), (1024, 768)] {
     tab.resize(width, height)
     for screen in Screen.all {
-      tab.click(css("[role=tab]", text: screen.label))
+      go_to(tab, screen.label)
       expect not tab.overflows_horizontally(css("html"))
     }
   }

@@ -2,7 +2,8 @@
 import json
 import test_tabs { BrowserTab, css, open_tab, role, wait }
 import ./kitchen {
-  choose_file, column, february, monday, open_with, saved_text, shares, tap_name, to_do,
+  choose_file, click_all, column, february, go_to, lead_to, monday, open_with, saved_text, shares,
+  tap_name, to_do,
 }
 import ./rules/agenda { all_jobs }
 import ./rules/calendar { Day }
@@ -103,7 +104,7 @@ fn pressure(tab: BrowserTab, id: ChoreId, today: Day) -> List<Int> {
 }
 
 fn log_for(tab: BrowserTab, chore: Str, day: Str) {
-  for step in ["More ways to log {chore}", "Ada"] { tab.click(step) }
+  click_all(tab, ["More ways to log {chore}", "Ada"])
   tab.type("When", day)
   tab.click("Log it")
 }
@@ -116,16 +117,16 @@ test "bins that go out early, and twice, earn twice and don't move bin day" {
   tap_name(tab, "Ben did Bins out")
   expect tab.is_visible("Bins out: 2 points to Ben. Now due Tue, Mar 9.")
   expect due(tab, "Bins out") == ["Due in 8 days"] and to_do(tab) == ["Bins in", "Bins in"]
-  tab.click("Fair share")
+  go_to(tab, "Fair share")
   expect tab.texts(css(".figures"))[1].starts_with("4 points of")
 
-  tab.click("Log")
+  go_to(tab, "Log")
   for _ in 0..2 {
     tab.click(css("tbody tr:first-child [aria-label='Remove Bins out, Ben']"))
     tab.click("Remove")
   }
 
-  tab.click(css("[role=tab]", text: "Today"))
+  go_to(tab, "Today")
   expect due(tab, "Bins out") == ["Due tomorrow"] and to_do(tab) == []
 }
 
@@ -145,7 +146,7 @@ test "bins that were missed twice are listed once, and one line settles both" {
     log_for(tab, "Bins out", "Fri, Feb 26")
     expect due(tab, "Bins out") == ["Due tomorrow"]
   } else {
-    for step in ["More ways to log Bins out", "Skip it this time"] { tab.click(step) }
+    click_all(tab, ["More ways to log Bins out", "Skip it this time"])
     expect due(tab, "Bins out") == ["Due in 8 days"] and due(tab, "Bins in") == []
     expect tab.is_visible("Bins out: skipped. Now due Tue, Mar 9.")
   }
@@ -183,7 +184,7 @@ test "late bins are owed by those who are home when they go out" {
   tap_name(tab, "Cleo did Bins out")
   expect due(tab, "Bins out") == ["Due in 8 days"]
   expect shares(tab)[1] == "0" and shares(tab).sorted() == ["0", "0.66", "0.67", "0.67"]
-  tab.click("Fair share")
+  go_to(tab, "Fair share")
   expect tab.texts(css(".figures"))[2].starts_with("2 points of")
 }
 
@@ -195,7 +196,7 @@ test "Setup names the set days, unless the chore is a follow-on" {
   }
 
   tab = open_with(house)
-  tab.click("Setup")
+  go_to(tab, "Setup")
   wanted = if is_linked { "Within 7 days of “Dishes”" } else { "Every Monday and Thursday" }
   expect column(tab, 3) == ["Every day", wanted]
 }
@@ -231,17 +232,8 @@ test "a follow-on's set days stop no skip, and aren't in its message" {
   house.change_chore(Chore { ..house.chore(dishes), leads_to: Set.of([plants]) })
   for chore in [plants, dishes, dishes] { _ = house.record(chore, [ada], monday) }
   tab = open_with(house)
-  for step in ["More ways to log Plants", "Skip it this time"] { tab.click(step) }
+  click_all(tab, ["More ways to log Plants", "Skip it this time"])
   expect tab.is_visible("Plants: skipped") and due(tab, "Plants") == []
-}
-
-fn click_all(tab: BrowserTab, steps: [Str]) {
-  for step in steps { tab.click(step) }
-}
-
-fn lead_to(tab: BrowserTab, chore: Str) {
-  tab.type("Leads to", chore)
-  tab.click(role(:option, chore))
 }
 
 fn preview(tab: BrowserTab) -> Text { tab.texts(css(".preview"))[0] }
@@ -261,7 +253,7 @@ test "new bins are due on Tuesday, and a late day doesn't shift that, even in a 
   lead_to(tab, "Bins in")
   tab.click("Save")
   expect column(tab, 3).has("Every Tuesday")
-  tab.click("Today")
+  go_to(tab, "Today")
   expect due(tab, "Bins out") == ["Due tomorrow"] and pressure(tab, bins_out, monday) == [857]
 
   wait(72h)
@@ -275,7 +267,7 @@ test "new bins are due on Tuesday, and a late day doesn't shift that, even in a 
   click_all(tab, ["Setup", "Download a backup"])
   phone = open_tab("/", browser: "phone")
   choose_file(phone, tab.downloads()[0].body)
-  phone.click("Today")
+  go_to(phone, "Today")
   expect due(phone, "Bins out") == ["Due in 5 days"]
 }
 
@@ -296,7 +288,7 @@ test "recycling every other week is counted from its first set day, and keeps 7 
   tab.click("Save")
   expect column(tab, 3) == ["Every 2 weeks on Monday and Friday"]
 
-  tab.click("Today")
+  go_to(tab, "Today")
   expect due(tab, "Recycling") == ["Due in 4 days"] and pressure(tab, ChoreId(0), monday) == [0]
   tap_name(tab, "Ada did Recycling")
   expect tab.is_visible("Recycling: 3 points to Ada. Now due Fri, Mar 5.")
@@ -372,7 +364,7 @@ test "a follow-on keeps its set days, which apply again once nothing is waiting"
   expect tab.count(css(".weekdays")) == 0 and not tab.has_text(role(:dialog), "How often")
   tab.click("Save")
   expect column(tab, 3) == ["Every day", "Within 7 days of “Dishes”"]
-  tab.click("Today")
+  go_to(tab, "Today")
   expect due(tab, "Plants") == []
   tap_name(tab, "Ada did Dishes")
   expect due(tab, "Plants") == ["Due in 7 days"]
@@ -382,7 +374,7 @@ test "a follow-on keeps its set days, which apply again once nothing is waiting"
   tap_name(tab, "Ada did Plants")
   expect tab.is_visible("Plants: 1 point to Ada. Now due Thu, Mar 4.")
   expect due(tab, "Plants") == ["Due in 3 days"]
-  tab.click("Setup")
+  go_to(tab, "Setup")
   expect column(tab, 3) == ["Every day", "Every Monday and Thursday"]
 }
 

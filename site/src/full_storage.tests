@@ -1,7 +1,9 @@
 // What becomes of a tab's changes once one of its saves has failed.
 import json
-import test_tabs { BrowserTab, css, open_tab, role, wait }
-import ./kitchen { column, lines_in, monday, open_with, saved_lines, saved_text, tap_name }
+import test_tabs { BrowserTab, css, open_tab, wait }
+import ./kitchen {
+  click_all, column, go_to, lines_in, monday, open_with, saved_lines, saved_text, tap_name,
+}
 import ./rules/chores { Chore }
 import ./rules/fixtures { bath, bath_house, dev }
 import ./state { Saved }
@@ -11,8 +13,6 @@ with test_tabs
 const lost = "Another tab saved first, so the changes that this tab hadn't saved are lost."
 
 fn is_warning(tab: BrowserTab) -> Bool { tab.count(css(".alert"), showing: "may be full") > 0 }
-
-fn go_to(tab: BrowserTab, screen: Str) { tab.click(role(:tab, screen)) }
 
 fn backup_lines(tab: BrowserTab) -> List<Text> {
   go_to(tab, "Setup")
@@ -62,10 +62,10 @@ test "a tab whose save failed shows the household that another has started" {
   first = open_with(bath_house(monday))
   second = open_tab("/")
   fail_to_save(first)
-  for step in ["Setup", "Start a new household"] { second.click(step) }
+  click_all(second, ["Setup", "Start a new household"])
   second.type("Housemate 1", "Fay")
   second.type("Housemate 2", "Gus")
-  for step in ["Move in", "Replace"] { second.click(step) }
+  click_all(second, ["Move in", "Replace"])
   expect first.texts(css(".tile b")) == ["Fay", "Gus"]
   expect not is_warning(first) and first.is_visible(lost)
   first.reload()

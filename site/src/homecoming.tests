@@ -1,6 +1,6 @@
 // Who owes a folding when people came and went between it and its wash.
 import test_tabs { BrowserTab, css, wait }
-import ./kitchen { february, monday, open_with, shares, tap_name, to_do }
+import ./kitchen { click_all, february, go_to, monday, open_with, shares, tap_name, to_do }
 import ./rules/chores { Chore }
 import ./rules/fixtures { ada, ben, cleo, dev, fold, small_house, wash }
 import ./rules/household { Household }
@@ -43,7 +43,7 @@ test "Ben owes nothing for the washing from his trip, though it's folded when he
   expect shares(tab) == ["12", "0", "12", "12"]
   tab.reload()
   expect tab.texts(css(".balance")) == ["Level", "Level", "12 ahead", "12 behind"]
-  tab.click("Fair share")
+  go_to(tab, "Fair share")
   expect tab.texts(css(".figures")) == [
     "12 points of a fair 12",
     "0 points of a fair 0",
@@ -54,14 +54,14 @@ test "Ben owes nothing for the washing from his trip, though it's folded when he
 
 test "Ben's trip is only removed after a yes, and either answer leaves the form open" {
   tab = after_bens_week_away()
-  for step in ["Trips for Ben", "Remove Feb 22 to Feb 28"] { tab.click(step) }
+  click_all(tab, ["Trips for Ben", "Remove Feb 22 to Feb 28"])
   expect tab.has_text(css("dialog.confirm"), "Remove Ben's trip, Feb 22 to Feb 28?")
   if each(true, false) { tab.click("Cancel") } else { tab.press("escape") }
   expect tab.count(css("dialog")) == 1 and tab.texts(css(".trip")) == ["Feb 22 to Feb 28"]
   tab.click("Close")
   expect shares(tab) == ["12", "0", "12", "12"]
 
-  for step in ["Trips for Ben", "Remove Feb 22 to Feb 28", "Remove"] { tab.click(step) }
+  click_all(tab, ["Trips for Ben", "Remove Feb 22 to Feb 28", "Remove"])
   expect tab.is_visible("When is Ben away?") and tab.count(css(".trip")) == 0
   tab.click("Close")
   expect shares(tab) == ["9", "9", "9", "9"]
@@ -88,7 +88,7 @@ test "a skip takes its place among the day's foldings, until it's removed" {
   tap_name(tab, "Ben did Fold")
   expect shares(tab) == ["4.75", "0.75", "4.75", "1.75"]
 
-  for step in ["Log", "Remove Fold, Skipped", "Remove"] { tab.click(step) }
+  click_all(tab, ["Log", "Remove Fold, Skipped", "Remove"])
   expect shares(tab) == ["3.75", "2.75", "3.75", "1.75"]
   expect to_do(tab).count(name => name == "Fold") == 1
 }
@@ -101,12 +101,12 @@ test "nobody owes a folding if nobody was home on both days, unless it settles n
   expect shares(tab) == ["3", "0", "0", "0"]
   expect tab.texts(css(".balance")) == ["Level", "6 ahead", "Level", "Level"]
 
-  for step in ["Log", "Remove Wash, Ada", "Remove"] { tab.click(step) }
+  click_all(tab, ["Log", "Remove Wash, Ada", "Remove"])
   expect shares(tab) == ["0", "2", "2", "2"]
 }
 
 test "Fair share explains who owes a follow-on" {
   tab = open_two_washes()
-  tab.click("Fair share")
+  go_to(tab, "Fair share")
   expect tab.screen().contains("is only owed by those who were home on both days")
 }

@@ -1,6 +1,6 @@
 // What the page tests share. Their clock starts on Monday, March 1, 2027.
 import json
-import test_tabs { BoundingBox, BrowserTab, css, open_blank_tab, open_tab, wait }
+import test_tabs { BoundingBox, BrowserTab, css, open_blank_tab, open_tab, role, wait }
 import ./rules/calendar { Day }
 import ./rules/fixtures { small_house }
 import ./rules/household { Household }
@@ -29,6 +29,19 @@ pub fn open_touch_screen(house: Household, width: Int, height: Int) -> BrowserTa
   tab
 }
 
+pub fn go_to(tab: BrowserTab, screen: Str) { tab.click(role(:tab, screen)) }
+
+// Each step is a control's label, so a path can pass through a screen by its name.
+pub fn click_all(tab: BrowserTab, steps: [Str]) {
+  for step in steps { tab.click(step) }
+}
+
+// Picks a follow-on in the chore form that's open.
+pub fn lead_to(tab: BrowserTab, chore: Str) {
+  tab.type("Leads to", chore)
+  tab.click(role(:option, chore))
+}
+
 // Puts a finger on the middle of a spot on the screen, whatever is there by now.
 pub fn touch_spot(tab: BrowserTab, spot: BoundingBox) {
   whole = tab.bounding_box(css("html"))
@@ -49,7 +62,7 @@ pub fn tap_name(tab: BrowserTab, label: Str) {
 
 pub fn choose_file(tab: BrowserTab, contents: [u8]) {
   tab.add_file("backup.json", "application/json", contents)
-  tab.click("Setup")
+  go_to(tab, "Setup")
   tab.type(css("input[type=file]"), "backup.json")
 }
 
@@ -74,8 +87,8 @@ pub fn column(tab: BrowserTab, number: Int) -> List<Text> {
 
 // Each resident's fair share, as its screen gives it.
 pub fn shares(tab: BrowserTab) -> List<Text> {
-  tab.click("Fair share")
+  go_to(tab, "Fair share")
   figures = tab.texts(css(".figures"))
-  tab.click(css("[role=tab]", text: "Today"))
+  go_to(tab, "Today")
   figures.map(text => Text(text.cut_last(' ').1 else panic("no share in {text}")))
 }

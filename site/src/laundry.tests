@@ -1,6 +1,6 @@
 // Follows washes and their foldings across the screens, whatever order they're logged in.
 import test_tabs { BrowserTab, css, wait }
-import ./kitchen { monday, open_small_house, open_with, tap_name }
+import ./kitchen { click_all, go_to, monday, open_small_house, open_with, tap_name }
 import ./rules/chores { Chore }
 import ./rules/fixtures { ada, ben, cleo, fold, small_house, wash }
 
@@ -18,14 +18,14 @@ fn cards(tab: BrowserTab, chore: Str) -> List<Text> {
 }
 
 fn log_earlier(tab: BrowserTab, chore: Str, who: Str, day: Str) {
-  for step in ["More ways to log {chore}", who] { tab.click(step) }
+  click_all(tab, ["More ways to log {chore}", who])
   tab.type("When", day)
   tab.click("Log it")
 }
 
 fn remove_line(tab: BrowserTab, chore: Str, who: Str) {
-  for step in ["Log", "Remove {chore}, {who}", "Remove"] { tab.click(step) }
-  tab.click(css("[role=tab]", text: "Today"))
+  click_all(tab, ["Log", "Remove {chore}, {who}", "Remove"])
+  go_to(tab, "Today")
 }
 
 test "correcting yesterday's wash doesn't bring its folding back" {
@@ -38,7 +38,7 @@ test "correcting yesterday's wash doesn't bring its folding back" {
   expect cards(tab, "Fold") == []
   tab.reload()
   expect cards(tab, "Fold") == []
-  tab.click("Fair share")
+  go_to(tab, "Fair share")
   expect tab.texts(css(".figures")) == [
     "0 points of a fair 1.25",
     "1 point of a fair 1.25",

@@ -1,6 +1,6 @@
 // How much old work counts for someone who has had fewer than 28 days at home.
-import test_tabs { BrowserTab, css, role }
-import ./kitchen { february, monday, open_with }
+import test_tabs { BrowserTab, css }
+import ./kitchen { click_all, february, go_to, monday, open_with }
 import ./rules/chores { Chore }
 import ./rules/fixtures { ada, bath, bath_house, ben, cleo, dev }
 import ./rules/people { Trip }
@@ -20,12 +20,12 @@ fn give_to_eve(old_day: Int, was_away: Bool = false) -> BrowserTab {
   _ = house.record(bath, [ada], old_day)
   _ = house.record(bath, [ada, ben, cleo, dev], february(28))
   tab = open_with(house)
-  for step in ["Log", "Change Bath, Ada", "Ada", "Eve", "Save", "Fair share"] { tab.click(step) }
+  click_all(tab, ["Log", "Change Bath, Ada", "Ada", "Eve", "Save", "Fair share"])
   tab
 }
 
 fn offered(tab: BrowserTab) -> List<Text> {
-  tab.click(role(:tab, "Today"))
+  go_to(tab, "Today")
   tab.texts(css(".offered span"))
 }
 

@@ -1,7 +1,7 @@
 // What's left open in one tab when another changes or replaces the household.
 import json
-import test_tabs { BrowserTab, css, open_tab, role, wait }
-import ./kitchen { choose_file, monday, open_with, saved_text, tap_name, to_do }
+import test_tabs { BrowserTab, css, open_tab, wait }
+import ./kitchen { choose_file, click_all, go_to, monday, open_with, saved_text, tap_name, to_do }
 import ./rules/fixtures { ada, dishes, small_house }
 import ./rules/people { Trip }
 
@@ -15,10 +15,10 @@ fn open_tablet() -> BrowserTab {
 }
 
 fn start_anew(tab: BrowserTab) {
-  for step in ["Setup", "Start a new household"] { tab.click(step) }
+  click_all(tab, ["Setup", "Start a new household"])
   tab.type("Housemate 1", "Mo")
   tab.type("Housemate 2", "Noor")
-  for step in ["Move in", "Replace"] { tab.click(step) }
+  click_all(tab, ["Move in", "Replace"])
 }
 
 test "a form or a question closes when another tab replaces the household" {
@@ -37,7 +37,7 @@ test "a form or a question closes when another tab replaces the household" {
     "Log/Change Dishes, Ada",
   )
   tablet = open_tablet()
-  for step in steps.split('/') { tablet.click(step) }
+  click_all(tablet, steps.split('/').list())
   expect tablet.count(css("dialog")) > 0
   start_anew(open_tab("/"))
   wait(1s)
@@ -54,7 +54,7 @@ test "a form doesn't carry over to the example if the browser's storage is clear
 
 test "a form stays open while another tab only logs a chore" {
   tablet = open_tablet()
-  for step in ["More ways to log Toilet", "Ada"] { tablet.click(step) }
+  click_all(tablet, ["More ways to log Toilet", "Ada"])
   tap_name(open_tab("/"), "Ben did Dishes")
   tablet.click("Log it")
   expect to_do(tablet) == []
@@ -62,11 +62,11 @@ test "a form stays open while another tab only logs a chore" {
 
 test "a list that's held still, a filter and an Undo all go with their household" {
   tablet = open_tablet()
-  for step in ["Bathroom: Slipping", "Ada did Toilet"] { tablet.click(step) }
+  click_all(tablet, ["Bathroom: Slipping", "Ada did Toilet"])
   expect tablet.is_visible("Undo")
   other = open_tab("/")
   start_anew(other)
-  other.click("Today")
+  go_to(other, "Today")
   expect to_do(tablet) == to_do(other) and not tablet.is_visible("Undo")
   wait(500ms)  // Any sooner, and this would be the second half of a double tap.
   tap_name(tablet, "Noor did Wash up")
@@ -96,7 +96,7 @@ test "a tab that slept through the change can't alter the new household" {
   tablet.store(:unsent, "household", before)
   tablet.reload()
 
-  for step in opening.split('/') { tablet.click(step) }
+  click_all(tablet, opening.split('/').list())
   if last == "Save" { tablet.type("Name", "Kit") }
   if last == "Add trip" { tablet.type("Last day away", "2027-03-09") }
   tablet.store(:unsent, "household", replacement, is_heard: false)
@@ -104,7 +104,7 @@ test "a tab that slept through the change can't alter the new household" {
   expect saved_text(tablet) == replacement
   expect tablet.is_visible("The household was changed in another tab. Please try again.")
   wait(1s)
-  tablet.click(role(:tab, "Today"))
+  go_to(tablet, "Today")
   expect tablet.texts(css(".tile b")) == ["Mo", "Noor"]
 }
 
@@ -125,7 +125,7 @@ test "a backup has the lines that its tab slept through" {
   latest = saved_text(tablet)
   tablet.store(:unsent, "household", before)
   tablet.store(:unsent, "household", latest, is_heard: false)
-  for step in ["Setup", "Download a backup"] { tablet.click(step) }
+  click_all(tablet, ["Setup", "Download a backup"])
   expect tablet.downloads()[0].text() == latest
 }
 
@@ -142,7 +142,7 @@ test "no way of replacing a household erases anything that its tab hasn't shown"
   if each(true, false) {
     choose_file(tablet, json.encode(Saved { house: small_house(monday - 1) }))
   } else {
-    for step in ["Setup", "Start a new household"] { tablet.click(step) }
+    click_all(tablet, ["Setup", "Start a new household"])
     tablet.type("Housemate 1", "Mo")
     tablet.click("Move in")
   }
@@ -163,9 +163,7 @@ test "no form saves over a field that another tab has changed since it was opene
   )
   tablet = open_tablet()
   other = open_tab("/")
-  for tab in [tablet, other] {
-    for step in ["Setup", form] { tab.click(step) }
-  }
+  for tab in [tablet, other] { click_all(tab, ["Setup", form]) }
 
   other.type(field, typed)
   other.click("Save")

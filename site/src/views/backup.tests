@@ -1,18 +1,18 @@
 import test_tabs { BrowserTab, css, open_tab }
-import ../kitchen { choose_file, open_small_house, tap_name, to_do }
+import ../kitchen { choose_file, click_all, go_to, open_small_house, tap_name, to_do }
 
 with test_tabs
 
 test "a backup carries the household to another device" {
   tablet = open_small_house()
   for label in ["Ada did Toilet", "Ben did Wash"] { tap_name(tablet, label) }
-  for step in ["Setup", "Download a backup"] { tablet.click(step) }
+  click_all(tablet, ["Setup", "Download a backup"])
   file = tablet.downloads()[0]
   expect file.name == "chores-2027-03-01.json"
 
   phone = open_tab("/", browser: "phone")
   choose_file(phone, file.body)
-  phone.click("Today")
+  go_to(phone, "Today")
   expect to_do(phone) == ["Dishes", "Fold"]
   expect phone.texts(css(".balance")) == ["6 ahead", "1 behind", "2 behind", "2 behind"]
 }
@@ -48,7 +48,7 @@ fn open_saved_or_restored(text: Str) -> BrowserTab {
     tab.reload()
   } else {
     choose_file(tab, text)
-    tab.click("Today")
+    go_to(tab, "Today")
   }
 
   tab
@@ -66,9 +66,9 @@ test "a saved circle of follow-ons is cut, so that its chores still come up" {
 test "a saved link to no chore doesn't catch the next one that's added" {
   folded = `{"id": 3, "chore": 1, "day": 20870, "doers": [0], "effort": 4, "leads_to": [2]}`
   tab = open_saved_or_restored(old_backup(after_fold: "2", log: folded))
-  for step in ["Setup", "Add a chore"] { tab.click(step) }
+  click_all(tab, ["Setup", "Add a chore"])
   tab.type("Name", "Sweep")
-  for step in ["Save", "Today"] { tab.click(step) }
+  click_all(tab, ["Save", "Today"])
   expect to_do(tab) == ["Sweep", "Wash"]
   expect tab.texts(css(".about strong")) == ["Due today", "Due today"]
 }
@@ -76,7 +76,7 @@ test "a saved link to no chore doesn't catch the next one that's added" {
 test "someone who's named twice in a saved line gets one part" {
   folded = `{"id": 3, "chore": 1, "day": 20878, "doers": [0, 1, 0], "effort": 4}`
   tab = open_saved_or_restored(old_backup(log: folded))
-  tab.click("Log")
+  go_to(tab, "Log")
   expect tab.texts(css(".doer")) == ["Ada 2", "Ben 2"]
 }
 
@@ -84,7 +84,7 @@ test "saved lines that share an id can each be removed" {
   washed = `{"id": 3, "chore": 0, "day": 20878, "doers": [0], "effort": 1}`
   folded = `{"id": 3, "chore": 1, "day": 20878, "doers": [1], "effort": 4}`
   tab = open_saved_or_restored(old_backup(log: "{washed}, {folded}"))
-  for step in ["Log", "Remove Wash, Ada", "Remove"] { tab.click(step) }
+  click_all(tab, ["Log", "Remove Wash, Ada", "Remove"])
   expect tab.texts(css(".doer")) == ["Ben"]
 }
 
@@ -105,13 +105,13 @@ test "restoring the same backup twice closes another tab's form each time" {
 test "a real household is only replaced after a yes" {
   tab = open_small_house()
   tap_name(tab, "Ada did Toilet")
-  for step in ["Setup", "Start a new household"] { tab.click(step) }
+  click_all(tab, ["Setup", "Start a new household"])
   tab.type("Housemate 1", "Mo")
   tab.click("Move in")
   tab.press("escape")
   expect tab.count(css(".resident")) == 4 and tab.is_visible("Undo")
 
-  for step in ["Move in", "Replace"] { tab.click(step) }
+  click_all(tab, ["Move in", "Replace"])
   expect tab.texts(css(".resident b")) == ["Mo"]
   expect not tab.is_visible("Undo")
 }

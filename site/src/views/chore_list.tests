@@ -1,5 +1,7 @@
 import test_tabs { BrowserTab, css, open_tab, role }
-import ../kitchen { column, monday, open_small_house, open_with, tap_name, to_do }
+import ../kitchen {
+  click_all, column, go_to, lead_to, monday, open_small_house, open_with, tap_name, to_do,
+}
 import ../rules/fixtures { dishes, small_house }
 import ../rules/starter { new_household }
 
@@ -7,13 +9,8 @@ with test_tabs
 
 fn open_setup() -> BrowserTab {
   tab = open_small_house()
-  tab.click("Setup")
+  go_to(tab, "Setup")
   tab
-}
-
-fn lead_to(tab: BrowserTab, chore: Str) {
-  tab.type("Leads to", chore)
-  tab.click(role(:option, chore))
 }
 
 test "the chores are listed by room, with how often each comes up" {
@@ -30,7 +27,7 @@ test "the chores that don't fit on one page can still be reached" {
   }
 
   tab = open_with(house)
-  tab.click("Setup")
+  go_to(tab, "Setup")
   var seen = column(tab, 1)
   expect seen.size < 64
   while tab.is_enabled("Next page") {
@@ -50,7 +47,7 @@ test "a new chore is due at once, and then keeps its points, its interval and it
   tab.type("Days between", "9")
   lead_to(tab, "Fold")
   tab.click("Save")
-  tab.click("Today")
+  go_to(tab, "Today")
   expect tab.is_visible("Hall: Due")
 
   tap_name(tab, "Dev did Sheets")
@@ -91,14 +88,14 @@ test "changing a chore keeps its follow-on and its due day" {
   tab.type("Name", "Laundry")
   tab.click("Save")
   expect column(tab, 3)[2..] == ["Within 2 days of “Laundry”", "Every 5 days"]
-  tab.click("Today")
+  go_to(tab, "Today")
   expect tab.texts(css(".later strong")) == ["Due tomorrow"]
 }
 
 test "a retired chore leaves the list, and its points stay" {
   tab = open_small_house()
   tap_name(tab, "Ada did Toilet")
-  for step in ["Setup", "Change Toilet", "Retire it", "Retire", "Today"] { tab.click(step) }
+  click_all(tab, ["Setup", "Change Toilet", "Retire it", "Retire", "Today"])
   expect tab.texts(css(".job h3")) == ["Dishes", "Wash"]
   expect tab.texts(css(".balance"))[0] == "6 ahead"
 }
@@ -107,7 +104,7 @@ test "a form that's left open doesn't bring back a chore that another tab retire
   tab = open_setup()
   tab.click("Change Toilet")
   other = open_tab("/")
-  for step in ["Setup", "Change Toilet", "Retire it", "Retire"] { other.click(step) }
+  click_all(other, ["Setup", "Change Toilet", "Retire it", "Retire"])
   tab.click("Save")
   expect column(other, 1) == ["Dishes", "Fold", "Wash"]
   expect tab.is_visible("The household was changed in another tab. Please try again.")
@@ -117,9 +114,9 @@ test "a form that's left open doesn't undo a link that another tab made" {
   tab = open_setup()
   tab.click("Change Toilet")
   other = open_tab("/")
-  for step in ["Setup", "Change Toilet"] { other.click(step) }
+  click_all(other, ["Setup", "Change Toilet"])
   lead_to(other, "Fold")
-  for step in ["Save", "Today"] { other.click(step) }
+  click_all(other, ["Save", "Today"])
 
   tab.type("Effort in points", "9")
   tab.click("Save")
@@ -131,8 +128,8 @@ test "a chore that has never been done falls due within its new interval" {
   tab = open_with(new_household(["Ada"], true, monday))
   lawn = css(".job .about", showing: "Mow the lawn")
   expect tab.texts(lawn) == ["Mow the lawn Due in 13 days · 7 points"]
-  for step in ["Setup", "Change Mow the lawn"] { tab.click(step) }
+  click_all(tab, ["Setup", "Change Mow the lawn"])
   tab.type("Days between", "3")
-  for step in ["Save", "Today"] { tab.click(step) }
+  click_all(tab, ["Save", "Today"])
   expect tab.texts(lawn) == ["Mow the lawn Due in 3 days · 7 points"]
 }

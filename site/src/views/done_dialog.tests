@@ -1,5 +1,5 @@
 import test_tabs { css, wait }
-import ../kitchen { monday, open_small_house, open_with, to_do }
+import ../kitchen { click_all, monday, open_small_house, open_with, to_do }
 import ../rules/fixtures { ada, small_house, wash }
 import ../rules/starter { new_household }
 
@@ -8,7 +8,7 @@ with test_tabs
 test "three people's points add up to exactly the chore's" {
   tab = open_small_house()
   tab.click("More ways to log Toilet")
-  for name in ["Dev", "Ada", "Ben", "Cleo", "Ben"] { tab.click(name) }
+  click_all(tab, ["Dev", "Ada", "Ben", "Cleo", "Ben"])
   tab.click("Log it")
   expect tab.is_visible("Toilet: 2.66 points to Ada, 2.67 points to Cleo, and 2.67 points to Dev")
   expect tab.texts(css(".offered span")) == ["Ben"]

@@ -1,7 +1,7 @@
 import json
 import test_tabs { BrowserTab, css, open_blank_tab, open_tab, wait }
 import time
-import ../kitchen { column, monday, open_small_house, open_with, to_do }
+import ../kitchen { column, go_to, monday, open_small_house, open_with, to_do }
 import ../rules/fixtures {
   ada, bath, bath_house, ben, cleo, dev, dishes, fold, small_house, toilet, wash,
 }
@@ -19,7 +19,7 @@ fn open_log() -> BrowserTab {
   _ = house.record(toilet, [ada, ben, cleo], monday - 2)
   _ = house.record(dishes, [], monday)
   tab = open_with(house)
-  tab.click("Log")
+  go_to(tab, "Log")
   tab
 }
 
@@ -45,7 +45,7 @@ fn open_daily_baths() -> BrowserTab {
   var house = bath_house(monday)
   for day in monday - 40..=monday { _ = house.record(bath, [ada], day) }
   tab = open_with(house)
-  tab.click("Log")
+  go_to(tab, "Log")
   tab
 }
 
@@ -91,7 +91,7 @@ fn open_baths(language: Str, days_ago: [Int]) -> BrowserTab {
   tab.set_language(language)
   tab.visit("/")
   tab.store(:unsent, "household", json.encode(Saved { house }))
-  tab.click("Log")
+  go_to(tab, "Log")
   tab
 }
 
@@ -144,7 +144,7 @@ test "removing either copy of a wash that was logged twice leaves nothing to fol
   tab.click("Remove Wash, {each("Ada", "Ben")}")
   tab.click("Remove")
   expect column(tab, 1) == ["Dishes", "Fold", "Wash", "Toilet"]
-  tab.click("Today")
+  go_to(tab, "Today")
   expect to_do(tab).is_empty()
 }
 
@@ -157,7 +157,7 @@ test "a removal can be called off" {
 
 test "an empty log says so" {
   tab = open_small_house()
-  tab.click("Log")
+  go_to(tab, "Log")
   expect tab.is_visible("Nothing has been logged yet.")
 }
 
@@ -178,7 +178,7 @@ test "an upright tablet shows at least ten lines, with their buttons, without sc
   tab.resize(768, 1024)
   tab.store(:unsent, "household", json.encode(Saved { house, is_example: true }))
   tab.reload()
-  tab.click("Log")
+  go_to(tab, "Log")
   tenth = tab.bounding_boxes(css("tbody tr"))[9]
   expect tenth.y + tenth.height - tab.bounding_box(css("html")).y <= 1024.0
 

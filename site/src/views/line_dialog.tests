@@ -1,6 +1,8 @@
 import json
-import test_tabs { BrowserTab, css, in_row, open_tab, role, wait }
-import ../kitchen { choose_file, column, february, monday, open_with, saved_text, tap_name, to_do }
+import test_tabs { BrowserTab, css, in_row, open_tab }
+import ../kitchen {
+  choose_file, click_all, column, february, go_to, monday, open_with, saved_text, tap_name, to_do,
+}
 import ../rules/chores { Chore, ChoreId }
 import ../rules/fixtures { ada, ben, cleo, dev, small_house, wash }
 import ../rules/household { Household }
@@ -32,12 +34,8 @@ fn after_adas_bath() -> Household {
   house
 }
 
-fn click_all(tab: BrowserTab, targets: [Str]) {
-  for target in targets { tab.click(target) }
-}
-
 fn read_on(tab: BrowserTab, screen: Str, selector: Str) -> List<Text> {
-  tab.click(role(:tab, screen))
+  go_to(tab, screen)
   tab.texts(css(selector))
 }
 
@@ -50,7 +48,7 @@ fn bath_card(tab: BrowserTab) -> List<Text> {
 
 // The day, the doers and the points of each line.
 fn log_lines(tab: BrowserTab) -> List<Text> {
-  tab.click("Log")
+  go_to(tab, "Log")
   (days, doers, points) = (column(tab, 2), column(tab, 3), column(tab, 5))
   List.filled_by(days.size, i => "{days[i]}: {doers[i]}, {points[i]}")
 }
@@ -135,7 +133,7 @@ test "the form lists those who live here now, and those who did on the line's da
   click_all(tab, ["Ada", "Ben", "Save"])
   expect figures(tab)[1] == "5 points of a fair 0"
 
-  tab.click("Today")
+  go_to(tab, "Today")
   tap_name(tab, "Ada did Bath")
   click_all(tab, ["Log", "Change Bath, Ada"])
   expect tab.texts(css(".called")) == ["Ada", "Ben", "Cleo", "Eve"]
@@ -157,7 +155,7 @@ test "a notice follows the changed lines, which keep their order" {
   for day in 23..=28 { _ = house.record(bath, [cleo], february(day)) }
   tab = open_with(house)
   expect tab.has_text(css(".rut"), "Cleo keeps getting the bathroom: 6 of the last 6 turns.")
-  tab.click("Log")
+  go_to(tab, "Log")
   days = column(tab, 2)
   click_all(tab, [in_row("Tue, Feb 23", "Change Bath, Cleo"), "Cleo", "Ada", "Save", "Today"])
   expect tab.has_text(css(".rut"), "Cleo keeps getting the bathroom: 5 of the last 6 turns.")

@@ -1,5 +1,5 @@
 import test_tabs { BrowserTab, css, open_tab, role, wait }
-import ../kitchen { open_small_house, saved_text, tap_name, to_do }
+import ../kitchen { click_all, open_small_house, saved_text, tap_name, to_do }
 
 with test_tabs
 
@@ -34,7 +34,7 @@ test "a household can start with no chores" {
   tab = open_tab("/")
   tab.click("Set up your own")
   tab.type("Housemate 1", "Mo")
-  for step in ["Start with the usual chores", "Move in"] { tab.click(step) }
+  click_all(tab, ["Start with the usual chores", "Move in"])
   expect tab.is_visible("There are no chores yet. Add some under Setup.")
 }
 
@@ -62,7 +62,7 @@ test "a save that can't be read is reported, and a tap doesn't put the example i
 
 test "the backup of a save that can't be read is that save, and not the example" {
   tab = open_damaged()
-  for step in ["Setup", "Download a backup"] { tab.click(step) }
+  click_all(tab, ["Setup", "Download a backup"])
   expect tab.downloads()[0].text() == "damaged"
 }
 
@@ -82,7 +82,7 @@ test "a save whose line counter is at the largest Int is one that can't be read"
   tap_name(tab, "Ada did Wash up")
   expect tab.has_text(css(".alert"), "couldn't be read")
   expect tab.is_visible("Nothing can be changed while the saved household can't be read.")
-  for step in ["Setup", "Download a backup"] { tab.click(step) }
+  click_all(tab, ["Setup", "Download a backup"])
   expect tab.downloads()[0].text() == text and saved_text(tab) == text
 }
 
@@ -96,7 +96,7 @@ test "a save just short of that still opens, and a tap never makes it unreadable
 
 test "a save that can't be read is only replaced after a yes, and isn't thrown away" {
   tab = open_damaged()
-  for step in ["Setup", "Start a new household"] { tab.click(step) }
+  click_all(tab, ["Setup", "Start a new household"])
   tab.type("Housemate 1", "Mo")
   tab.click("Move in")
   expect saved_text(tab) == "damaged"
@@ -118,7 +118,7 @@ test "a change that couldn't be saved is in the backup, and is saved with the ne
   tab = open_small_house()
   tab.set_storage_full(true)
   tap_name(tab, "Ada did Toilet")
-  for step in ["Setup", "Download a backup", "Today"] { tab.click(step) }
+  click_all(tab, ["Setup", "Download a backup", "Today"])
   expect tab.downloads()[0].text().contains(`"doers":[0]`)
 
   tab.set_storage_full(false)

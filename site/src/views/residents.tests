@@ -1,5 +1,5 @@
 import test_tabs { BrowserTab, css, open_tab, role, wait }
-import ../kitchen { column, monday, open_with }
+import ../kitchen { click_all, column, go_to, monday, open_with }
 import ../rules/fixtures { ada, small_house, toilet }
 
 with test_tabs
@@ -8,7 +8,7 @@ fn open_setup() -> BrowserTab {
   var house = small_house(monday)
   _ = house.record(toilet, [ada], monday - 1)
   tab = open_with(house)
-  tab.click("Setup")
+  go_to(tab, "Setup")
   tab
 }
 
@@ -17,7 +17,7 @@ test "a newcomer owes nothing for earlier days" {
   tab.click("Add a housemate")
   expect tab.is_disabled("Save")
   tab.type("Name", "Eve")
-  for step in ["Save", "Today"] { tab.click(step) }
+  click_all(tab, ["Save", "Today"])
   expect tab.texts(css(".balance")) == ["6 ahead", "2 behind", "2 behind", "2 behind", "Level"]
   expect tab.is_visible("Eve did Dishes")
 }
@@ -26,7 +26,7 @@ test "a newcomer owes a share from their first day" {
   tab = open_setup()
   tab.click("Add a housemate")
   tab.type("Name", "Eve")
-  for step in ["Save", "Today", "Ada did Toilet"] { tab.click(step) }
+  click_all(tab, ["Save", "Today", "Ada did Toilet"])
   expect tab.texts(css(".balance")) == ["12 ahead", "4 behind", "4 behind", "4 behind", "2 behind"]
 }
 
@@ -37,24 +37,24 @@ test "a new name keeps the person's history, and can't be someone else's" {
   tab.click("Save")
   expect tab.has_text(role(:dialog), "That name is already in use.")
   tab.type("Name", "Adaeze")
-  for step in ["Save", "Log"] { tab.click(step) }
+  click_all(tab, ["Save", "Log"])
   expect column(tab, 3) == ["Adaeze"]
 }
 
 test "someone who moves out stays in the log, and leaves the others' past shares alone" {
   tab = open_setup()
-  for step in ["Change Ada", "Move out", "Yes, moved out", "Log"] { tab.click(step) }
+  click_all(tab, ["Change Ada", "Move out", "Yes, moved out", "Log"])
   expect column(tab, 3) == ["Ada"]
-  tab.click("Today")
+  go_to(tab, "Today")
   expect tab.texts(css(".balance")) == ["2 behind", "2 behind", "2 behind"]
   expect not tab.is_visible("Ada did Dishes")
 }
 
 test "a question that's left open doesn't move someone out again on a later day" {
   tab = open_setup()
-  for step in ["Change Ada", "Move out"] { tab.click(step) }
+  click_all(tab, ["Change Ada", "Move out"])
   other = open_tab("/")
-  for step in ["Setup", "Change Ada", "Move out", "Yes, moved out", "Today"] { other.click(step) }
+  click_all(other, ["Setup", "Change Ada", "Move out", "Yes, moved out", "Today"])
   other.click("Ben did Toilet")
   wait(24h)
   tab.click("Yes, moved out")

@@ -1,5 +1,5 @@
 import test_tabs { BrowserTab, css }
-import ../kitchen { monday, open_small_house, open_with }
+import ../kitchen { go_to, monday, open_small_house, open_with }
 import ../rules/fixtures { ada, ben, cleo, dev, dishes, small_house, toilet }
 import ../rules/people { Trip }
 
@@ -13,7 +13,7 @@ fn open_shares() -> BrowserTab {
   for _ in 0..3 { _ = house.record(dishes, [ada], monday - 1) }
   _ = house.record(toilet, [ada, ben], monday)
   tab = open_with(house)
-  tab.click("Fair share")
+  go_to(tab, "Fair share")
   tab
 }
 
@@ -45,7 +45,7 @@ test "a share that's more than anyone has carried stays on the scale" {
   _ = house.record(dishes, [ben], monday - 1)
   house.change_person(ada, :move_out(monday))
   tab = open_with(house)
-  tab.click("Fair share")
+  go_to(tab, "Fair share")
   expect has_style(tab, ".tint-1 .carried", "width: 80%")
   expect has_style(tab, ".tint-1 .share", "left: 100%")
 }
@@ -61,6 +61,6 @@ test "the diary shows each day's points, the days away and the days that no long
 
 test "with nothing logged, everyone is level" {
   tab = open_small_house()
-  tab.click("Fair share")
+  go_to(tab, "Fair share")
   expect tab.texts(css(".figures")) == List.filled(4, Text("0 points of a fair 0"))
 }

@@ -1,5 +1,5 @@
 import test_tabs { BrowserTab, css, role }
-import ../kitchen { monday, open_small_house, open_with, tap_name }
+import ../kitchen { click_all, monday, open_small_house, open_with, tap_name }
 import ../rules/fixtures { ada, ben, cleo, small_house, toilet }
 
 with test_tabs
@@ -19,7 +19,7 @@ test "a trip that's added afterward clears the debt for its days, until it's rem
   expect tab.texts(css(".next"))[1..3] == ["Away through Mar 4", "Next: Dishes"]
 
   tab.click("Trips for Ben")
-  for step in ["Remove Feb 27 to Mar 4", "Remove", "Close"] { tab.click(step) }
+  click_all(tab, ["Remove Feb 27 to Mar 4", "Remove", "Close"])
   expect tab.texts(css(".balance")) == ["6 ahead", "2 behind", "2 behind", "2 behind"]
 }
 
@@ -63,7 +63,7 @@ test "removing a trip that was added by mistake leaves the real one" {
 
   tab.click("Trips for Ben")
   tab.click(css(`[aria-label^="Remove"][aria-label$="Mar 8"]`))
-  for step in ["Remove", "Close"] { tab.click(step) }
+  click_all(tab, ["Remove", "Close"])
   expect tab.texts(css(".balance"))[1] == "Level"
   expect tab.texts(css(".next"))[1] == "Away through Mar 4"
 }
@@ -73,7 +73,7 @@ test "coming back early keeps a trip that was to follow straight on" {
   add_trip(tab, "Ben", "2027-02-27", "2027-03-04")
   add_trip(tab, "Ben", "2027-02-27", "2027-03-02")
   add_trip(tab, "Ben", "2027-03-05", "2027-03-08")
-  for step in ["Trips for Ben", "I'm back"] { tab.click(step) }
+  click_all(tab, ["Trips for Ben", "I'm back"])
   expect tab.texts(css(".trip")) == ["Feb 27 to Feb 28", "Mar 5 to Mar 8"]
 }
 
@@ -85,9 +85,7 @@ test "a mistaken trip can be removed while it still adds to someone else's share
   tab = open_with(house)
   expect tab.texts(css(".balance"))[1] == "3 behind"
 
-  for step in ["Trips for Ada", "Show earlier trips", "Remove Jan 20", "Remove", "Close"] {
-    tab.click(step)
-  }
+  click_all(tab, ["Trips for Ada", "Show earlier trips", "Remove Jan 20", "Remove", "Close"])
 
   expect tab.texts(css(".balance"))[1] == "2 behind"
 }
@@ -100,6 +98,6 @@ test "every trip can be reached, however far off it is" {
   }
 
   tab = open_with(house)
-  for step in ["Trips for Ada", "Show earlier trips"] { tab.click(step) }
+  click_all(tab, ["Trips for Ada", "Show earlier trips"])
   expect tab.texts(css(".trip")).size == days.size
 }

@@ -1,5 +1,5 @@
 import test_tabs { BrowserTab, css }
-import ../kitchen { february, monday, open_with, tap_name }
+import ../kitchen { click_all, february, go_to, monday, open_with, tap_name }
 import ../rules/chores { Chore, ChoreId }
 import ../rules/fixtures { ada, ben, cleo, dev, dishes, small_house, toilet }
 import ../rules/household { Household }
@@ -48,7 +48,7 @@ test "each room lists its turns in order" {
   var house = with_cleo_in_a_rut()
   _ = house.record(toilet, [ada, ben], monday)
   tab = open_with(house)
-  tab.click("Fair share")
+  go_to(tab, "Fair share")
   expect tab.texts(css(".turns-bathroom .face")) == ["C", "C", "C", "C", "A", "B"]
   expect tab.texts(css(".turns-bathroom small"))
     == ["Jan 17", "Jan 18", "Jan 19", "Jan 20", "Mar 1"]
@@ -72,7 +72,7 @@ fn with_six_toilets(shared: Int = 0) -> Household {
 }
 
 fn retire(tab: BrowserTab, chore: Str) {
-  for step in ["Setup", "Change {chore}", "Retire it", "Retire", "Today"] { tab.click(step) }
+  click_all(tab, ["Setup", "Change {chore}", "Retire it", "Retire", "Today"])
 }
 
 test "a rut lasts until its room's last chore is retired, and the room still shows its turns" {
@@ -83,7 +83,7 @@ test "a rut lasts until its room's last chore is retired, and the room still sho
   expect tab.texts(css(".rut")) == [notice]
   retire(tab, "Towels")
   expect tab.count(css(".rut")) == 0
-  tab.click("Fair share")
+  go_to(tab, "Fair share")
   expect tab.count(css(".rut")) == 0
   expect tab.texts(css(".turns-bathroom small"))
     == ["Feb 6", "Feb 10", "Feb 14", "Feb 18", "Feb 22", "Feb 26"]
@@ -99,7 +99,7 @@ test "a small job doesn't hide a rut at one chore, and nor does a little help" {
   notice = "Cleo keeps getting “Toilet”: 6 of the last 6 turns. Ben could take the next."
   tab = open_with(with_towels_too(shared: each(0, 2)))
   expect tab.texts(css(".rut")) == [notice]
-  tab.click("Fair share")
+  go_to(tab, "Fair share")
   expect tab.texts(css(".rut")) == [notice] and tab.texts(css(".turns-bathroom .rut")) == [notice]
 }
 
