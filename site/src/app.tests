@@ -1,10 +1,8 @@
-import json
 import test_tabs { css, open_blank_tab, open_tab, wait }
-import ./kitchen { go_to, monday, open_small_house, open_with, tap_name }
+import ./kitchen { as_saved, go_to, monday, open_small_house, open_with, reload_with, tap_name }
 import ./rules/example { example_household }
 import ./rules/fixtures { ada }
 import ./rules/starter { new_household }
-import ./state { Saved }
 
 with test_tabs
 
@@ -52,8 +50,7 @@ test "on an upright tablet To do starts in the top half, however many notices th
 
   tab = open_tab("/")
   tab.resize(768, 1024)
-  tab.store(:unsent, "household", json.encode(Saved { house, is_example: true }))
-  tab.reload()
+  reload_with(tab, as_saved(house, is_example: true))
   tab.set_storage_full(true)
   tap_name(tab, "Ada did Vacuum")
   expect [".alert", ".example", ".rut"].map(kind => tab.count(css(kind))) == [1, 1, 6]

@@ -2,8 +2,8 @@
 import json
 import test_tabs { BrowserTab, css, open_tab, role, wait }
 import ./kitchen {
-  choose_file, click_all, column, february, go_to, lead_to, monday, open_with, saved_text, shares,
-  tap_name, to_do,
+  choose_file, click_all, column, download_backup, february, go_to, lead_to, monday, open_with,
+  saved_text, shares, tap_name, to_do,
 }
 import ./rules/agenda { all_jobs }
 import ./rules/calendar { Day }
@@ -264,9 +264,9 @@ test "new bins are due on Tuesday, and a late day doesn't shift that, even in a 
   tab.reload()
   expect due(tab, "Bins out") == ["Due in 5 days"]
 
-  click_all(tab, ["Setup", "Download a backup"])
+  backup = download_backup(tab)
   phone = open_tab("/", browser: "phone")
-  choose_file(phone, tab.downloads()[0].body)
+  choose_file(phone, backup.body)
   go_to(phone, "Today")
   expect due(phone, "Bins out") == ["Due in 5 days"]
 }

@@ -1,12 +1,11 @@
 // What becomes of a tab's changes once one of its saves has failed.
-import json
 import test_tabs { BrowserTab, css, open_tab, wait }
 import ./kitchen {
-  click_all, column, go_to, lines_in, monday, open_with, saved_lines, saved_text, tap_name,
+  as_saved, column, download_backup, go_to, lines_in, monday, open_with, saved_lines, saved_text,
+  start_over, store, tap_name,
 }
 import ./rules/chores { Chore }
 import ./rules/fixtures { bath, bath_house, dev }
-import ./state { Saved }
 
 with test_tabs
 
@@ -14,11 +13,7 @@ const lost = "Another tab saved first, so the changes that this tab hadn't saved
 
 fn is_warning(tab: BrowserTab) -> Bool { tab.count(css(".alert"), showing: "may be full") > 0 }
 
-fn backup_lines(tab: BrowserTab) -> List<Text> {
-  go_to(tab, "Setup")
-  tab.click("Download a backup")
-  lines_in((tab.downloads().last() else panic("nothing was downloaded")).text())
-}
+fn backup_lines(tab: BrowserTab) -> List<Text> { lines_in(download_backup(tab).text()) }
 
 fn who_is_in_log(tab: BrowserTab) -> List<Text> {
   go_to(tab, "Log")
@@ -62,10 +57,7 @@ test "a tab whose save failed shows the household that another has started" {
   first = open_with(bath_house(monday))
   second = open_tab("/")
   fail_to_save(first)
-  click_all(second, ["Setup", "Start a new household"])
-  second.type("Housemate 1", "Fay")
-  second.type("Housemate 2", "Gus")
-  click_all(second, ["Move in", "Replace"])
+  start_over(second, ["Fay", "Gus"])
   expect first.texts(css(".tile b")) == ["Fay", "Gus"]
   expect not is_warning(first) and first.is_visible(lost)
   first.reload()
@@ -119,13 +111,13 @@ fn their_save(edition: Str = "") -> Text {
   _ = house.record(bath, [dev], monday)
   house.add_chore(Chore { ..house.chore(bath), name: "Dust" })
   house.move_in("Gus", monday)
-  json.encode(Saved { house, edition })
+  as_saved(house, edition: edition)
 }
 
 test "a tab that slept through the other's save takes that before its next change" {
   tab = open_with(bath_house(monday))
   fail_to_save(tab)
-  tab.store(:unsent, "household", their_save(), is_heard: false)
+  store(tab, their_save(), is_heard: false)
   if each(true, false) { expect backup_lines(tab) == ["Dev did Bath"] }
   go_to(tab, "Today")
   tap_name(tab, "Ada did Bath")
@@ -138,7 +130,7 @@ test "a tab that slept through the other's save takes that before its next chang
 test "a tab that slept through a replacement takes no tap for the old household" {
   tab = open_with(bath_house(monday))
   fail_to_save(tab)
-  tab.store(:unsent, "household", their_save(edition: "new"), is_heard: false)
+  store(tab, their_save(edition: "new"), is_heard: false)
   tab.click("Ada did Bath")
   expect tab.count(css(".thanks")) == 0 and tab.texts(css(".tile b")).has("Gus")
   expect saved_text(tab) == their_save(edition: "new")
@@ -166,7 +158,7 @@ test "nothing that was meant for a lost line, chore or person acts on the one th
 
   tab.set_storage_full(false)
   is_heard = each(true, false)
-  tab.store(:unsent, "household", their_save(), is_heard: is_heard)
+  store(tab, their_save(), is_heard: is_heard)
   if not is_heard or tab.is_visible(last) { tab.click(last) }
   expect saved_text(tab) == their_save() and tab.is_visible(lost)
 }
@@ -175,7 +167,7 @@ test "if room is made by clearing the storage, the tab saves its household there
   tab = open_with(bath_house(monday))
   fail_to_save(tab)
   tab.set_storage_full(each(true, false))
-  tab.store(:unsent, "household", none, is_heard: each(true, false))
+  store(tab, none, is_heard: each(true, false))
   tab.set_storage_full(false)
   tap_name(tab, "Ada did Bath")
   expect saved_lines(tab) == ["Cleo did Bath", "Ada did Bath"] and not is_warning(tab)
@@ -184,7 +176,7 @@ test "if room is made by clearing the storage, the tab saves its household there
 test "a tab whose save failed thanks nobody while what's been saved since can't be read" {
   tab = open_with(bath_house(monday))
   fail_to_save(tab)
-  tab.store(:unsent, "household", "damaged")
+  store(tab, "damaged")
   tab.click("Ada did Bath")
   expect tab.is_visible("Nothing can be changed while the saved household can't be read.")
   expect tab.count(css(".thanks")) == 0 and saved_text(tab) == "damaged"

@@ -1,6 +1,6 @@
 // What the page tests share. Their clock starts on Monday, March 1, 2027.
 import json
-import test_tabs { BoundingBox, BrowserTab, css, open_blank_tab, open_tab, role, wait }
+import test_tabs { BoundingBox, BrowserTab, TestFile, css, open_blank_tab, open_tab, role, wait }
 import ./rules/calendar { Day }
 import ./rules/fixtures { small_house }
 import ./rules/household { Household }
@@ -10,12 +10,30 @@ pub const monday: Day = 20_878
 
 pub fn february(day: Int) -> Int { monday - 29 + day }
 
-pub fn open_with(house: Household) -> BrowserTab {
-  tab = open_tab("/")
-  tab.store(:unsent, "household", json.encode(Saved { house }))
+// A household as the page saves it, and as a backup has it.
+pub fn as_saved(house: Household, edition: Str = "", is_example: Bool = false) -> Text {
+  json.encode(Saved { house, edition, is_example })
+}
+
+// Saves this as another tab would, or clears the storage if it's none. A tab that's asleep doesn't
+// hear of it.
+pub fn store(tab: BrowserTab, text: Str?, is_heard: Bool = true) {
+  tab.store(:unsent, "household", text, is_heard: is_heard)
+}
+
+// Opens the page afresh, with this as what's saved.
+pub fn reload_with(tab: BrowserTab, text: Str) {
+  store(tab, text)
   tab.reload()
+}
+
+pub fn open_saved(text: Str) -> BrowserTab {
+  tab = open_tab("/")
+  reload_with(tab, text)
   tab
 }
+
+pub fn open_with(house: Household) -> BrowserTab { open_saved(as_saved(house)) }
 
 pub fn open_small_house() -> BrowserTab { open_with(small_house(monday)) }
 
@@ -24,8 +42,7 @@ pub fn open_touch_screen(house: Household, width: Int, height: Int) -> BrowserTa
   tab.add_touch_screen()
   tab.resize(width, height)
   tab.visit("/")
-  tab.store(:unsent, "household", json.encode(Saved { house }))
-  tab.reload()
+  reload_with(tab, as_saved(house))
   tab
 }
 
@@ -58,6 +75,28 @@ pub fn tap_spot(tab: BrowserTab, spot: BoundingBox) {
 pub fn tap_name(tab: BrowserTab, label: Str) {
   tab.click(label)
   wait(2s)
+}
+
+// Fills in the form for a new household that's open, and sends it.
+pub fn move_in(tab: BrowserTab, names: [Str]) {
+  for i, name in names { tab.type("Housemate {i + 1}", name) }
+  tab.click("Move in")
+}
+
+// If anything has been saved, this stops at the question.
+pub fn start_household(tab: BrowserTab, names: [Str]) {
+  click_all(tab, ["Setup", "Start a new household"])
+  move_in(tab, names)
+}
+
+pub fn start_over(tab: BrowserTab, names: [Str]) {
+  start_household(tab, names)
+  tab.click("Replace")
+}
+
+pub fn download_backup(tab: BrowserTab) -> TestFile {
+  click_all(tab, ["Setup", "Download a backup"])
+  tab.downloads().last() else panic("nothing was downloaded")
 }
 
 pub fn choose_file(tab: BrowserTab, contents: [u8]) {

@@ -1,7 +1,9 @@
 // What's left open in one tab when another changes or replaces the household.
-import json
 import test_tabs { BrowserTab, css, open_tab, wait }
-import ./kitchen { choose_file, click_all, go_to, monday, open_with, saved_text, tap_name, to_do }
+import ./kitchen {
+  as_saved, choose_file, click_all, download_backup, go_to, monday, move_in, open_with, reload_with,
+  saved_text, start_household, start_over, store, tap_name, to_do,
+}
 import ./rules/fixtures { ada, dishes, small_house }
 import ./rules/people { Trip }
 
@@ -12,13 +14,6 @@ fn open_tablet() -> BrowserTab {
   _ = house.record(dishes, [ada], monday - 1)
   house.change_person(ada, :add_trip(Trip { first: monday + 2, last: monday + 2 }))
   open_with(house)
-}
-
-fn start_anew(tab: BrowserTab) {
-  click_all(tab, ["Setup", "Start a new household"])
-  tab.type("Housemate 1", "Mo")
-  tab.type("Housemate 2", "Noor")
-  click_all(tab, ["Move in", "Replace"])
 }
 
 test "a form or a question closes when another tab replaces the household" {
@@ -39,7 +34,7 @@ test "a form or a question closes when another tab replaces the household" {
   tablet = open_tablet()
   click_all(tablet, steps.split('/').list())
   expect tablet.count(css("dialog")) > 0
-  start_anew(open_tab("/"))
+  start_over(open_tab("/"), ["Mo", "Noor"])
   wait(1s)
   expect tablet.count(css("dialog")) == 0
 }
@@ -48,7 +43,7 @@ test "a form doesn't carry over to the example if the browser's storage is clear
   tablet = open_tablet()
   tablet.click("Trips for Ada")
   expect tablet.count(css("dialog")) == 1
-  tablet.store(:unsent, "household", none)
+  store(tablet, none)
   expect tablet.count(css("dialog")) == 0 and tablet.is_visible("Set up your own")
 }
 
@@ -65,7 +60,7 @@ test "a list that's held still, a filter and an Undo all go with their household
   click_all(tablet, ["Bathroom: Slipping", "Ada did Toilet"])
   expect tablet.is_visible("Undo")
   other = open_tab("/")
-  start_anew(other)
+  start_over(other, ["Mo", "Noor"])
   go_to(other, "Today")
   expect to_do(tablet) == to_do(other) and not tablet.is_visible("Undo")
   wait(500ms)  // Any sooner, and this would be the second half of a double tap.
@@ -91,15 +86,14 @@ test "a tab that slept through the change can't alter the new household" {
   )
   tablet = open_tablet()
   before = saved_text(tablet)
-  start_anew(tablet)
+  start_over(tablet, ["Mo", "Noor"])
   replacement = saved_text(tablet)
-  tablet.store(:unsent, "household", before)
-  tablet.reload()
+  reload_with(tablet, before)
 
   click_all(tablet, opening.split('/').list())
   if last == "Save" { tablet.type("Name", "Kit") }
   if last == "Add trip" { tablet.type("Last day away", "2027-03-09") }
-  tablet.store(:unsent, "household", replacement, is_heard: false)
+  store(tablet, replacement, is_heard: false)
   tablet.click(last)
   expect saved_text(tablet) == replacement
   expect tablet.is_visible("The household was changed in another tab. Please try again.")
@@ -110,11 +104,10 @@ test "a tab that slept through the change can't alter the new household" {
 
 test "a tab that still shows the example doesn't erase the household that was set up since" {
   tablet = open_tab("/")
-  theirs = json.encode(Saved { house: small_house(monday), edition: "theirs" })
-  tablet.store(:unsent, "household", theirs, is_heard: false)
+  theirs = as_saved(small_house(monday), edition: "theirs")
+  store(tablet, theirs, is_heard: false)
   tablet.click("Set up your own")
-  tablet.type("Housemate 1", "Mo")
-  tablet.click("Move in")
+  move_in(tablet, ["Mo"])
   expect saved_text(tablet) == theirs
 }
 
@@ -123,10 +116,9 @@ test "a backup has the lines that its tab slept through" {
   before = saved_text(tablet)
   tap_name(tablet, "Ada did Toilet")
   latest = saved_text(tablet)
-  tablet.store(:unsent, "household", before)
-  tablet.store(:unsent, "household", latest, is_heard: false)
-  click_all(tablet, ["Setup", "Download a backup"])
-  expect tablet.downloads()[0].text() == latest
+  store(tablet, before)
+  store(tablet, latest, is_heard: false)
+  expect download_backup(tablet).text() == latest
 }
 
 test "no way of replacing a household erases anything that its tab hasn't shown" {
@@ -136,15 +128,13 @@ test "no way of replacing a household erases anything that its tab hasn't shown"
 
   // The other tab has either changed this household or replaced it.
   edition = each(if is_example { "example" } else { "" }, "another")
-  missed = json.encode(Saved { house: small_house(monday), edition })
-  tablet.store(:unsent, "household", missed, is_heard: false)
+  missed = as_saved(small_house(monday), edition: edition)
+  store(tablet, missed, is_heard: false)
 
   if each(true, false) {
-    choose_file(tablet, json.encode(Saved { house: small_house(monday - 1) }))
+    choose_file(tablet, as_saved(small_house(monday - 1)))
   } else {
-    click_all(tablet, ["Setup", "Start a new household"])
-    tablet.type("Housemate 1", "Mo")
-    tablet.click("Move in")
+    start_household(tablet, ["Mo"])
   }
 
   if not is_example { tablet.click("Replace") }

@@ -1,13 +1,15 @@
 import test_tabs { BrowserTab, css, open_tab }
-import ../kitchen { choose_file, click_all, go_to, open_small_house, tap_name, to_do }
+import ../kitchen {
+  choose_file, click_all, download_backup, go_to, open_small_house, reload_with, start_household,
+  tap_name, to_do,
+}
 
 with test_tabs
 
 test "a backup carries the household to another device" {
   tablet = open_small_house()
   for label in ["Ada did Toilet", "Ben did Wash"] { tap_name(tablet, label) }
-  click_all(tablet, ["Setup", "Download a backup"])
-  file = tablet.downloads()[0]
+  file = download_backup(tablet)
   expect file.name == "chores-2027-03-01.json"
 
   phone = open_tab("/", browser: "phone")
@@ -44,8 +46,7 @@ fn old_backup(after_fold: Str = "", log: Str = "") -> Text {
 fn open_saved_or_restored(text: Str) -> BrowserTab {
   tab = open_tab("/")
   if each(true, false) {
-    tab.store(:unsent, "household", text)
-    tab.reload()
+    reload_with(tab, text)
   } else {
     choose_file(tab, text)
     go_to(tab, "Today")
@@ -105,9 +106,7 @@ test "restoring the same backup twice closes another tab's form each time" {
 test "a real household is only replaced after a yes" {
   tab = open_small_house()
   tap_name(tab, "Ada did Toilet")
-  click_all(tab, ["Setup", "Start a new household"])
-  tab.type("Housemate 1", "Mo")
-  tab.click("Move in")
+  start_household(tab, ["Mo"])
   tab.press("escape")
   expect tab.count(css(".resident")) == 4 and tab.is_visible("Undo")
 

@@ -1,9 +1,7 @@
-import json
 import test_tabs { css, open_tab, wait }
-import ../kitchen { monday, open_small_house, open_with, tap_name, to_do }
+import ../kitchen { as_saved, monday, open_small_house, open_with, store, tap_name, to_do }
 import ../rules/fixtures { ada, dishes, small_house, wash }
 import ../rules/people { Trip }
-import ../state
 
 with test_tabs
 
@@ -111,7 +109,7 @@ test "the focus stays on its chore when cards go, come or change places" {
   (chore, days_ago) = each((dishes, 0), (wash, 6), (dishes, 1))
   var house = small_house(monday - 1)
   for _ in 0..2 { _ = house.record(chore, [ada], monday - days_ago) }
-  tab.store(:unsent, "household", json.encode(state.Saved { house }))
+  store(tab, as_saved(house))
   expect to_do(tab).find("Toilet") != 1
   expect tab.is_focused("Ben did Toilet")
 }

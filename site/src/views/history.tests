@@ -1,13 +1,13 @@
-import json
 import test_tabs { BrowserTab, css, open_blank_tab, open_tab, wait }
 import time
-import ../kitchen { column, go_to, monday, open_small_house, open_with, to_do }
+import ../kitchen {
+  as_saved, column, go_to, monday, open_small_house, open_with, reload_with, store, to_do,
+}
 import ../rules/fixtures {
   ada, bath, bath_house, ben, cleo, dev, dishes, fold, small_house, toilet, wash,
 }
 import ../rules/people { PersonId }
 import ../rules/starter { new_household }
-import ../state { Saved }
 
 with test_tabs
 
@@ -90,7 +90,7 @@ fn open_baths(language: Str, days_ago: [Int]) -> BrowserTab {
   tab = open_blank_tab()
   tab.set_language(language)
   tab.visit("/")
-  tab.store(:unsent, "household", json.encode(Saved { house }))
+  store(tab, as_saved(house))
   go_to(tab, "Log")
   tab
 }
@@ -176,8 +176,7 @@ test "an upright tablet shows at least ten lines, with their buttons, without sc
   _ = house.record(house.chores[0].id, [long], monday - 69)
   tab = open_tab("/")
   tab.resize(768, 1024)
-  tab.store(:unsent, "household", json.encode(Saved { house, is_example: true }))
-  tab.reload()
+  reload_with(tab, as_saved(house, is_example: true))
   go_to(tab, "Log")
   tenth = tab.bounding_boxes(css("tbody tr"))[9]
   expect tenth.y + tenth.height - tab.bounding_box(css("html")).y <= 1024.0

@@ -1,11 +1,11 @@
 // No card moves on the screen for the 1.2 seconds that the list holds still after a tap.
-import json
 import test_tabs { BoundingBox, BrowserTab, css, wait }
-import ../kitchen { monday, open_touch_screen, saved_lines, tap_name, tap_spot, to_do }
+import ../kitchen {
+  as_saved, monday, open_touch_screen, saved_lines, store, tap_name, tap_spot, to_do,
+}
 import ../rules/chores { Chore, ChoreId }
 import ../rules/fixtures { bath, bath_house, ben, cleo }
 import ../rules/household { Household }
-import ../state { Saved }
 
 with test_tabs
 
@@ -98,11 +98,11 @@ fn cause(tab: BrowserTab, meanwhile: Meanwhile) {
   match meanwhile {
     :all_done_elsewhere => {
       for chore in house.active_chores() { _ = house.record(chore.id, [ben], monday) }
-      tab.store(:unsent, "household", json.encode(Saved { house }))
+      store(tab, as_saved(house))
     }
     :people_move_in => {
       for name in ["Alexandra", "Mohammed", "Charlotte"] { house.move_in(name, monday) }
-      tab.store(:unsent, "household", json.encode(Saved { house }))
+      store(tab, as_saved(house))
     }
     :midnight => {
       tab.hide()

@@ -1,10 +1,8 @@
-import json
 import test_tabs { css, wait }
-import ../kitchen { monday, open_small_house, open_with, tap_name, to_do }
+import ../kitchen { as_saved, monday, open_small_house, open_with, store, tap_name, to_do }
 import ../rules/chores { Chore }
 import ../rules/names { Name }
 import ../rules/starter { new_household }
-import ../state { Saved }
 
 with test_tabs
 
@@ -37,7 +35,7 @@ test "on an upright tablet a tile has each of the usual chores in full, and To d
   for chore in new_household(names, true, monday).chores {
     var house = new_household(names, false, monday)
     house.add_chore(Chore { ..chore, first_due: monday, leads_to: Set() })
-    tab.store(:unsent, "household", json.encode(Saved { house }))
+    store(tab, as_saved(house))
     expect not tab.overflows_horizontally(css(".next", text: "Next: {chore.name}"))
     expect tab.bounding_box(css(".now")).y == to_do_starts
   }

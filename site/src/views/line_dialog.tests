@@ -1,13 +1,12 @@
-import json
 import test_tabs { BrowserTab, css, in_row, open_tab }
 import ../kitchen {
-  choose_file, click_all, column, february, go_to, monday, open_with, saved_text, tap_name, to_do,
+  as_saved, choose_file, click_all, column, download_backup, february, go_to, monday, open_with,
+  saved_text, store, tap_name, to_do,
 }
 import ../rules/chores { Chore, ChoreId }
 import ../rules/fixtures { ada, ben, cleo, dev, small_house, wash }
 import ../rules/household { Household }
 import ../rules/people { PersonId, Trip }
-import ../state { Saved }
 
 with test_tabs
 
@@ -80,9 +79,9 @@ test "a line goes to someone else, and stays theirs after a reload and in a back
   tab.reload()
   expect_bens_bath(tab)
 
-  click_all(tab, ["Setup", "Download a backup"])
+  backup = download_backup(tab)
   phone = open_tab("/", browser: "phone")
-  choose_file(phone, tab.downloads()[0].body)
+  choose_file(phone, backup.body)
   expect_bens_bath(phone)
 }
 
@@ -257,8 +256,8 @@ test "a tab that slept through a line's change can't save over it" {
   click_all(tab, ["Log", "Change Bath, Ada"])
   if each(true, false) { tab.click("Cleo") }
   house.change_doers(copy house.log[0], [ben])
-  theirs = json.encode(Saved { house })
-  tab.store(:unsent, "household", theirs, is_heard: false)
+  theirs = as_saved(house)
+  store(tab, theirs, is_heard: false)
   tab.click("Save")
   expect tab.is_visible("The household was changed in another tab. Please try again.")
   expect saved_text(tab) == theirs
@@ -277,7 +276,7 @@ test "a form closes when another tab brings in a household without its chore" {
   _ = house.record(wash, [dev], monday)
   tab = open_with(house)
   click_all(tab, ["Log", "Change Wash, Dev"])
-  tab.store(:unsent, "household", json.encode(Saved { house: after_adas_bath(), edition: "new" }))
+  store(tab, as_saved(after_adas_bath(), edition: "new"))
   expect tab.count(css("dialog")) == 0 and column(tab, 1) == ["Bath"]
 }
 

@@ -1,5 +1,8 @@
 import test_tabs { BrowserTab, css, open_tab, role, wait }
-import ../kitchen { click_all, open_small_house, saved_text, tap_name, to_do }
+import ../kitchen {
+  click_all, download_backup, go_to, move_in, open_saved, open_small_house, reload_with, saved_text,
+  start_household, tap_name, to_do,
+}
 
 with test_tabs
 
@@ -7,9 +10,7 @@ test "a first visit shows the example, which gives way to a household of your ow
   tab = open_tab("/")
   tab.click("Set up your own")
   expect tab.is_disabled("Move in")
-  tab.type("Housemate 1", "Mo")
-  tab.type("Housemate 3", "mo ")
-  tab.click("Move in")
+  move_in(tab, ["Mo", "", "mo "])
   expect tab.has_text(role(:dialog), "Give each of you a different name.")
 
   tab.type("Housemate 3", "Noor")
@@ -25,16 +26,14 @@ test "an example that has been used isn't erased without asking" {
   tab = open_tab("/")
   tap_name(tab, "Ada did Wash up")
   tab.click("Set up your own")
-  tab.type("Housemate 1", "Mo")
-  tab.click("Move in")
+  move_in(tab, ["Mo"])
   expect tab.has_text(css("dialog.confirm"), "Replace this household?")
 }
 
 test "a household can start with no chores" {
   tab = open_tab("/")
-  tab.click("Set up your own")
-  tab.type("Housemate 1", "Mo")
-  click_all(tab, ["Start with the usual chores", "Move in"])
+  click_all(tab, ["Set up your own", "Start with the usual chores"])
+  move_in(tab, ["Mo"])
   expect tab.is_visible("There are no chores yet. Add some under Setup.")
 }
 
@@ -45,12 +44,7 @@ test "a save that fails is reported" {
   expect tab.has_text(css(".alert"), "couldn't save your last change")
 }
 
-fn open_damaged() -> BrowserTab {
-  tab = open_tab("/")
-  tab.store(:unsent, "household", "damaged")
-  tab.reload()
-  tab
-}
+fn open_damaged() -> BrowserTab { open_saved("damaged") }
 
 test "a save that can't be read is reported, and a tap doesn't put the example in its place" {
   tab = open_damaged()
@@ -62,16 +56,14 @@ test "a save that can't be read is reported, and a tap doesn't put the example i
 
 test "the backup of a save that can't be read is that save, and not the example" {
   tab = open_damaged()
-  click_all(tab, ["Setup", "Download a backup"])
-  expect tab.downloads()[0].text() == "damaged"
+  expect download_backup(tab).text() == "damaged"
 }
 
 // This is the small house, as it's saved, with another value for the next line's id.
 fn open_with_counter(counter: Int) -> BrowserTab {
   tab = open_small_house()
   text = saved_text(tab).replace(`"next_entry":0`, `"next_entry":` + "{counter}")
-  tab.store(:unsent, "household", text)
-  tab.reload()
+  reload_with(tab, text)
   tab
 }
 
@@ -82,8 +74,7 @@ test "a save whose line counter is at the largest Int is one that can't be read"
   tap_name(tab, "Ada did Wash up")
   expect tab.has_text(css(".alert"), "couldn't be read")
   expect tab.is_visible("Nothing can be changed while the saved household can't be read.")
-  click_all(tab, ["Setup", "Download a backup"])
-  expect tab.downloads()[0].text() == text and saved_text(tab) == text
+  expect download_backup(tab).text() == text and saved_text(tab) == text
 }
 
 test "a save just short of that still opens, and a tap never makes it unreadable" {
@@ -96,9 +87,7 @@ test "a save just short of that still opens, and a tap never makes it unreadable
 
 test "a save that can't be read is only replaced after a yes, and isn't thrown away" {
   tab = open_damaged()
-  click_all(tab, ["Setup", "Start a new household"])
-  tab.type("Housemate 1", "Mo")
-  tab.click("Move in")
+  start_household(tab, ["Mo"])
   expect saved_text(tab) == "damaged"
   tab.click("Replace")
   expect tab.texts(css(".resident b")) == ["Mo"] and tab.count(css(".alert")) == 0
@@ -118,9 +107,9 @@ test "a change that couldn't be saved is in the backup, and is saved with the ne
   tab = open_small_house()
   tab.set_storage_full(true)
   tap_name(tab, "Ada did Toilet")
-  click_all(tab, ["Setup", "Download a backup", "Today"])
-  expect tab.downloads()[0].text().contains(`"doers":[0]`)
+  expect download_backup(tab).text().contains(`"doers":[0]`)
 
+  go_to(tab, "Today")
   tab.set_storage_full(false)
   tap_name(tab, "Ben did Dishes")
   tab.reload()

@@ -1,11 +1,11 @@
 // What a finger logs when the list moves under it. The list moves on 1.2 seconds after a tap.
-import json
 import test_tabs { BrowserTab, css, wait }
-import ../kitchen { monday, open_touch_screen, saved_lines, tap_spot, to_do, touch_spot }
+import ../kitchen {
+  as_saved, monday, open_touch_screen, saved_lines, store, tap_spot, to_do, touch_spot,
+}
 import ../rules/chores { Chore }
 import ../rules/fixtures { ada, bath, bath_house, ben }
 import ../rules/household { Household }
-import ../state { Saved }
 
 with test_tabs
 
@@ -91,7 +91,7 @@ fn cause(tab: BrowserTab, upset: Upset) {
     }
   }
 
-  tab.store(:unsent, "household", json.encode(Saved { house, edition }))
+  store(tab, as_saved(house, edition: edition))
 }
 
 test "whatever moves the list, a touch logs what it landed on or nothing" {
