@@ -2,13 +2,13 @@
 import json
 import test_tabs { BrowserTab, css, open_tab, role, wait }
 import ./kitchen {
-  choose_file, click_all, column, download_backup, february, go_to, lead_to, monday, open_with,
-  saved_text, shares, tap_name, to_do,
+  choose_file, click_all, column, download_backup, due, february, go_to, lead_to, log_earlier,
+  monday, open_with, saved_text, shares, tap_name, to_do,
 }
 import ./rules/agenda { all_jobs }
 import ./rules/calendar { Day }
 import ./rules/chores { Chore, ChoreId }
-import ./rules/fixtures { ada, ben }
+import ./rules/fixtures { ada, ben, four_housemates }
 import ./rules/household { Household }
 import ./rules/people { Trip }
 import ./rules/set_days { SetDays, Weekday }
@@ -23,18 +23,12 @@ const dishes = ChoreId(1)
 
 const january_4 = monday - 56
 
-fn four_housemates() -> Household {
-  var house = Household()
-  for name in ["Ada", "Ben", "Cleo", "Dev"] { house.move_in(name, monday - 200) }
-  house
-}
-
 fn every_week_on(weekdays: [Weekday]) -> SetDays {
   SetDays { weekdays: Set.of(weekdays), weeks: 1, start: january_4 }
 }
 
 fn with_bins_in() -> Household {
-  var house = four_housemates()
+  var house = four_housemates(monday - 200)
   house.add_chore(Chore {
     id: bins_in,
     name: "Bins in",
@@ -66,7 +60,7 @@ fn bins_last_done(day: Day) -> Household {
 }
 
 fn plants_and_dishes() -> Household {
-  var house = four_housemates()
+  var house = four_housemates(monday - 200)
   plain = Chore {
     id: dishes,
     name: "Dishes",
@@ -91,22 +85,10 @@ fn plants_and_dishes() -> Household {
   house
 }
 
-// When each of a chore's cards says that it's due.
-fn due(tab: BrowserTab, chore: Str) -> List<Text> {
-  (names, dues) = (tab.texts(css(".job h3")), tab.texts(css(".job strong")))
-  List.filled_by(names.size, i => i).filter(i => names[i] == chore).map(i => dues[i])
-}
-
 // The dial only shows whole hundredths, up to the due day, so this goes by what's saved.
 fn pressure(tab: BrowserTab, id: ChoreId, today: Day) -> List<Int> {
   saved = json.try_decode<Saved>(saved_text(tab)) else panic("nothing is saved")
   all_jobs(saved.house, today).filter(job => job.chore.id == id).map(job => job.pressure(today))
-}
-
-fn log_for(tab: BrowserTab, chore: Str, day: Str) {
-  click_all(tab, ["More ways to log {chore}", "Ada"])
-  tab.type("When", day)
-  tab.click("Log it")
 }
 
 test "bins that go out early, and twice, earn twice and don't move bin day" {
@@ -133,7 +115,7 @@ test "bins that go out early, and twice, earn twice and don't move bin day" {
 test "Sunday's bins count for Tuesday, and Saturday's don't" {
   (day, wanted) = each(("Yesterday", "Due in 8 days"), ("Sat, Feb 27", "Due tomorrow"))
   tab = open_with(bins_last_done(february(23)))
-  log_for(tab, "Bins out", day)
+  log_earlier(tab, "Bins out", "Ada", day)
   expect due(tab, "Bins out") == [wanted] and to_do(tab) == ["Bins in"]
 }
 
@@ -143,7 +125,7 @@ test "bins that were missed twice are listed once, and one line settles both" {
   tab = open_with(house)
   expect due(tab, "Bins out") == ["13 days late"] and tab.is_visible("Outside: Neglected")
   if each(true, false) {
-    log_for(tab, "Bins out", "Fri, Feb 26")
+    log_earlier(tab, "Bins out", "Ada", "Fri, Feb 26")
     expect due(tab, "Bins out") == ["Due tomorrow"]
   } else {
     click_all(tab, ["More ways to log Bins out", "Skip it this time"])
@@ -223,7 +205,7 @@ test "a form that's left open allows no skip once another tab has put the bins o
 
 test "the message names the due day even if that's today" {
   tab = open_with(plants_and_dishes())
-  log_for(tab, "Plants", "Sat, Feb 27")
+  log_earlier(tab, "Plants", "Ada", "Sat, Feb 27")
   expect tab.is_visible("Plants: 1 point to Ada. Now due Mon, Mar 1.")
 }
 
@@ -272,7 +254,7 @@ test "new bins are due on Tuesday, and a late day doesn't shift that, even in a 
 }
 
 test "recycling every other week is counted from its first set day, and keeps 7 days between" {
-  tab = open_with(four_housemates())
+  tab = open_with(four_housemates(monday - 200))
   click_all(tab, ["Setup", "Add a chore"])
   for (field, typed) in [("Name", "Recycling"), ("Days between", ""), ("How often", "Set days")] {
     tab.type(field, typed)

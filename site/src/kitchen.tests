@@ -77,6 +77,12 @@ pub fn tap_name(tab: BrowserTab, label: Str) {
   wait(2s)
 }
 
+pub fn log_earlier(tab: BrowserTab, chore: Str, who: Str, day: Str) {
+  click_all(tab, ["More ways to log {chore}", who])
+  tab.type("When", day)
+  tab.click("Log it")
+}
+
 // Fills in the form for a new household that's open, and sends it.
 pub fn move_in(tab: BrowserTab, names: [Str]) {
   for i, name in names { tab.type("Housemate {i + 1}", name) }
@@ -119,6 +125,12 @@ pub fn lines_in(text: Str) -> List<Text> {
 pub fn saved_lines(tab: BrowserTab) -> List<Text> { lines_in(saved_text(tab)) }
 
 pub fn to_do(tab: BrowserTab) -> List<Text> { tab.texts(css(".now h3")) }
+
+// When each of a chore's cards says that it's due.
+pub fn due(tab: BrowserTab, chore: Str) -> List<Text> {
+  (names, dues) = (tab.texts(css(".job h3")), tab.texts(css(".job strong")))
+  List.filled_by(names.size, i => i).filter(i => names[i] == chore).map(i => dues[i])
+}
 
 pub fn column(tab: BrowserTab, number: Int) -> List<Text> {
   tab.texts(css("tbody tr > :nth-child({number})"))

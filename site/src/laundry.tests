@@ -1,27 +1,12 @@
 // Follows washes and their foldings across the screens, whatever order they're logged in.
 import test_tabs { BrowserTab, css, wait }
-import ./kitchen { click_all, go_to, monday, open_small_house, open_with, tap_name }
+import ./kitchen {
+  click_all, due, go_to, log_earlier, monday, open_small_house, open_with, tap_name,
+}
 import ./rules/chores { Chore }
 import ./rules/fixtures { ada, ben, cleo, fold, small_house, wash }
 
 with test_tabs
-
-// When each of a chore's cards says that it's due.
-fn cards(tab: BrowserTab, chore: Str) -> List<Text> {
-  names = tab.texts(css(".job h3"))
-  var found = List<Text>()
-  for i, due in tab.texts(css(".job .about strong")) {
-    if names[i] == chore { found.push(due) }
-  }
-
-  found
-}
-
-fn log_earlier(tab: BrowserTab, chore: Str, who: Str, day: Str) {
-  click_all(tab, ["More ways to log {chore}", who])
-  tab.type("When", day)
-  tab.click("Log it")
-}
 
 fn remove_line(tab: BrowserTab, chore: Str, who: Str) {
   click_all(tab, ["Log", "Remove {chore}, {who}", "Remove"])
@@ -35,9 +20,9 @@ test "correcting yesterday's wash doesn't bring its folding back" {
   tab = open_with(house)
   remove_line(tab, "Wash", "Ada")
   log_earlier(tab, "Wash", "Ben", "Yesterday")
-  expect cards(tab, "Fold") == []
+  expect due(tab, "Fold") == []
   tab.reload()
-  expect cards(tab, "Fold") == []
+  expect due(tab, "Fold") == []
   go_to(tab, "Fair share")
   expect tab.texts(css(".figures")) == [
     "0 points of a fair 1.25",
@@ -52,20 +37,20 @@ test "correcting today's wash brings no folding back, and one more wash brings o
   for label in ["Ada did Wash", "Cleo did Fold"] { tap_name(tab, label) }
   remove_line(tab, "Wash", "Ada")
   tap_name(tab, "Ben did Wash")
-  expect cards(tab, "Fold") == []
+  expect due(tab, "Fold") == []
   tap_name(tab, "Ben did Wash")
-  expect cards(tab, "Fold") == ["Due in 2 days"]
+  expect due(tab, "Fold") == ["Due in 2 days"]
 }
 
 test "the late folding goes first, whichever card is tapped" {
   tab = open_small_house()
   tap_name(tab, "Ada did Wash")
   log_earlier(tab, "Wash", "Ben", "Thu, Feb 25")
-  expect cards(tab, "Fold") == ["2 days late", "Due in 2 days"]
+  expect due(tab, "Fold") == ["2 days late", "Due in 2 days"]
   expect tab.is_visible("Laundry: Slipping")
   tab.click(css(each(".job.is-slipping", ".job.is-due") + ` [aria-label="Ada did Fold"]`))
   wait(2s)
-  expect cards(tab, "Fold") == ["Due in 2 days"]
+  expect due(tab, "Fold") == ["Due in 2 days"]
   expect tab.is_visible("Laundry: Due")
 }
 
@@ -75,7 +60,7 @@ test "a folding doesn't use up a wash that's moved to a later day" {
   tab = open_with(house)
   remove_line(tab, "Wash", "Ada")
   log_earlier(tab, "Wash", "Ada", "Yesterday")
-  expect cards(tab, "Fold") == ["Due tomorrow"]
+  expect due(tab, "Fold") == ["Due tomorrow"]
 }
 
 test "a folding and a skip are matched to the washes afresh after each correction" {
@@ -86,11 +71,11 @@ test "a folding and a skip are matched to the washes afresh after each correctio
   _ = house.record(fold, [], monday)
   tab = open_with(house)
   remove_line(tab, "Wash", "Ada")
-  expect cards(tab, "Fold") == []
+  expect due(tab, "Fold") == []
   log_earlier(tab, "Wash", "Ada", "Fri, Feb 26")
-  expect cards(tab, "Fold") == []
+  expect due(tab, "Fold") == []
   remove_line(tab, "Fold", "Cleo")
-  expect cards(tab, "Fold") == ["Due tomorrow"]
+  expect due(tab, "Fold") == ["Due tomorrow"]
 }
 
 test "a folding can be logged again for its day, though a later one has taken over its wash" {
@@ -102,7 +87,7 @@ test "a folding can be logged again for its day, though a later one has taken ov
   tab = open_with(house)
   remove_line(tab, "Fold", "Cleo")
   log_earlier(tab, "Fold", "Dev", "Sat, Feb 27")
-  expect cards(tab, "Fold") == []
+  expect due(tab, "Fold") == []
 }
 
 test "correcting the middle of a chain doesn't bring its end back" {
@@ -112,20 +97,20 @@ test "correcting the middle of a chain doesn't bring its end back" {
   for chore in [wash, hang, fold] { _ = house.record(chore, [ada], monday - 1) }
   tab = open_with(house)
   remove_line(tab, "Hang", "Ada")
-  expect cards(tab, "Hang") == ["Due tomorrow"] and cards(tab, "Fold") == []
+  expect due(tab, "Hang") == ["Due tomorrow"] and due(tab, "Fold") == []
   log_earlier(tab, "Hang", "Dev", "Yesterday")
-  expect cards(tab, "Hang") == [] and cards(tab, "Fold") == []
+  expect due(tab, "Hang") == [] and due(tab, "Fold") == []
 }
 
 test "a wash that's dated after today brings no folding until its day" {
   var house = small_house(monday)
   _ = house.record(wash, [ada], monday + 2)
   tab = open_with(house)
-  expect cards(tab, "Fold") == []
+  expect due(tab, "Fold") == []
   wait(24h)
-  expect cards(tab, "Fold") == []
+  expect due(tab, "Fold") == []
   wait(24h)
-  expect cards(tab, "Fold") == ["Due in 2 days"]
+  expect due(tab, "Fold") == ["Due in 2 days"]
 }
 
 test "a folding that's dated after today settles nothing until its day" {
@@ -133,7 +118,7 @@ test "a folding that's dated after today settles nothing until its day" {
   _ = house.record(wash, [ada], monday)
   _ = house.record(fold, [cleo], monday + 1)
   tab = open_with(house)
-  expect cards(tab, "Fold") == ["Due in 2 days"]
+  expect due(tab, "Fold") == ["Due in 2 days"]
   wait(24h)
-  expect cards(tab, "Fold") == []
+  expect due(tab, "Fold") == []
 }

@@ -9,6 +9,12 @@ pub const ben = PersonId(1)
 pub const cleo = PersonId(2)
 pub const dev = PersonId(3)
 
+pub fn four_housemates(moved_in: Day) -> Household {
+  var house = Household()
+  for name in ["Ada", "Ben", "Cleo", "Dev"] { house.move_in(name, moved_in) }
+  house
+}
+
 pub const dishes = ChoreId(0)
 pub const toilet = ChoreId(1)
 pub const fold = ChoreId(2)
@@ -17,8 +23,7 @@ pub const wash = ChoreId(3)
 // Nothing has been logged. The toilet is two days late, the dishes are due today, and the wash is
 // due tomorrow and leads to folding.
 pub fn small_house(today: Day) -> Household {
-  var house = Household()
-  for name in ["Ada", "Ben", "Cleo", "Dev"] { house.move_in(name, today - 100) }
+  var house = four_housemates(today - 100)
 
   house.add_chore(Chore {
     id: dishes,
@@ -64,8 +69,7 @@ pub const bath = ChoreId(0)
 
 // Everyone has lived here for over a year. The only chore is Bath, which is due today.
 pub fn bath_house(today: Day) -> Household {
-  var house = Household()
-  for name in ["Ada", "Ben", "Cleo", "Dev"] { house.move_in(name, today - 400) }
+  var house = four_housemates(today - 400)
 
   house.add_chore(Chore {
     id: bath,

@@ -1,5 +1,5 @@
 import test_tabs { css, wait }
-import ../kitchen { click_all, monday, open_small_house, open_with, to_do }
+import ../kitchen { click_all, log_earlier, monday, open_small_house, open_with, to_do }
 import ../rules/fixtures { ada, small_house, wash }
 import ../rules/starter { new_household }
 
@@ -26,10 +26,7 @@ test "a form that's abandoned logs nothing, and starts afresh" {
 
 test "a chore that's logged late falls due from the day that it was done" {
   tab = open_small_house()
-  tab.click("More ways to log Toilet")
-  tab.click("Ada")
-  tab.type("When", "Yesterday")
-  tab.click("Log it")
+  log_earlier(tab, "Toilet", "Ada", "Yesterday")
   expect tab.texts(css(".later strong")) == ["Due tomorrow", "Due in 3 days"]
 }
 

@@ -23,7 +23,9 @@ fn scroll_to_show(tab: BrowserTab, target: Str, height: Int) {
   if below > 0.0 { tab.scroll_by(css("html"), 0.0, below) }
 }
 
-fn cards(tab: BrowserTab) -> List<BoundingBox> { tab.bounding_boxes(css(".job, .job .answer")) }
+fn card_boxes(tab: BrowserTab) -> List<BoundingBox> {
+  tab.bounding_boxes(css(".job, .job .answer"))
+}
 
 test "a notice waits for the list to move on, so tapping one spot twice logs one chore" {
   set_time_limit(120s)
@@ -31,11 +33,11 @@ test "a notice waits for the list to move on, so tapping one spot twice logs one
   tab = open_touch_screen(nearly_a_rut(), width, height)
   expect to_do(tab) == ["Mop", "Bath"]
   scroll_to_show(tab, css(".job", showing: "Bath"), height)
-  before = cards(tab)
+  before = card_boxes(tab)
   spot = tab.bounding_box("Cleo did Bath")
   tap_spot(tab, spot)
   wait(800ms)
-  expect cards(tab) == before
+  expect card_boxes(tab) == before
   tap_spot(tab, spot)
   wait(2s)
   expect saved_lines(tab) == List.filled(4, Text("Cleo did Bath"))
@@ -120,15 +122,15 @@ test "whatever changes while the list holds still, no card moves at any size" {
   tab = open_touch_screen(slipping_house(), width, height)
   prepare(tab, meanwhile)
   scroll_to_show(tab, css(".job", showing: "Bath"), height)
-  before = cards(tab)
+  before = card_boxes(tab)
   tap_spot(tab, tab.bounding_box("Cleo did Bath"))
-  expect tab.texts(css(".thanks")) == ["Thanks, Cleo!"] and cards(tab) == before
+  expect tab.texts(css(".thanks")) == ["Thanks, Cleo!"] and card_boxes(tab) == before
   wait(400ms)
   cause(tab, meanwhile)
   wait(750ms)
-  expect cards(tab) == before
+  expect card_boxes(tab) == before
   wait(100ms)
-  expect cards(tab) != before
+  expect card_boxes(tab) != before
 }
 
 test "a card that a notice has just pushed down can't be tapped until it's been seen" {

@@ -3,32 +3,17 @@ import ../kitchen {
   as_saved, choose_file, click_all, column, download_backup, february, go_to, monday, open_with,
   saved_text, store, tap_name, to_do,
 }
-import ../rules/chores { Chore, ChoreId }
-import ../rules/fixtures { ada, ben, cleo, dev, small_house, wash }
+import ../rules/fixtures { ada, bath, bath_house, ben, cleo, dev, small_house, wash }
 import ../rules/household { Household }
 import ../rules/people { PersonId, Trip }
 
 with test_tabs
 
-const bath = ChoreId(0)
-
-fn with_only_bath() -> Household {
-  var house = Household()
-  for name in ["Ada", "Ben", "Cleo", "Dev"] { house.move_in(name, monday - 200) }
-  house.add_chore(Chore {
-    id: bath,
-    name: "Bath",
-    room: :bathroom,
-    effort: 5,
-    interval: 10,
-    first_due: monday - 200,
-  })
-
-  house
-}
+// Bath first fell due on this day, so only a line in the log can make it due today.
+const long_ago = monday - 200
 
 fn after_adas_bath() -> Household {
-  var house = with_only_bath()
+  var house = bath_house(long_ago)
   _ = house.record(bath, [ada], february(19))
   house
 }
@@ -139,7 +124,7 @@ test "the form lists those who live here now, and those who did on the line's da
 }
 
 test "someone who did a chore and moved out that day is on its form, apart from a namesake" {
-  var house = with_only_bath()
+  var house = bath_house(long_ago)
   _ = house.record(bath, [dev], monday)
   for person in [cleo, dev] { house.change_person(person, :move_out(monday)) }
   house.move_in("Dev", monday)
@@ -150,7 +135,7 @@ test "someone who did a chore and moved out that day is on its form, apart from 
 }
 
 test "a notice follows the changed lines, which keep their order" {
-  var house = with_only_bath()
+  var house = bath_house(long_ago)
   for day in 23..=28 { _ = house.record(bath, [cleo], february(day)) }
   tab = open_with(house)
   expect tab.has_text(css(".rut"), "Cleo keeps getting the bathroom: 6 of the last 6 turns.")
@@ -192,7 +177,7 @@ test "an Undo that's still showing removes the line as it now is" {
 }
 
 test "a form that's saved as it was opened changes nothing" {
-  var house = with_only_bath()
+  var house = bath_house(long_ago)
   is_skipped = each(true, false)
   doers: List<PersonId> = if is_skipped { [] } else { [dev, ada, cleo] }
   form = if is_skipped { "Change Bath, Skipped" } else { "Change Bath, Dev, Ada, Cleo" }
@@ -230,7 +215,7 @@ test "a wash that's changed to skipped loses its folding, and has it back once i
 }
 
 test "an old line is changed where it is, among others of its day" {
-  var house = with_only_bath()
+  var house = bath_house(long_ago)
   for _ in 0..25 { _ = house.record(bath, [dev], monday) }
   for person in [ada, ben, cleo] { _ = house.record(bath, [person], monday - 100) }
   tab = open_with(house)

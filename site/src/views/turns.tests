@@ -1,5 +1,5 @@
 import test_tabs { BrowserTab, css }
-import ../kitchen { click_all, february, go_to, monday, open_with, tap_name }
+import ../kitchen { click_all, february, go_to, log_earlier, monday, open_with, tap_name }
 import ../rules/chores { Chore, ChoreId }
 import ../rules/fixtures { ada, ben, cleo, dev, dishes, small_house, toilet }
 import ../rules/household { Household }
@@ -21,10 +21,7 @@ test "a rut is pointed out until others have taken two turns" {
     == ["Cleo keeps getting the bathroom: 4 of the last 4 turns. Ben could take the next."]
   expect tab.count(css(".swap")) == 0
 
-  tab.click("More ways to log Toilet")
-  tab.click("Dev")
-  tab.type("When", "Yesterday")
-  tab.click("Log it")
+  log_earlier(tab, "Toilet", "Dev", "Yesterday")
   tap_name(tab, "Ben did Toilet")
   expect tab.count(css(".rut")) == 0
 }
