@@ -1,8 +1,8 @@
-// What becomes of a tab's changes once one of its saves has failed.
+// Saves that fail, and what then becomes of a tab's changes.
 import test_tabs { BrowserTab, css, open_tab, wait }
 import ./kitchen {
-  as_saved, column, download_backup, go_to, lines_in, monday, open_with, saved_lines, saved_text,
-  start_over, store, tap_name,
+  as_saved, column, download_backup, go_to, lines_in, monday, open_small_house, open_with,
+  saved_lines, saved_text, start_over, store, tap_name, to_do,
 }
 import ./rules/chores { Chore }
 import ./rules/fixtures { bath, bath_house, dev }
@@ -25,6 +25,26 @@ fn fail_to_save(tab: BrowserTab) {
   tap_name(tab, "Cleo did Bath")
   expect is_warning(tab)
   tab.set_storage_full(false)
+}
+
+test "a save that fails is reported" {
+  tab = open_small_house()
+  tab.set_storage_full(true)
+  tab.click("Ada did Toilet")
+  expect tab.has_text(css(".alert"), "couldn't save your last change")
+}
+
+test "a change that couldn't be saved is in the backup, and is saved with the next" {
+  tab = open_small_house()
+  tab.set_storage_full(true)
+  tap_name(tab, "Ada did Toilet")
+  expect download_backup(tab).text().contains(`"doers":[0]`)
+
+  go_to(tab, "Today")
+  tab.set_storage_full(false)
+  tap_name(tab, "Ben did Dishes")
+  tab.reload()
+  expect to_do(tab) == []
 }
 
 test "once there's room, a tab saves its later taps beside what another tab saved" {

@@ -111,6 +111,21 @@ pub fn choose_file(tab: BrowserTab, contents: [u8]) {
   tab.type(css("input[type=file]"), "backup.json")
 }
 
+// This is laid out as the first version saved it. Wash leads to Fold, which leads to `after_fold`.
+pub fn old_backup(after_fold: Str = "", log: Str = "") -> Text {
+  """
+    \{"house": \{
+      "people": [\{"id": 0, "name": "Ada", "moved_in": 20800}, \{"id": 1, "name": "Ben", "moved_in": 20800}],
+      "chores": [
+        \{"id": 0, "name": "Wash", "room": "laundry", "effort": 1, "interval": 5, "first_due": 20878, "leads_to": [1]},
+        \{"id": 1, "name": "Fold", "room": "laundry", "effort": 4, "interval": 2, "first_due": 20878, "leads_to": [{after_fold}]}
+      ],
+      "log": [{log}],
+      "next_entry": 9
+    }, "is_example": false}
+    """
+}
+
 pub fn saved_text(tab: BrowserTab) -> Text { tab.stored(:unsent, "household") else "" }
 
 // The log in a save or a backup, with each line worded as its button is.

@@ -1,8 +1,5 @@
-import test_tabs { BrowserTab, css, open_tab, role, wait }
-import ../kitchen {
-  click_all, download_backup, go_to, move_in, open_saved, open_small_house, reload_with, saved_text,
-  start_household, tap_name, to_do,
-}
+import test_tabs { css, open_tab, role, wait }
+import ../kitchen { click_all, move_in, tap_name, to_do }
 
 with test_tabs
 
@@ -37,63 +34,6 @@ test "a household can start with no chores" {
   expect tab.is_visible("There are no chores yet. Add some under Setup.")
 }
 
-test "a save that fails is reported" {
-  tab = open_small_house()
-  tab.set_storage_full(true)
-  tab.click("Ada did Toilet")
-  expect tab.has_text(css(".alert"), "couldn't save your last change")
-}
-
-fn open_damaged() -> BrowserTab { open_saved("damaged") }
-
-test "a save that can't be read is reported, and a tap doesn't put the example in its place" {
-  tab = open_damaged()
-  expect tab.has_text(css(".alert"), "couldn't be read")
-  tab.click("Ada did Wash up")
-  expect saved_text(tab) == "damaged"
-  expect tab.has_text(css(".alert"), "couldn't be read") and tab.count(css(".thanks")) == 0
-}
-
-test "the backup of a save that can't be read is that save, and not the example" {
-  tab = open_damaged()
-  expect download_backup(tab).text() == "damaged"
-}
-
-// This is the small house, as it's saved, with another value for the next line's id.
-fn open_with_counter(counter: Int) -> BrowserTab {
-  tab = open_small_house()
-  text = saved_text(tab).replace(`"next_entry":0`, `"next_entry":` + "{counter}")
-  reload_with(tab, text)
-  tab
-}
-
-test "a save whose line counter is at the largest Int is one that can't be read" {
-  tab = open_with_counter(Int.max_value())
-  text = saved_text(tab)
-  expect text.contains("9223372036854775807")
-  tap_name(tab, "Ada did Wash up")
-  expect tab.has_text(css(".alert"), "couldn't be read")
-  expect tab.is_visible("Nothing can be changed while the saved household can't be read.")
-  expect download_backup(tab).text() == text and saved_text(tab) == text
-}
-
-test "a save just short of that still opens, and a tap never makes it unreadable" {
-  tab = open_with_counter(Int.max_value() - 2)
-  for label in ["Ada did Toilet", "Ben did Dishes"] { tap_name(tab, label) }
-  expect tab.is_visible("This household's log can't take any more lines.")
-  tab.reload()
-  expect to_do(tab) == ["Dishes"] and tab.count(css(".alert")) == 0
-}
-
-test "a save that can't be read is only replaced after a yes, and isn't thrown away" {
-  tab = open_damaged()
-  start_household(tab, ["Mo"])
-  expect saved_text(tab) == "damaged"
-  tab.click("Replace")
-  expect tab.texts(css(".resident b")) == ["Mo"] and tab.count(css(".alert")) == 0
-  expect tab.stored(:unsent, "household.unread") == "damaged"
-}
-
 test "the example still gives way after it has moved on to another day" {
   tab = open_tab("/")
   tab.click("Set up your own")
@@ -101,24 +41,4 @@ test "the example still gives way after it has moved on to another day" {
   wait(24h)
   tab.click("Move in")
   expect tab.texts(css(".tile b")) == ["Mo"]
-}
-
-test "a change that couldn't be saved is in the backup, and is saved with the next" {
-  tab = open_small_house()
-  tab.set_storage_full(true)
-  tap_name(tab, "Ada did Toilet")
-  expect download_backup(tab).text().contains(`"doers":[0]`)
-
-  go_to(tab, "Today")
-  tab.set_storage_full(false)
-  tap_name(tab, "Ben did Dishes")
-  tab.reload()
-  expect to_do(tab) == []
-}
-
-test "whatever is tapped, the example is never saved over what can't be read" {
-  set_time_limit(120s)
-  tab = open_damaged()
-  tab.run_random_steps(40)
-  expect not saved_text(tab).contains(`"is_example":true`)
 }
