@@ -1,8 +1,8 @@
 // Saves that fail, and what then becomes of a tab's changes.
 import test_tabs { BrowserTab, css, open_tab, wait }
 import ./kitchen {
-  as_saved, column, download_backup, go_to, lines_in, monday, open_small_house, open_with,
-  saved_lines, saved_text, start_over, store, tap_name, to_do,
+  as_saved, click_all, column, download_backup, go_to, lines_in, monday, open_small_house,
+  open_with, saved_lines, saved_text, start_over, store, tap_name, to_do,
 }
 import ./rules/chores { Chore }
 import ./rules/fixtures { bath, bath_house, dev }
@@ -181,6 +181,27 @@ test "nothing that was meant for a lost line, chore or person acts on the one th
   store(tab, their_save(), is_heard: is_heard)
   if not is_heard or tab.is_visible(last) { tab.click(last) }
   expect saved_text(tab) == their_save() and tab.is_visible(lost)
+}
+
+test "a form outlasts its tab's lost changes, unless someone has been renamed" {
+  first = open_with(bath_house(monday))
+  second = open_tab("/")
+  fail_to_save(first)
+  click_all(first, ["More ways to log Bath", "Ada"])
+  if each(true, false) {
+    tap_name(second, "Dev did Bath")
+    expect first.is_visible(lost) and first.count(css("dialog")) == 1
+    first.click("Log it")
+    expect saved_lines(first) == ["Dev did Bath", "Ada did Bath"]
+    expect who_is_in_log(first) == ["Dev", "Ada"]
+  } else {
+    click_all(second, ["Setup", "Change Ben"])
+    second.type("Name", "Benny")
+    second.click("Save")
+    expect first.is_visible(lost) and first.count(css("dialog")) == 0
+    go_to(first, "Log")
+    expect first.is_visible("Nothing has been logged yet.") and saved_lines(first).is_empty()
+  }
 }
 
 test "if room is made by clearing the storage, the tab saves its household there" {

@@ -1,10 +1,10 @@
 // Follows washes and their foldings across the screens, whatever order they're logged in.
 import test_tabs { BrowserTab, css, wait }
 import ./kitchen {
-  click_all, due, go_to, log_earlier, monday, open_small_house, open_with, tap_name,
+  click_all, due, go_to, log_earlier, monday, open_small_house, open_with, tap_name, to_do,
 }
-import ./rules/chores { Chore }
-import ./rules/fixtures { ada, ben, cleo, fold, small_house, wash }
+import ./rules/chores { Chore, ChoreId }
+import ./rules/fixtures { ada, ben, cleo, fold, four_housemates, small_house, wash }
 
 with test_tabs
 
@@ -52,6 +52,22 @@ test "the late folding goes first, whichever card is tapped" {
   wait(2s)
   expect due(tab, "Fold") == ["Due in 2 days"]
   expect tab.is_visible("Laundry: Due")
+}
+
+test "of one day's triggers, the chore that was added first has its folding settled first" {
+  var house = four_housemates(monday - 400)
+  like_fold = copy small_house(monday).chore(fold)
+  for name in ["Wash", "Sheets", "Fold"] { house.add_chore(Chore { ..like_fold, name }) }
+  for id in [ChoreId(0), ChoreId(1)] {
+    house.change_chore(Chore { ..house.chore(id), leads_to: Set.of([fold]) })
+  }
+
+  tab = open_with(house)
+  for label in ["Ada did Sheets", "Ada did Wash"] { tap_name(tab, label) }
+  expect to_do(tab) == ["Fold", "Fold"]
+  expect tab.texts(css(".trigger")) == ["after “Wash”", "after “Sheets”"]
+  tap_name(tab, css(".now .job:nth-child({each(1, 2)}) [aria-label='Ben did Fold']"))
+  expect tab.texts(css(".trigger")) == ["after “Sheets”"]
 }
 
 test "a folding doesn't use up a wash that's moved to a later day" {

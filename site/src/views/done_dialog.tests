@@ -1,6 +1,8 @@
-import test_tabs { css, wait }
-import ../kitchen { click_all, log_earlier, monday, open_small_house, open_with, to_do }
-import ../rules/fixtures { ada, small_house, wash }
+import test_tabs { css, open_tab, wait }
+import ../kitchen {
+  click_all, column, go_to, log_earlier, monday, open_small_house, open_with, to_do,
+}
+import ../rules/fixtures { ada, bath_house, small_house, wash }
 import ../rules/starter { new_household }
 
 with test_tabs
@@ -70,4 +72,17 @@ test "the day that was chosen still shows once it's over six days ago" {
   tab.type("When", "Tue, Feb 23")
   wait(24h)
   expect tab.value("When") == "{monday - 6}"
+}
+
+test "a form logs its chore as it now is, though another tab has changed and retired it" {
+  tab = open_with(bath_house(monday))
+  click_all(tab, ["More ways to log Bath", "Ada"])
+  other = open_tab("/")
+  click_all(other, ["Setup", "Change Bath"])
+  other.type("Effort in points", "8")
+  click_all(other, ["Save", "Change Bath", "Retire it", "Retire"])
+  tab.click("Log it")
+  expect tab.is_visible("Bath: 8 points to Ada") and tab.count(css(".job")) == 0
+  go_to(tab, "Log")
+  expect [1, 3, 5].map(number => column(tab, number)) == [["Bath"], ["Ada"], ["8"]]
 }

@@ -167,6 +167,16 @@ test "Save is refused once another tab has changed or removed the line" {
   expect tab.texts(css(".doer")) == if is_removed { List<Text>() } else { ["Ben"] }
 }
 
+test "Save isn't refused if another tab has changed the line and changed it back" {
+  tab = open_with(after_adas_bath())
+  other = open_tab("/")
+  for one in [tab, other] { click_all(one, ["Log", "Change Bath, Ada"]) }
+  click_all(other, ["Ada", "Ben", "Save", "Change Bath, Ben", "Ben", "Ada", "Save"])
+  click_all(tab, ["Cleo", "Save"])
+  expect not tab.is_visible("The household was changed in another tab. Please try again.")
+  for one in [tab, other] { expect one.texts(css(".doer")) == ["Ada 2.5", "Cleo 2.5"] }
+}
+
 test "an Undo that's still showing removes the line as it now is" {
   tab = open_with(after_adas_bath())
   tap_name(tab, "Ada did Bath")

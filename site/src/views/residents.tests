@@ -1,6 +1,6 @@
 import test_tabs { BrowserTab, css, open_tab, role, wait }
 import ../kitchen { click_all, column, go_to, monday, open_with }
-import ../rules/fixtures { ada, small_house, toilet }
+import ../rules/fixtures { ada, bath_house, cleo, dev, small_house, toilet }
 
 with test_tabs
 
@@ -48,6 +48,17 @@ test "someone who moves out stays in the log, and leaves the others' past shares
   go_to(tab, "Today")
   expect tab.texts(css(".balance")) == ["2 behind", "2 behind", "2 behind"]
   expect not tab.is_visible("Ada did Dishes")
+}
+
+test "the last housemate can't move out, and can have her own name in capitals" {
+  var house = bath_house(monday)
+  for person in [cleo, dev] { house.change_person(person, :move_out(monday - 1)) }
+  tab = open_with(house)
+  click_all(tab, ["Setup", "Change Ben", "Move out", "Yes, moved out", "Change Ada"])
+  expect tab.texts(css("dialog footer button")) == ["Cancel", "Save"]
+  tab.type("Name", "ADA")
+  tab.click("Save")
+  expect tab.count(css("dialog")) == 0 and tab.texts(css(".resident b")) == ["ADA"]
 }
 
 test "a question that's left open doesn't move someone out again on a later day" {

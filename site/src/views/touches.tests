@@ -52,6 +52,19 @@ test "a card that has just moved under the finger can't be tapped until it's bee
   expect saved_lines(tab) == ["Ada did Bath", "Ada did Vacuum"]
 }
 
+test "a room that's tapped while the list holds still only filters it when it moves on" {
+  set_time_limit(120s)
+  tab = open_tablet()
+  tab.tap("Ada did Bath")
+  wait(600ms)
+  tab.tap("Living room: Due")
+  wait(400ms)
+  expect tab.texts(css(".now h2")) == ["To do"]
+  expect to_do(tab) == ["Bath", "Mop", "Vacuum", "Plants"]
+  wait(400ms)
+  expect tab.texts(css(".now h2")) == ["To do: Living room"] and to_do(tab) == ["Vacuum", "Plants"]
+}
+
 // Each of these puts something else under a finger that's down.
 type Upset =
   | list_moves_on

@@ -1,6 +1,6 @@
 import test_tabs { BrowserTab, css, role }
-import ../kitchen { click_all, monday, open_small_house, open_with, tap_name }
-import ../rules/fixtures { ada, ben, cleo, small_house, toilet }
+import ../kitchen { click_all, monday, open_small_house, open_with, shares, tap_name }
+import ../rules/fixtures { ada, bath, bath_house, ben, cleo, small_house, toilet }
 
 with test_tabs
 
@@ -33,6 +33,19 @@ test "coming back early keeps the days that were spent away" {
   expect tab.texts(css(".trip")) == ["Feb 27 to Feb 28"]
   tab.click("Close")
   expect tab.texts(css(".next"))[0] == "Next: Toilet"
+}
+
+test "coming back on a trip's first day removes the whole trip, without a question" {
+  var house = bath_house(monday)
+  house.change_person(ben, :add_trip(Trip { first: monday, last: monday + 4 }))
+  _ = house.record(bath, [ada], monday)
+  tab = open_with(house)
+  expect shares(tab)[1] == "0"
+  click_all(tab, ["Trips for Ben", "I'm back"])
+  expect tab.count(css("dialog.confirm")) == 0
+  expect tab.is_visible("When is Ben away?") and tab.count(css(".trip")) == 0
+  tab.click("Close")
+  expect shares(tab) == ["1.25", "1.25", "1.25", "1.25"]
 }
 
 test "a trip needs both of its days, in order" {

@@ -1,7 +1,7 @@
 import test_tabs { BrowserTab, css }
-import ../kitchen { click_all, february, go_to, log_earlier, monday, open_with, tap_name }
+import ../kitchen { click_all, column, february, go_to, log_earlier, monday, open_with, tap_name }
 import ../rules/chores { Chore, ChoreId }
-import ../rules/fixtures { ada, ben, cleo, dev, dishes, small_house, toilet }
+import ../rules/fixtures { ada, bath, bath_house, ben, cleo, dev, dishes, small_house, toilet }
 import ../rules/household { Household }
 import ../rules/people { PersonId }
 
@@ -51,6 +51,24 @@ test "each room lists its turns in order" {
     == ["Jan 17", "Jan 18", "Jan 19", "Jan 20", "Mar 1"]
   expect tab.has_text(css(".turns-bathroom .rut"), "4 of the last 5 turns")
   expect tab.has_text(css(".turns-kitchen"), "Nobody has had a turn yet.")
+}
+
+test "a chore that's moved to another room takes its turns and its rut along, and no points move" {
+  var house = bath_house(monday)
+  for day in [8, 15, 22, 28] { _ = house.record(bath, [cleo], february(day)) }
+  tab = open_with(house)
+  click_all(tab, ["Setup", "Change Bath"])
+  tab.type("Where", "Hall")
+  click_all(tab, ["Save", "Today"])
+  expect tab.texts(css(".rut"))
+    == ["Cleo keeps getting the hall: 4 of the last 4 turns. Ada could take the next."]
+  expect tab.texts(css(".balance"))[2] == "15 ahead"
+
+  go_to(tab, "Fair share")
+  expect tab.texts(css(".turns-hall small")) == ["Feb 8", "Feb 15", "Feb 22", "Feb 28"]
+  expect tab.texts(css(".turns-bathroom p")) == ["Nobody has had a turn yet."]
+  go_to(tab, "Log")
+  expect column(tab, 4) == ["Hall", "Hall", "Hall", "Hall"]
 }
 
 const towels = ChoreId(4)
