@@ -2,6 +2,8 @@
 import locale
 import widgets/toasts
 import ./asking { show_refusal, while_it_stands }
+import ./clock
+import ./lists
 import ./rules/calendar { Day }
 import ./rules/chores { Chore }
 import ./rules/entries { Entry }
@@ -25,8 +27,8 @@ action offer_undo(chore: Chore, entry: Entry) {
   restart if running
 
   var message = "{chore.name}: {who_earned(entry)}"
-  if state.job_on_set_days(chore.id) is some(job) and Day.of(job.due) is some(due) {
-    message.add(". Now due {words.weekday_and_date(due, state.today)}.")
+  if lists.job_on_set_days(chore.id) is some(job) and Day.of(job.due) is some(due) {
+    message.add(". Now due {words.weekday_and_date(due, clock.today)}.")
   }
 
   if await while_it_stands(() => await toasts.show_with_button(message, "Undo", kind: :success)) {

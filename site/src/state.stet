@@ -1,20 +1,15 @@
-// The household as it's saved in this browser, and all that the screens work out from it.
+// The household as it's saved in this browser, and every change that the screens make to it.
 import json { Json }
-import locale
 import page
 import storage
-import ./rules/agenda { all_jobs }
+import ./clock
 import ./rules/calendar { Day }
 import ./rules/chores { Chore, ChoreId }
 import ./rules/entries { Entry }
 import ./rules/example { example_household }
-import ./rules/fairness { Standing }
 import ./rules/household { Household, PersonChange, Refusal }
-import ./rules/jobs { Job }
 import ./rules/names { Name }
-import ./rules/offers { Offer, candidates, deal }
 import ./rules/people { Person, PersonId }
-import ./rules/ruts { all_ruts }
 
 // Every household numbers its people and chores from 0, so an id only means something beside the
 // `edition`, which is new each time that the household is replaced.
@@ -23,10 +18,8 @@ pub Saved is Json
 
 const storage_key = "household"
 
-pub var today = read_today()
-
 // The area is the one that outlasts a crash, since a kitchen tablet's battery will run out.
-live store = storage.slot(storage_key, example(@today), area: :unsent, shows_notice: false)
+live store = storage.slot(storage_key, example(clock.today), area: :unsent, shows_notice: false)
 
 // While it has a change that it couldn't save, the slot neither takes another tab's save nor saves
 // over one. So that's left to `give_way`.
@@ -49,46 +42,9 @@ pub live is_unreadable = @store.is_unreadable
 pub live has_save_failed = @store.has_failed
 
 pub live house = @store.value.house
-pub live jobs = all_jobs(@house, @today)
-pub live noticed_ruts = all_ruts(@house, @today)
-pub live people_home = candidates(@house, @today)
-pub live suggestions: List<Offer> = deal(@jobs, @people_home, @noticed_ruts)
-
-// Every job is growing more pressing, unless it's waiting for a set day's interval to begin. This
-// can't be proved, since a clock can be set back, and a backup can come from one that was ahead.
-tested claim @jobs.all(job => job.set_days() is not none or job.due <= @today + job.chore.interval)
 
 fn example(day: Day) -> Saved {
   Saved { house: example_household(day), is_example: true, edition: "example" }
-}
-
-fn read_today() -> Day {
-  (locale.local_date(Clock.now()) else panic("the clock is off the calendar")).day_number()
-}
-
-// The page stays open for weeks, so it has to notice midnight by itself.
-task follow_the_clock {
-  loop {
-    await sleep(1m)
-    @today = read_today()
-  }
-}
-
-// Timers stop while a tablet sleeps.
-task catch_up_on_waking {
-  loop {
-    await Window.wait_for(["visibilitychange", "focus"])
-    @today = read_today()
-  }
-}
-
-pub fn standing(person: Person) -> Standing {
-  fairness.standing(@house.people, @house.log, person, @today)
-}
-
-// This is none unless the chore is now listed by its set days.
-pub fn job_on_set_days(chore: ChoreId) -> Job? {
-  @jobs.first_where(job => job.chore.id == chore and job.set_days() is not none)
 }
 
 fn stored_text() -> Text? { Storage.get(:unsent, storage_key) }
@@ -152,7 +108,7 @@ pub fn change_doers(seen: Entry, doers: [PersonId]) {
 }
 
 pub fn move_in(name: Name) {
-  day = @today
+  day = clock.today
   _ = change_house(it => it.move_in(name, day))
 }
 

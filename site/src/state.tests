@@ -1,7 +1,10 @@
 import ./kitchen { monday }
+import ./rules/agenda { all_jobs }
 import ./rules/diary { diary_of }
 import ./rules/fixtures { ada, ben, small_house, wash }
+import ./rules/offers { candidates, deal }
 import ./rules/people { Trip }
+import ./rules/ruts { all_ruts }
 import ./rules/set_days { SetDays }
 
 fn sample_backup() -> Text {

@@ -4,12 +4,13 @@ import icons { Icon }
 import time
 import uploads
 import widgets/toasts
+import ../clock
 import ../replacing { replace_household }
 import ../state
 import ./start_dialog { StartDialog }
 
 fn download() {
-  name = "chores-{time.Date.from_day_number(state.today)}.json"
+  name = "chores-{time.Date.from_day_number(clock.today)}.json"
   Files.download(File([state.backup_text()], name))
 }
 

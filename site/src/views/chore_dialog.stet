@@ -5,6 +5,7 @@ import time { Date }
 import widgets/combobox { MultiSelect, Option }
 import widgets/dialog
 import ../asking { is_sure, show_refusal }
+import ../clock
 import ../rules/agenda { triggers_of }
 import ../rules/chores { Chore, ChoreId, Effort, Interval, Room }
 import ../rules/names { read_name }
@@ -21,7 +22,7 @@ table Timing   | label: Str {
 
 fn draft_of(saved: SetDays?) -> Draft {
   days = saved
-    else return Draft { weekdays: Set(), weeks: 1, start: Date.from_day_number(state.today) }
+    else return Draft { weekdays: Set(), weeks: 1, start: Date.from_day_number(clock.today) }
   Draft { weekdays: days.weekdays, weeks: days.weeks, start: Date.from_day_number(days.start) }
 }
 
@@ -45,7 +46,7 @@ pub view ChoreDialog(original: Chore?, on.close) {
     if not @triggers.is_empty() { return original?.set_days }
     if @timing == :days_between { return none }
     days = @draft.read()
-    days.check_start(original?.set_days, state.today)
+    days.check_start(original?.set_days, clock.today)
     days
   }
 
@@ -57,7 +58,7 @@ pub view ChoreDialog(original: Chore?, on.close) {
       room: @room,
       effort: try @effort,
       interval: days,
-      first_due: min(original?.first_due else state.today, state.today + days),
+      first_due: min(original?.first_due else clock.today, clock.today + days),
       set_days,
       leads_to: @leads_to,
     }

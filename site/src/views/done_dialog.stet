@@ -1,6 +1,8 @@
 // Logs a chore when one tap won't do: it was shared, done on an earlier day, or not needed.
 import widgets/dialog
+import ../clock
 import ../finishing
+import ../lists
 import ../rules/agenda { possible_days }
 import ../rules/calendar { Day }
 import ../rules/jobs { Job }
@@ -16,7 +18,7 @@ pub view DoneDialog(job: Job, on.close) {
   var earlier_day: Day? = none
 
   live doers = state.house.residents().map(person => person.id).filter(id => @ticked.has(id))
-  live offered = possible_days(state.house, job, state.today)
+  live offered = possible_days(state.house, job, clock.today)
   live days = if @earlier_day is some(day) and not @offered.has(day) {
     @offered + [day]
   } else {
@@ -24,15 +26,15 @@ pub view DoneDialog(job: Job, on.close) {
   }
 
   // The form shows the day that it would log, even if that's no longer offered.
-  tested claim @days.has(@earlier_day else state.today)
+  tested claim @days.has(@earlier_day else clock.today)
 
   // This goes by the list as it is now, since another tab may have logged the chore meanwhile.
-  live is_skip_idle = state.job_on_set_days(job.chore.id) is some(listed)
+  live is_skip_idle = lists.job_on_set_days(job.chore.id) is some(listed)
     and listed.set_days() is some(set_days)
-    and not set_days.would_settle(listed.due, @earlier_day else state.today, state.today)
+    and not set_days.would_settle(listed.due, @earlier_day else clock.today, clock.today)
 
   fn log(who: List<PersonId>) {
-    finishing.finish(job.chore, who, @earlier_day else state.today)
+    finishing.finish(job.chore, who, @earlier_day else clock.today)
     on.close()
   }
 
@@ -49,8 +51,8 @@ pub view DoneDialog(job: Job, on.close) {
         "When"
         <select value={edit @earlier_day}>
           for day in @days {
-            <option value={if day == state.today { "" } else { "{day}" }}>
-              {words.day(day, state.today)}
+            <option value={if day == clock.today { "" } else { "{day}" }}>
+              {words.day(day, clock.today)}
             </option>
           }
         </select>

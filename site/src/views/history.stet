@@ -5,6 +5,7 @@ import time
 import viewport
 import extra/data_table { DataTable, Query }
 import ../asking { is_sure, show_refusal }
+import ../clock
 import ../rules/entries { Entry }
 import ../state
 import ../words
@@ -61,7 +62,7 @@ pub view History() {
 
   // Wording a day is slow, so it's done once for all of that day's lines.
   live days = Set.of(state.house.log.map(entry => entry.day)).keys()
-  live whens = Map.of(@days, day => (day, words.day(day, state.today)))
+  live whens = Map.of(@days, day => (day, words.day(day, clock.today)))
   live lines = state.house.log.reversed().map(entry => line_for(entry, @whens[entry.day]))
   live dates = dates_in(@query.search)
   live rows = if @dates.is_empty() { @lines } else { lines_on(@dates, @lines) }
@@ -96,7 +97,7 @@ pub view History() {
       >
         view cell(line, field) {
           match field {
-            "date" => "{words.day(line.date.day_number(), state.today)}"
+            "date" => "{words.day(line.date.day_number(), clock.today)}"
             "who" => if entry_for(line) is some(entry) { <Doers entry={entry}/> }
             "actions" => <div class="corrections">
               <button

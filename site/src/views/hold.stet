@@ -1,7 +1,9 @@
 // After a tap the list holds still for a moment. Otherwise the next job would slide under the
 // finger, and a double tap would log that too. Whatever takes up room in or above the list has to
 // be drawn from here, and not from `state`, or it could push the cards about meanwhile.
+import ../clock
 import ../finishing
+import ../lists
 import ../rules/calendar { Day }
 import ../rules/household { Household }
 import ../rules/offers { Candidate, Offer }
@@ -29,10 +31,10 @@ var held: Held? = none
 pub var ignores_taps = false
 
 pub live house = @held?.house else state.house
-pub live today = @held?.today else state.today
-pub live suggestions = @held?.suggestions else state.suggestions
-pub live noticed_ruts = @held?.noticed_ruts else state.noticed_ruts
-pub live people_home = @held?.people_home else state.people_home
+pub live today = @held?.today else clock.today
+pub live suggestions = @held?.suggestions else lists.suggestions
+pub live noticed_ruts = @held?.noticed_ruts else lists.noticed_ruts
+pub live people_home = @held?.people_home else lists.people_home
 pub live has_save_failed = @held?.has_save_failed else state.has_save_failed
 
 pub live card_ids = List.filled_by(@suggestions.size, at => card_id(@suggestions, at))
@@ -52,15 +54,15 @@ pub action tap(card: HtmlName, offer: Offer, person: Person, chosen: Filter) {
 
   var still = @held else Held {
     house: state.house,
-    today: state.today,
-    suggestions: state.suggestions,
-    noticed_ruts: state.noticed_ruts,
-    people_home: state.people_home,
+    today: clock.today,
+    suggestions: lists.suggestions,
+    noticed_ruts: lists.noticed_ruts,
+    people_home: lists.people_home,
     has_save_failed: state.has_save_failed,
     chosen,
   }
 
-  is_logged = finishing.finish(offer.job.chore, [person.id], state.today)
+  is_logged = finishing.finish(offer.job.chore, [person.id], clock.today)
   if is_logged { still.thanked[card] = person }
   @held = still
   @ignores_taps = true

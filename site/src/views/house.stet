@@ -1,13 +1,14 @@
 // The house with its front taken off, so that one look shows which rooms are slipping.
 import locale
+import ../clock
+import ../lists
 import ../rules/chores { Room }
 import ../rules/jobs { Condition, room_condition }
-import ../state
 import ./filter { Filter }
 import ./hold
 import ./scenes { Scene }
 
-fn condition_of(room: Room) -> Condition { room_condition(state.jobs, room, state.today) }
+fn condition_of(room: Room) -> Condition { room_condition(lists.jobs, room, clock.today) }
 
 pub view House(edit chosen: Filter) {
   // The rooms can change at once, but the caption's height depends on its words.

@@ -1,5 +1,6 @@
 // A tile for each housemate, with how they stand and what they should take next.
 import icons { Icon }
+import ../lists
 import ../rules/people { Person, PersonId }
 import ../state
 import ../words
@@ -37,7 +38,7 @@ pub view Housemates(edit chosen: Filter) {
           <Face person={person}/>
           <span class="title">
             <b>{person.name}</b>
-            <span class="balance">{words.balance(state.standing(person).balance())}</span>
+            <span class="balance">{words.balance(lists.standing(person).balance())}</span>
           </span>
           <span class="next">{next_for(person)}</span>
         </button>

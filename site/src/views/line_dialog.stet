@@ -1,6 +1,7 @@
 // Changes who did a line of the log.
 import widgets/dialog
 import ../asking { show_refusal }
+import ../clock
 import ../rules/entries { Entry }
 import ../state
 import ../words
@@ -22,7 +23,7 @@ pub view LineDialog(original: Entry, on.close) {
     <form on.submit={save()}>
       <hgroup>
         <h2>{@chore.name}</h2>
-        <p>{words.day(original.day, state.today)}</p>
+        <p>{words.day(original.day, clock.today)}</p>
       </hgroup>
       <DoerPicker listed={state.house.possible_doers(original)} ticked={edit @ticked}/>
       <footer>

@@ -2,6 +2,7 @@
 import icons { Icon }
 import widgets/dialog
 import ../asking { is_sure, show_refusal }
+import ../clock
 import ../rules/names { Name, read_name }
 import ../rules/people { Person }
 import ../state
@@ -68,7 +69,7 @@ view PersonDialog(original: Person?, on.close) {
 
     detail = "They'll owe nothing from today on, and what they did stays in the log."
     if await is_sure("Has {person.name} moved out?", detail, "Yes, moved out") {
-      state.change_person(person.id, :move_out(state.today)) catch refusal { show_refusal(refusal) }
+      state.change_person(person.id, :move_out(clock.today)) catch refusal { show_refusal(refusal) }
       await on.close()
     }
   }

@@ -1,16 +1,16 @@
 // The part of the chore form that chooses set days.
 import locale
+import ../clock
 import ../rules/calendar { Day }
 import ../rules/set_days { Draft, Weekday }
-import ../state
 import ../words
 
 // This is none until the draft makes a pattern, and for days that are off the end of the calendar.
 fn preview(draft: Draft) -> Text? {
   days = draft.read() catch _ { return none }
   var dates = List<Text>()
-  for day in days.next_three(state.today) {
-    dates.push(words.weekday_and_date(try Day.of(day), state.today))
+  for day in days.next_three(clock.today) {
+    dates.push(words.weekday_and_date(try Day.of(day), clock.today))
   }
 
   dates.join(" · ")

@@ -1,5 +1,7 @@
 // Compares each person's recent effort with their fair share.
 import widgets/tooltips
+import ../clock
+import ../lists
 import ../rules/diary { DiaryDay, diary_days, diary_of }
 import ../rules/fairness { Standing }
 import ../rules/people { Person, recent_days }
@@ -17,8 +19,8 @@ fn percent(amount: Hundredths, most: Hundredths) -> Int {
 pub view Shares() {
   live rows = state.house.residents().map(person => Row {
     person,
-    standing: state.standing(person),
-    days: diary_of(person, state.house.log, state.today),
+    standing: lists.standing(person),
+    days: diary_of(person, state.house.log, clock.today),
   })
 
   // Every row is drawn to the same scales.
@@ -83,7 +85,7 @@ view Diary(days: List<DiaryDay>, most: Hundredths) {
         class="day"
         class.away={not day.is_home}
         class.old={not day.is_recent}
-        data-tip="{words.day(day.day, state.today)}: {words.in_points(day.earned)}"
+        data-tip="{words.day(day.day, clock.today)}: {words.in_points(day.earned)}"
       >
         if day.earned > 0 {
           <div class="earned" style.height="{percent(day.earned, most)}%"></div>

@@ -1,5 +1,6 @@
 // Starts a household from its names.
 import widgets/dialog
+import ../clock
 import ../replacing { replace_household }
 import ../rules/names { read_name }
 import ../rules/starter { new_household }
@@ -15,7 +16,7 @@ pub view StartDialog(on.close) {
   action start() {
     skip if running
 
-    house = new_household(@housemates, @has_usual_chores, state.today) catch _ {
+    house = new_household(@housemates, @has_usual_chores, clock.today) catch _ {
       @problem = "Give each of you a different name."
       return
     }

@@ -4,18 +4,19 @@ import time { Date }
 import widgets/dialog
 import widgets/toasts
 import ../asking { is_sure, show_refusal }
+import ../clock
 import ../rules/household { PersonChange }
 import ../rules/people { Person, Trip }
 import ../state
 import ../words
 
 fn dates(trip: Trip) -> Text {
-  (first, last) = (words.date(trip.first, state.today), words.date(trip.last, state.today))
+  (first, last) = (words.date(trip.first, clock.today), words.date(trip.last, clock.today))
   if trip.first == trip.last { first } else { "{first} to {last}" }
 }
 
 pub view TripsDialog(person: Person, on.close) {
-  var first: Date? = Date.from_day_number(state.today)
+  var first: Date? = Date.from_day_number(clock.today)
   var last: Date? = none
   var problem: Text? = none
 
@@ -66,9 +67,9 @@ view Trips(person: Person) {
 
   // Coming home can cut two trips down to the same days.
   live all = Set.of(person.trips).keys().sorted_by(trip => (trip.first, trip.last))
-  live recent = @all.filter(trip => trip.last >= person.recent_from(state.today))
+  live recent = @all.filter(trip => trip.last >= person.recent_from(clock.today))
   live trips = if @shows_earlier { @all } else { @recent }
-  live current = @trips.first_where(trip => trip.covers(state.today))
+  live current = @trips.first_where(trip => trip.covers(clock.today))
 
   action ask_to_remove(trip: Trip) {
     skip if running
@@ -90,7 +91,7 @@ view Trips(person: Person) {
         <li>
           <div class="trip">{dates(trip)}</div>
           if @current == trip {
-            <button type="button" on.click={change_trips(person, :come_home(state.today))}>
+            <button type="button" on.click={change_trips(person, :come_home(clock.today))}>
               "I'm back"
             </button>
           }

@@ -1,6 +1,8 @@
 // Shows who has taken each room lately, and speaks up if it's always the same person.
 import icons { Icon }
 import locale
+import ../clock
+import ../lists
 import ../rules/chores { Room }
 import ../rules/household { Household }
 import ../rules/offers { Candidate, relief_for }
@@ -47,7 +49,7 @@ pub view Turns() {
 }
 
 view RoomTurns(room: Room) {
-  live turns = recent_turns(state.house, :room(room), state.today)
+  live turns = recent_turns(state.house, :room(room), clock.today)
 
   <li class="panel turns-{room.name}">
     <h3><RoomIcon room={room}/>{room.label}</h3>
@@ -58,8 +60,8 @@ view RoomTurns(room: Room) {
         for turn in @turns { <Takers turn={turn}/> }
       </ol>
     }
-    for rut in state.noticed_ruts if rut.room == room {
-      <RutNotice rut={rut} house={state.house} people_home={state.people_home}/>
+    for rut in lists.noticed_ruts if rut.room == room {
+      <RutNotice rut={rut} house={state.house} people_home={lists.people_home}/>
     }
   </li>
 }
@@ -71,6 +73,6 @@ view Takers(turn: Turn) {
     <span class="faces" role="img" aria-label={locale.list(@takers.map(person => "{person.name}"))}>
       for person in @takers { <Face person={person}/> }
     </span>
-    <small>{words.date(turn.day, state.today)}</small>
+    <small>{words.date(turn.day, clock.today)}</small>
   </li>
 }
