@@ -70,7 +70,7 @@ view Page() {
     </header>
     <Notices/>
     // Forms and filters hold ids, so they go when the household is replaced.
-    <main key={state.edition}>
+    <main key={state.numbering(:people_and_chores)}>
       <tabs.Panel id="screens" class="screen">
         match @screen {
           :today => <Today/>

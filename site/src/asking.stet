@@ -7,11 +7,11 @@ import ./state
 // A question is about this household and its lines, so it's withdrawn if another tab's take their
 // place.
 pub fn while_it_stands(ask: fn() -> Bool) -> Bool {
-  asked_of = state.log_edition
+  asked_of = state.numbering(:lines)
   await race(
     () => await ask(),
     () => {
-      await until state.log_edition != asked_of
+      await until state.numbering(:lines) != asked_of
       false
     },
   )

@@ -77,7 +77,7 @@ pub action tap(card: HtmlName, offer: Offer, person: Person, chosen: Filter) {
 }
 
 task drop_a_replaced_list {
-  restart on state.edition, state.is_unreadable
+  restart on state.numbering(:people_and_chores), state.is_unreadable
 
   @held = none
 }

@@ -22,7 +22,9 @@ fn swap_hint(offer: Offer) -> Text? {
 pub view JobCard(card: HtmlName, offer: Offer, thanked: Person?, on.tap: Person, on.more) {
   live chore = offer.job.chore
 
-  fn aim(person: PersonId?) -> Aim { Aim { edition: state.edition, chore: @chore.id, person } }
+  fn aim(person: PersonId?) -> Aim {
+    Aim { numbering: state.numbering(:people_and_chores), chore: @chore.id, person }
+  }
 
   <li id={card} class="job panel is-{offer.job.condition(hold.today).name}">
     <Dial job={offer.job}/>

@@ -3,6 +3,7 @@
 import page { Rect }
 import ../rules/chores { ChoreId }
 import ../rules/people { PersonId }
+import ../state { Numbering }
 
 // Nobody can react to a card's moving sooner than this.
 const time_to_react = 300ms
@@ -11,7 +12,7 @@ const time_to_react = 300ms
 const time_to_click = 300ms
 
 // One of a card's buttons, by what it would log. "More" has no person.
-pub data Aim { edition: Text, chore: ChoreId, person: PersonId? }
+pub data Aim { numbering: Numbering, chore: ChoreId, person: PersonId? }
 
 var landed_on: Aim? = none
 
