@@ -3,12 +3,11 @@
 // be drawn from here, and not from `state`, or it could push the cards about meanwhile.
 import ../clock
 import ../finishing
-import ../lists
+import ../lists { NoticedRut }
 import ../rules/calendar { Day }
 import ../rules/household { Household }
-import ../rules/offers { Candidate, Offer }
+import ../rules/offers { Offer }
 import ../rules/people { Person }
-import ../rules/ruts { Rut }
 import ../state
 import ./filter { Filter }
 import ./touches
@@ -18,8 +17,7 @@ data Held {
   house: Household,
   today: Day,
   suggestions: List<Offer>,
-  noticed_ruts: List<Rut>,
-  people_home: List<Candidate>,
+  noticed_ruts: List<NoticedRut>,
   has_save_failed: Bool,
   chosen: Filter,
   thanked: Map<HtmlName, Person> = Map(),
@@ -34,7 +32,6 @@ pub live house = @held?.house else state.house
 pub live today = @held?.today else clock.today
 pub live suggestions = @held?.suggestions else lists.suggestions
 pub live noticed_ruts = @held?.noticed_ruts else lists.noticed_ruts
-pub live people_home = @held?.people_home else lists.people_home
 pub live has_save_failed = @held?.has_save_failed else state.has_save_failed
 
 pub live card_ids = List.filled_by(@suggestions.size, at => card_id(@suggestions, at))
@@ -57,7 +54,6 @@ pub action tap(card: HtmlName, offer: Offer, person: Person, chosen: Filter) {
     today: clock.today,
     suggestions: lists.suggestions,
     noticed_ruts: lists.noticed_ruts,
-    people_home: lists.people_home,
     has_save_failed: state.has_save_failed,
     chosen,
   }

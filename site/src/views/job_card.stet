@@ -7,15 +7,14 @@ import ../words
 import ./hold
 import ./marks { RoomIcon, tint }
 import ./touches { Aim }
-import ./turns { relief_name }
 
 // An offer goes by points alone, so it can give someone the very room that they always get.
 fn swap_hint(offer: Offer) -> Text? {
-  rut = try hold.noticed_ruts.first_where(
-    it => it.duty == :room(offer.job.chore.room) and offer.to == it.person
+  noticed = try hold.noticed_ruts.first_where(
+    it => it.rut.duty == :room(offer.job.chore.room) and offer.to == it.rut.person
   )
-  relief = try relief_name(rut, hold.house, hold.people_home)
-  "{hold.house.person(rut.person).name} again? {relief} could swap."
+  relief = try noticed.relief_name
+  "{noticed.person_name} again? {relief} could swap."
 }
 
 // `thanked` is whoever has just tapped their name here.

@@ -22,8 +22,8 @@ pub view Today() {
     <div class="people"><Housemates chosen={edit @chosen}/></div>
     <div class="picture">
       <House chosen={edit @chosen}/>
-      for rut in hold.noticed_ruts {
-        <RutNotice rut={rut} house={hold.house} people_home={hold.people_home}/>
+      for noticed in hold.noticed_ruts key noticed.rut.duty {
+        <RutNotice noticed={noticed}/>
       }
     </div>
     <div class="jobs"><Board chosen={edit @chosen}/></div>

@@ -2,34 +2,20 @@
 import icons { Icon }
 import locale
 import ../clock
-import ../lists
+import ../lists { NoticedRut }
 import ../rules/chores { Room }
-import ../rules/household { Household }
-import ../rules/offers { Candidate, relief_for }
-import ../rules/ruts { Duty, Rut, Turn, recent_turns, turns_watched }
+import ../rules/ruts { Turn, recent_turns, turns_watched }
 import ../state
 import ../words
 import ./marks { Face, RoomIcon, tint }
 
-// This is none if nobody else is home.
-pub fn relief_name(rut: Rut, house: Household, people_home: [Candidate]) -> Text? {
-  house.person(try relief_for(rut, people_home)).name
-}
-
-fn in_a_sentence(duty: Duty, house: Household) -> Text {
-  match duty {
-    :room(room) => room.in_a_sentence
-    :chore(id) => "“{house.chore(id).name}”"
-  }
-}
-
-pub view RutNotice(rut: Rut, house: Household, people_home: [Candidate]) {
-  <aside class="rut tint-{tint(rut.person)}">
+pub view RutNotice(noticed: NoticedRut) {
+  <aside class="rut tint-{tint(noticed.rut.person)}">
     <Icon name={icons.repeat}/>
     <p>
-      <b>"{house.person(rut.person).name} keeps getting {in_a_sentence(rut.duty, house)}:"</b>
-      " {rut.taken} of the last {rut.out_of} turns."
-      if relief_name(rut, house, people_home) is some(name) { " {name} could take the next." }
+      <b>"{noticed.person_name} keeps getting {noticed.duty_name}:"</b>
+      " {noticed.rut.taken} of the last {noticed.rut.out_of} turns."
+      if noticed.relief_name is some(name) { " {name} could take the next." }
     </p>
   </aside>
 }
@@ -60,8 +46,8 @@ view RoomTurns(room: Room) {
         for turn in @turns { <Takers turn={turn}/> }
       </ol>
     }
-    for rut in lists.noticed_ruts if rut.room == room {
-      <RutNotice rut={rut} house={state.house} people_home={lists.people_home}/>
+    for noticed in lists.noticed_ruts if noticed.rut.room == room key noticed.rut.duty {
+      <RutNotice noticed={noticed}/>
     }
   </li>
 }
