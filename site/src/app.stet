@@ -16,6 +16,7 @@ import ./views/notices { Notices }
 import ./views/residents { Residents }
 import ./views/shares { Shares }
 import ./views/today { Today }
+import ./views/touches
 import ./views/turns { Turns }
 
 // The built site works from any folder of any static host.
@@ -51,12 +52,12 @@ table Screen | label: Str {
 view Page() {
   var screen = Screen.today
 
-  <div class="page" class.ignores-taps={hold.ignores_taps}>
+  <div class="page" class.ignores-taps={touches.ignores_taps}>
     <header>
       <span class="logo"><Icon name={icons.house_heart}/></span>
       <div class="titles">
         <h1>"Who Did the Chores"</h1>
-        <p>{locale.date(time.Date.from_day_number(hold.today), :full)}</p>
+        <p>{locale.date(time.Date.from_day_number(hold.top.today), :full)}</p>
       </div>
       <tabs.Tabs
         id="screens"

@@ -1,17 +1,29 @@
 // The list of jobs, where people tap their names.
+import ../clock
+import ../finishing
 import ../rules/jobs { Job }
 import ../rules/offers { Offer }
+import ../rules/people { Person }
 import ./done_dialog { DoneDialog }
 import ./filter { Filter }
 import ./hold
 import ./job_card { JobCard }
+import ./touches
 
 fn why_nothing_to_do() -> Text {
-  if hold.house.active_chores().is_empty() {
+  if hold.list.house.active_chores().is_empty() {
     return "There are no chores yet. Add some under Setup."
   }
 
   "Nothing needs doing. Put the kettle on."
+}
+
+// The list is taken as it's shown first, since logging the chore changes it.
+fn tap(card: HtmlName, offer: Offer, person: Person, chosen: Filter) {
+  var shown = hold.as_shown(chosen)
+  if finishing.finish(offer.job.chore, [person.id], clock.today) { shown.thanked[card] = person }
+  hold.keep_still(shown)
+  touches.ignore_a_double_tap()
 }
 
 pub view Board(edit chosen: Filter) {
@@ -50,20 +62,20 @@ pub view Board(edit chosen: Filter) {
 
 view Cards(chosen: Filter, are_ready: Bool, if_empty: Str, on.more: Job) {
   fn belongs(offer: Offer) -> Bool {
-    offer.job.is_ready(hold.today) == are_ready and chosen.shows(offer)
+    offer.job.is_ready(hold.top.today) == are_ready and chosen.shows(offer)
   }
 
   <ul tabindex="-1">
-    for i, offer in hold.suggestions if belongs(offer) key hold.card_ids[i] {
+    for i, offer in hold.list.suggestions if belongs(offer) key hold.card_ids[i] {
       card = hold.card_ids[i]
       <JobCard
         card={card}
         offer={offer}
         thanked={hold.thanked_on(card)}
-        on.tap={hold.tap(card, offer, value, chosen)}
+        on.tap={tap(card, offer, value, chosen)}
         on.more={on.more(offer.job)}
       />
     }
   </ul>
-  if not hold.suggestions.any(offer => belongs(offer)) { <p class="nothing">{if_empty}</p> }
+  if not hold.list.suggestions.any(offer => belongs(offer)) { <p class="nothing">{if_empty}</p> }
 }

@@ -12,9 +12,9 @@ fn condition_of(room: Room) -> Condition { room_condition(lists.jobs, room, cloc
 
 pub view House(edit chosen: Filter) {
   // The rooms can change at once, but the caption's height depends on its words.
-  live listed = hold.suggestions.map(offer => offer.job)
+  live listed = hold.list.suggestions.map(offer => offer.job)
   live slipping =
-    Room.all.filter(room => room_condition(@listed, room, hold.today) is :slipping | :neglected)
+    Room.all.filter(room => room_condition(@listed, room, hold.top.today) is :slipping | :neglected)
 
   <figure class="panel">
     <div class="house">

@@ -10,12 +10,12 @@ import ./marks { Face, tint }
 import ./trips_dialog { TripsDialog }
 
 fn next_for(person: Person) -> Text {
-  if person.away_through(hold.today) is some(last) {
-    return "Away through {words.date(last, hold.today)}"
+  if person.away_through(hold.top.today) is some(last) {
+    return "Away through {words.date(last, hold.top.today)}"
   }
 
-  for offer in hold.suggestions {
-    if offer.to == person.id and offer.job.is_ready(hold.today) {
+  for offer in hold.list.suggestions {
+    if offer.to == person.id and offer.job.is_ready(hold.top.today) {
       return "Next: {offer.job.chore.name}"
     }
   }
@@ -27,9 +27,9 @@ pub view Housemates(edit chosen: Filter) {
   var traveler: PersonId? = none
 
   <ul aria-label="Housemates">
-    for person in hold.house.residents() {
+    for person in hold.list.house.residents() {
       own = Filter.person(person.id, person.name)
-      <li class="tile panel tint-{tint(person.id)}" class.away={not person.is_home(hold.today)}>
+      <li class="tile panel tint-{tint(person.id)}" class.away={not person.is_home(hold.top.today)}>
         <button
           class="plain who"
           aria-pressed={@chosen == own}

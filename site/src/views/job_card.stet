@@ -10,7 +10,7 @@ import ./touches { Aim }
 
 // An offer goes by points alone, so it can give someone the very room that they always get.
 fn swap_hint(offer: Offer) -> Text? {
-  noticed = try hold.noticed_ruts.first_where(
+  noticed = try hold.list.noticed_ruts.first_where(
     it => it.rut.duty == :room(offer.job.chore.room) and offer.to == it.rut.person
   )
   relief = try noticed.relief_name
@@ -25,27 +25,27 @@ pub view JobCard(card: HtmlName, offer: Offer, thanked: Person?, on.tap: Person,
     Aim { numbering: state.numbering(:people_and_chores), chore: @chore.id, person }
   }
 
-  <li id={card} class="job panel is-{offer.job.condition(hold.today).name}">
+  <li id={card} class="job panel is-{offer.job.condition(hold.top.today).name}">
     <Dial job={offer.job}/>
     <div class="about">
       <h3>{@chore.name}</h3>
       <p>
-        <strong>{words.when_due(offer.job, hold.today)}</strong>
+        <strong>{words.when_due(offer.job, hold.top.today)}</strong>
         " · {@chore.effort.with_noun("point", "points")}"
       </p>
       if offer.job.set_days() is some(days) {
         <p class="pattern"><Icon name={icons.calendar_days}/>{words.pattern(days)}</p>
       }
-      if offer.job.trigger is some(id) and hold.house.chores.get(Int(id)) is some(trigger) {
+      if offer.job.trigger is some(id) and hold.list.house.chores.get(Int(id)) is some(trigger) {
         <p class="trigger"><Icon name={icons.corner_down_right}/>"after “{trigger.name}”"</p>
       }
-      if swap_hint(offer) is some(hint) and offer.job.is_ready(hold.today) {
+      if swap_hint(offer) is some(hint) and offer.job.is_ready(hold.top.today) {
         <p class="swap"><Icon name={icons.repeat}/>{hint}</p>
       }
     </div>
     <div class="answer">
       <div class="names" class.covered={thanked is not none}>
-        for person in hold.house.residents() {
+        for person in hold.list.house.residents() {
           <NameButton
             offer={offer}
             person={person}
@@ -74,7 +74,7 @@ pub view JobCard(card: HtmlName, offer: Offer, thanked: Person?, on.tap: Person,
 
 // The ring fills as the job grows more pressing, and closes on the day that it's due.
 view Dial(job: Job) {
-  live percent = min(job.pressure(hold.today), due_pressure) * 100 / due_pressure
+  live percent = min(job.pressure(hold.top.today), due_pressure) * 100 / due_pressure
 
   <div class="dial" role="img" aria-label={job.chore.room.label}>
     <svg viewBox="0 0 48 48">
@@ -93,12 +93,12 @@ view Dial(job: Job) {
 }
 
 view NameButton(offer: Offer, person: Person, ...button) {
-  live is_offered = offer.to == person.id and offer.job.is_ready(hold.today)
+  live is_offered = offer.to == person.id and offer.job.is_ready(hold.top.today)
 
   <button
     class="name tint-{tint(person.id)}"
     class.offered={@is_offered}
-    class.away={not person.is_home(hold.today)}
+    class.away={not person.is_home(hold.top.today)}
     aria-label="{person.name} did {offer.job.chore.name}"
     aria-description={if @is_offered { "Your turn" }}
     ...

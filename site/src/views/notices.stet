@@ -16,10 +16,10 @@ pub view Notices() {
   var is_starting = false
 
   // This comes and goes at once, but only takes or gives up its room when the list moves on.
-  if state.has_save_failed or hold.has_save_failed {
+  if state.has_save_failed or hold.top.has_save_failed {
     <p
       class="alert danger"
-      class.floating={not hold.has_save_failed}
+      class.floating={not hold.top.has_save_failed}
       class.over={not state.has_save_failed}
       role="alert"
     >

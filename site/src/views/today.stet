@@ -22,7 +22,7 @@ pub view Today() {
     <div class="people"><Housemates chosen={edit @chosen}/></div>
     <div class="picture">
       <House chosen={edit @chosen}/>
-      for noticed in hold.noticed_ruts key noticed.rut.duty {
+      for noticed in hold.list.noticed_ruts key noticed.rut.duty {
         <RutNotice noticed={noticed}/>
       }
     </div>

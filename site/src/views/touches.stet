@@ -11,6 +11,9 @@ const time_to_react = 300ms
 // A tap's click comes a little after the finger lifts, if it comes at all.
 const time_to_click = 300ms
 
+// The second half of a double tap comes within this long of the first.
+const time_to_tap_again = 350ms
+
 // One of a card's buttons, by what it would log. "More" has no person.
 pub data Aim { numbering: Numbering, chore: ChoreId, person: PersonId? }
 
@@ -18,6 +21,8 @@ var landed_on: Aim? = none
 
 // Just after the list has moved on, this has where each card was before, by its element's id.
 var last_seen: Map<HtmlName, Rect>? = none
+
+pub var ignores_taps = false
 
 pub live is_finger_down = @landed_on is not none
 
@@ -51,4 +56,13 @@ pub action note_places(cards: List<HtmlName>) {
   await next_draw()
   await sleep(time_to_react)
   @last_seen = none
+}
+
+// The second half of a double tap could land on Undo, which may appear under the finger.
+pub action ignore_a_double_tap() {
+  restart if running
+
+  @ignores_taps = true
+  await sleep(time_to_tap_again)
+  @ignores_taps = false
 }
