@@ -13,7 +13,7 @@ fn remove_line(tab: BrowserTab, chore: Str, who: Str) {
   go_to(tab, "Today")
 }
 
-test "correcting yesterday's wash doesn't bring its folding back" {
+test "removing yesterday's wash and logging it again doesn't bring its folding back" {
   var house = small_house(monday)
   _ = house.record(wash, [ada], monday - 1)
   _ = house.record(fold, [cleo], monday)
@@ -32,7 +32,7 @@ test "correcting yesterday's wash doesn't bring its folding back" {
   ]
 }
 
-test "correcting today's wash brings no folding back, and one more wash brings one" {
+test "logging today's wash again brings no folding back, and one more wash brings one" {
   tab = open_small_house()
   for label in ["Ada did Wash", "Cleo did Fold"] { tap_name(tab, label) }
   remove_line(tab, "Wash", "Ada")
@@ -79,7 +79,7 @@ test "a folding doesn't use up a wash that's moved to a later day" {
   expect due(tab, "Fold") == ["Due tomorrow"]
 }
 
-test "a folding and a skip are matched to the washes afresh after each correction" {
+test "a folding and a skip are matched to the washes afresh as lines are removed and logged again" {
   var house = small_house(monday)
   _ = house.record(wash, [ada], monday - 3)
   _ = house.record(fold, [cleo], monday - 2)
@@ -106,7 +106,7 @@ test "a folding can be logged again for its day, though a later one has taken ov
   expect due(tab, "Fold") == []
 }
 
-test "correcting the middle of a chain doesn't bring its end back" {
+test "removing the middle of a chain and logging it again doesn't bring its end back" {
   var house = small_house(monday)
   hang = house.add_chore(Chore { ..house.chore(fold), name: "Hang", leads_to: Set.of([fold]) })
   house.change_chore(Chore { ..house.chore(wash), leads_to: Set.of([hang]) })

@@ -182,24 +182,24 @@ fn all_brought_up(entries: [Entry], chore: ChoreId, today: Day) -> List<FollowOn
 }
 
 // Removing an entry and logging it again, under any names, leaves the same follow-ons waiting.
-pub proof fn correcting_changes_nothing(
+pub proof fn logging_again_changes_nothing(
   log: [Entry],
   at: Int,
   again: Entry,
-  corrected: [Entry],
+  relogged: [Entry],
   chore: ChoreId,
   today: Day,
 ) {
-  require 0 <= at < log.size and identical(corrected, log[..at] + log[at + 1..] + [again])
+  require 0 <= at < log.size and identical(relogged, log[..at] + log[at + 1..] + [again])
   require again.chore == log[at].chore and again.day == log[at].day
   require again.leads_to == log[at].leads_to
-  claim waiting(corrected, chore, today) == waiting(log, chore, today)
+  claim waiting(relogged, chore, today) == waiting(log, chore, today)
 
   prove identical(log, log[..at] + [log[at]] + log[at + 1..])
 
-  same_days(corrected, log, chore, today)
+  same_days(relogged, log, chore, today)
   spec all = earliest_first(brought_up(log, chore, today))
-  permutation_sorted(earliest_first(brought_up(corrected, chore, today)), all, is_earlier)
+  permutation_sorted(earliest_first(brought_up(relogged, chore, today)), all, is_earlier)
 }
 
 // So does changing an entry's names where it stands.

@@ -2,9 +2,8 @@
 // functions only because a lemma can't change a household.
 part of household
 
-// This is only here to be proved, since a lemma can't change a household. It makes a correction by
-// removing a line and logging it again under any names.
-pub fn correction_keeps_follow_ons(
+// Removing a line and logging it again, under any names, leaves the same follow-ons waiting.
+pub fn logging_again_keeps_follow_ons(
   house: Household,
   at: Size,
   doers: [PersonId],
@@ -21,11 +20,11 @@ pub fn correction_keeps_follow_ons(
 
   // It's another matter if it's now skipped, or the chore's follow-ons have been changed.
   if again.leads_to != line.leads_to { return true }
-  proof follow_ons.correcting_changes_nothing(house.log, at, again, after.log, chore, today)
+  proof follow_ons.logging_again_changes_nothing(house.log, at, again, after.log, chore, today)
   waiting(after.log, chore, today) == waiting(house.log, chore, today)
 }
 
-// This too is only here to be proved. It saves a line's form as it was opened.
+// Saving a line's form as it was opened is accepted, and changes nothing.
 pub fn save_as_opened(house: Household, line: Entry) -> Household {
   require house.log.has(line)
   claim succeeds and identical(result, house)
