@@ -24,3 +24,14 @@ pub fn is_sure(question: Str, detail: Str, accept: Str) -> Bool {
 }
 
 pub fn show_refusal(refusal: Refusal) { toasts.show(refusal.message, kind: :error) }
+
+// Makes a form's change, and returns what's wrong with it, for the form to show. A form that's out
+// of date can't be put right, so that's said in a toast, and the form can close as if it had saved.
+pub fn problem_saving(make_change: fn() fails Refusal) -> Text? {
+  make_change() catch refusal {
+    if refusal != :out_of_date { return refusal.message }
+    show_refusal(refusal)
+  }
+
+  none
+}

@@ -4,7 +4,7 @@ import text_search
 import time { Date }
 import widgets/combobox { MultiSelect, Option }
 import widgets/dialog
-import ../asking { is_sure, show_refusal }
+import ../asking { is_sure, problem_saving, show_refusal }
 import ../clock
 import ../rules/agenda { triggers_of }
 import ../rules/chores { Chore, ChoreId, Effort, Interval, Room }
@@ -79,16 +79,8 @@ pub view ChoreDialog(original: Chore?, on.close) {
       return
     }
 
-    store(chore) catch refusal {
-      if refusal != :out_of_date {
-        @problem = refusal.message
-        return
-      }
-
-      show_refusal(refusal)
-    }
-
-    on.close()
+    @problem = problem_saving(() => store(chore))
+    if @problem is none { on.close() }
   }
 
   action ask_to_retire(chore: Chore) {

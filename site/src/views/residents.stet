@@ -1,7 +1,7 @@
 // Where housemates move in, are renamed and move out.
 import icons { Icon }
 import widgets/dialog
-import ../asking { is_sure, show_refusal }
+import ../asking { is_sure, problem_saving, show_refusal }
 import ../clock
 import ../rules/names { Name, read_name }
 import ../rules/people { Person }
@@ -52,16 +52,9 @@ view PersonDialog(original: Person?, on.close) {
   }
 
   fn save() {
-    store(read_name(@typed) else return) catch refusal {
-      if refusal != :out_of_date {
-        @problem = refusal.message
-        return
-      }
-
-      show_refusal(refusal)
-    }
-
-    on.close()
+    name = read_name(@typed) else return
+    @problem = problem_saving(() => store(name))
+    if @problem is none { on.close() }
   }
 
   action ask_to_move_out(person: Person) {
