@@ -31,3 +31,14 @@ pub data Chore {
   leads_to: Set<ChoreId> = Set(),
   is_retired: Bool = false,  // A chore is never deleted, since the log still names it.
 }
+
+// A new chore is due at once. One that has never been done keeps its first due day, unless its
+// interval has been shortened, and then it falls due within the new one.
+pub fn first_due_after_saving(was: Day?, interval: Interval, today: Day) -> Day {
+  min(was else today, today + interval)
+}
+
+expect first_due_after_saving(none, 7, 100) == 100
+expect first_due_after_saving(90, 7, 100) == 90
+expect first_due_after_saving(105, 7, 100) == 105
+expect first_due_after_saving(105, 3, 100) == 103

@@ -7,7 +7,7 @@ import widgets/dialog
 import ../asking { is_sure, problem_saving, show_refusal }
 import ../clock
 import ../rules/agenda { triggers_of }
-import ../rules/chores { Chore, ChoreId, Effort, Interval, Room }
+import ../rules/chores { Chore, ChoreId, Effort, Interval, Room, first_due_after_saving }
 import ../rules/names { read_name }
 import ../rules/set_days { Draft, SetDays }
 import ../state
@@ -38,12 +38,12 @@ pub view ChoreDialog(original: Chore?, on.close) {
   var problem: Text? = none
 
   live triggers = if original is some(chore) { triggers_of(state.house, chore.id) } else { [] }
-
-  live shows_set_days = @triggers.is_empty() and @timing == :set_days
+  live is_follow_on = not @triggers.is_empty()
+  live shows_set_days = not @is_follow_on and @timing == :set_days
 
   // A follow-on's form doesn't show its set days, so it keeps them.
   fn chosen_set_days() -> SetDays? {
-    if not @triggers.is_empty() { return original?.set_days }
+    if @is_follow_on { return original?.set_days }
     if @timing == :days_between { return none }
     days = @draft.read()
     days.check_start(original?.set_days, clock.today)
@@ -51,14 +51,15 @@ pub view ChoreDialog(original: Chore?, on.close) {
   }
 
   fn filled_in(set_days: SetDays?) -> Chore? {
+    // A chore with set days keeps its days between, whatever was typed before they were hidden.
     days = if @shows_set_days { original?.interval else usual_interval } else { try @interval }
     Chore {
-      id: original?.id else ChoreId(0),
+      id: original?.id else state.house.next_chore_id(),
       name: try read_name(@name),
       room: @room,
       effort: try @effort,
       interval: days,
-      first_due: min(original?.first_due else clock.today, clock.today + days),
+      first_due: first_due_after_saving(original?.first_due, days, clock.today),
       set_days,
       leads_to: @leads_to,
     }
@@ -111,7 +112,7 @@ pub view ChoreDialog(original: Chore?, on.close) {
           <input inputmode="numeric" aria-label="Effort in points" value={edit @effort}/>
           <small>"A point is about five minutes."</small>
         </label>
-        if @triggers.is_empty() {
+        if not @is_follow_on {
           <label>
             "How often"
             <select value={edit @timing}>
@@ -121,9 +122,9 @@ pub view ChoreDialog(original: Chore?, on.close) {
         }
         if not @shows_set_days {
           <label>
-            if @triggers.is_empty() { "Days between" } else { "Days it can wait" }
+            if @is_follow_on { "Days it can wait" } else { "Days between" }
             <input inputmode="numeric" value={edit @interval}/>
-            if not @triggers.is_empty() {
+            if @is_follow_on {
               <small>"It comes up after {locale.list(@triggers.map(it => "“{it.name}”"))}."</small>
             }
           </label>

@@ -1,7 +1,9 @@
 // Adds, changes and retires chores.
 part of household
 
-// The chore is given a new id, whichever it came with.
+pub fn Household.next_chore_id(self) -> ChoreId { ChoreId(@chores.size) }
+
+// The chore is given the next id, whichever it came with, since another tab may have taken that.
 pub fn Household.add_chore(edit self, chore: Chore) -> ignorable ChoreId {
   spec wanted = Chore { ..chore, id: ChoreId(old @chores.size) }
   spec after = old @chores + [wanted]
@@ -10,7 +12,7 @@ pub fn Household.add_chore(edit self, chore: Chore) -> ignorable ChoreId {
   claim if succeeds { result == wanted.id and identical(@chores, after) }
   claim identical(self, Household { ..old self, chores: @chores })
 
-  id = ChoreId(@chores.size)
+  id = @next_chore_id()
   added = Chore { ..chore, id }
   @check_chore(added)
   @chores.push(added)
