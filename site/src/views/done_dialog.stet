@@ -17,6 +17,7 @@ pub view DoneDialog(job: Job, on.close) {
   // None is today, so a form that's left open overnight doesn't log yesterday by itself.
   var earlier_day: Day? = none
 
+  live chosen_day = @earlier_day else clock.today
   live doers = state.house.residents().map(person => person.id).filter(id => @ticked.has(id))
   live offered = possible_days(state.house, job, clock.today)
   live days = if @earlier_day is some(day) and not @offered.has(day) {
@@ -26,15 +27,15 @@ pub view DoneDialog(job: Job, on.close) {
   }
 
   // The form shows the day that it would log, even if that's no longer offered.
-  tested claim @days.has(@earlier_day else clock.today)
+  tested claim @days.has(@chosen_day)
 
   // This goes by the list as it is now, since another tab may have logged the chore meanwhile.
   live is_skip_idle = lists.job_on_set_days(job.chore.id) is some(listed)
     and listed.set_days() is some(set_days)
-    and not set_days.would_settle(listed.due, @earlier_day else clock.today, clock.today)
+    and not set_days.would_settle(listed.due, @chosen_day, clock.today)
 
   fn log(who: List<PersonId>) {
-    finishing.finish(job.chore, who, @earlier_day else clock.today)
+    finishing.finish(job.chore, who, @chosen_day)
     on.close()
   }
 

@@ -10,7 +10,7 @@ pub fn TypedDate.is_on(self, date: time.Date) -> Bool { date.month == @month and
 
 // Each month and day that are side by side, in the order that the reader's dates are written.
 pub fn dates_in(search: Str) -> List<TypedDate> {
-  is_day_first = locale.date(time.Date.from_day_number(0), :month_and_day)[0].is_digit()
+  is_day_first = writes_day_first()
   typed = search.words().list()
   var dates = List<TypedDate>()
   for at in 1..typed.size {
@@ -21,6 +21,13 @@ pub fn dates_in(search: Str) -> List<TypedDate> {
   }
 
   dates
+}
+
+// The Log writes "Jan 1" for some readers and "1 Jan" for others. To find out which, this has a
+// date written that way, and sees whether it begins with its number. Any date would do.
+fn writes_day_first() -> Bool {
+  any_date = time.Date.from_day_number(0)
+  locale.date(any_date, :month_and_day)[0].is_digit()
 }
 
 // Readers shorten a month differently, as in "Sep", "Sep." and "Sept".
