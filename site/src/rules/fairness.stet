@@ -24,11 +24,7 @@ pub fn owed(housemates: [Person], entry: Entry, triggered: Day?) -> List<Part> {
     every b in result { a.amount - b.amount <= 1 }
   }
 
-  claim every part in result {
-    housemates.any(person => person.id == part.person and was_home_for(person, entry, triggered))
-  }
-
-  claim result.size == housemates.count(person => was_home_for(person, entry, triggered))
+  // There's one part for each of those who were home, and none for anyone else.
   claim result.map(part => part.person)
     == housemates.filter(person => was_home_for(person, entry, triggered)).map(person => person.id)
 

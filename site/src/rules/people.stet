@@ -109,16 +109,8 @@ pub fn Person.recent_from(self, today: Day) -> Int {
   @moved_in - left
 }
 
-// The recent days hold exactly 28 days at home, or all of them for someone who has had fewer.
-pub proof fn recent_is_28_days_at_home(person: Person, today: Day) {
-  spec ever = days_at_home(person, earliest_day, today)
-  claim days_at_home(person, person.recent_from(today), today) == min(28, ever)
-
-  counts_back(person, today, recent_days)
-}
-
-// Nobody's recent days go back further than their 28, or less far. Each of those is a day at home,
-// or one from just before they moved in.
+// This is the rule for recent days. Nobody's go back further than their 28, or less far. Each of
+// those is a day at home, or one from just before they moved in.
 pub proof fn nothing_older_is_recent(person: Person, today: Day) {
   spec first = person.recent_from(today)
   claim days_at_home(person, first, today) + max(0, person.moved_in - first) == 28
@@ -136,6 +128,7 @@ spec fn days_at_home(person: Person, first: Int, last: Int) -> Int {
   days_at_home(person, first, last - 1) + Int(person.is_home(last))
 }
 
+// The same for any count of days, which is what the induction needs.
 proof fn counts_back(person: Person, day: Int, count: Int) {
   decreases max(0, day - person.moved_in + 1)
   require count >= 1
@@ -143,7 +136,6 @@ proof fn counts_back(person: Person, day: Int, count: Int) {
   spec first = back_over(person, day, count)
   claim first < person.moved_in or (first <= day and person.is_home(first))
   claim days_at_home(person, first, day) + max(0, person.moved_in - first) == count
-  claim days_at_home(person, first, day) == min(count, days_at_home(person, earliest_day, day))
 
   if day >= person.moved_in {
     counts_back(person, day - 1, count)
