@@ -1,10 +1,26 @@
 import test_tabs { css, open_blank_tab, open_tab, wait }
-import ./kitchen { as_saved, go_to, monday, open_small_house, open_with, reload_with, tap_name }
+import ./kitchen {
+  as_saved, go_to, monday, move_in, open_small_house, open_with, reload_with, tap_name, to_do,
+}
 import ./rules/example { example_household }
 import ./rules/fixtures { ada }
 import ./rules/starter { new_household }
 
 with test_tabs
+
+test "README.md's example runs as shown" {
+  tab = open_tab("/")
+  tab.click("Set up your own")
+  expect tab.is_checked("Start with the usual chores")
+  move_in(tab, ["Ada", "Ben", "Cleo", "Dev"])
+  expect to_do(tab) == ["Clean the toilet", "Wash up"]
+  expect tab.texts(css(".offered")) == ["Ada your turn", "Ben your turn"]
+
+  tap_name(tab, "Ada did Wash up")
+  expect tab.is_visible("Wash up: 3 points to Ada")
+  expect tab.texts(css(".balance")) == ["2 ahead", "1 behind", "1 behind", "1 behind"]
+  expect to_do(tab) == ["Clean the toilet"] and tab.texts(css(".offered")) == ["Ben your turn"]
+}
 
 test "the day is the kitchen's own, and not Greenwich's" {
   tab = open_blank_tab()
