@@ -11,7 +11,7 @@ import ./job_card { JobCard }
 import ./touches
 
 fn why_nothing_to_do() -> Text {
-  if hold.list.house.active_chores().is_empty() {
+  if hold.list.chores.all(chore => chore.is_retired) {
     return "There are no chores yet. Add some under Setup."
   }
 

@@ -4,7 +4,7 @@
 import ../clock
 import ../lists { NoticedRut }
 import ../rules/calendar { Day }
-import ../rules/household { Household }
+import ../rules/chores { Chore }
 import ../rules/offers { Offer }
 import ../rules/people { Person }
 import ../state
@@ -16,7 +16,13 @@ const hold_time = 1200ms
 // To hold one more thing, give one of these two records a field for it. They're apart so that the
 // other screens, which show the first, don't have to work out the second.
 pub data PageTop { today: Day, has_save_failed: Bool }
-pub data JobList { house: Household, suggestions: List<Offer>, noticed_ruts: List<NoticedRut> }
+
+pub data JobList {
+  residents: List<Person>,
+  chores: List<Chore>,
+  suggestions: List<Offer>,
+  noticed_ruts: List<NoticedRut>,
+}
 
 // Things as they were before the first of the taps, and who has tapped each card since.
 pub data Held {
@@ -32,7 +38,8 @@ pub live top = @held?.top
   else PageTop { today: clock.today, has_save_failed: state.has_save_failed }
 
 pub live list = @held?.list else JobList {
-  house: state.house,
+  residents: state.house.residents(),
+  chores: state.house.chores,
   suggestions: lists.suggestions,
   noticed_ruts: lists.noticed_ruts,
 }

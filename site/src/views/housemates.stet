@@ -27,7 +27,7 @@ pub view Housemates(edit chosen: Filter) {
   var traveler: PersonId? = none
 
   <ul aria-label="Housemates">
-    for person in hold.list.house.residents() {
+    for person in hold.list.residents {
       own = Filter.person(person.id, person.name)
       <li class="tile panel tint-{tint(person.id)}" class.away={not person.is_home(hold.top.today)}>
         <button

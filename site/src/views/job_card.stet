@@ -36,7 +36,7 @@ pub view JobCard(card: HtmlName, offer: Offer, thanked: Person?, on.tap: Person,
       if offer.job.set_days() is some(days) {
         <p class="pattern"><Icon name={icons.calendar_days}/>{words.pattern(days)}</p>
       }
-      if offer.job.trigger is some(id) and hold.list.house.chores.get(Int(id)) is some(trigger) {
+      if offer.job.trigger is some(id) and hold.list.chores.get(Int(id)) is some(trigger) {
         <p class="trigger"><Icon name={icons.corner_down_right}/>"after “{trigger.name}”"</p>
       }
       if swap_hint(offer) is some(hint) and offer.job.is_ready(hold.top.today) {
@@ -45,7 +45,7 @@ pub view JobCard(card: HtmlName, offer: Offer, thanked: Person?, on.tap: Person,
     </div>
     <div class="answer">
       <div class="names" class.covered={thanked is not none}>
-        for person in hold.list.house.residents() {
+        for person in hold.list.residents {
           <NameButton
             offer={offer}
             person={person}
